@@ -1,0 +1,3 @@
+# waveshaper
+
+A Stet package that turns hand-drawn curves into audio distortion effects. SPEC.md describes it.

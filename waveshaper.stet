@@ -1,0 +1,3 @@
+// Turns hand-drawn curves into audio distortion effects.
+
+pub module
