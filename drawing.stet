@@ -1,0 +1,113 @@
+// The line that a designer's points stand for, which is what a fit is judged against.
+import ./cubic { Cubic }
+
+// A point on a curve. Both numbers run from -1 to 1, which is full scale. The curve passes smoothly
+// through a point unless it's a corner, and runs straight from one corner to the next.
+pub data Point { input: F32, output: F32, is_corner: Bool = false }
+
+// Why a curve was refused. A number is the index of the point at fault.
+pub type Refusal = too_few_points | out_of_range(Size) | out_of_order(Size)
+
+pub Refusal is Shown {
+  fn text(self) -> Text {
+    match self {
+      :too_few_points => "a curve needs at least two points"
+      :out_of_range(i) => "point {i} isn't between -1 and 1"
+      :out_of_order(i) => "point {i} isn't to the right of the one before it"
+    }
+  }
+}
+
+// The points run from input -1 to input 1, and segment i joins point i to the next.
+pub type Drawing { pub readonly points: List<Point>, segments: List<Cubic> }
+
+// Joins the points by monotone cubic interpolation (PCHIP), so that the line never overshoots them.
+// It stays level before the first point and after the last.
+pub fn Drawing.new(drawn: [Point]) -> Drawing fails Refusal {
+  [first, .., last] = drawn else fail :too_few_points
+  for i, point in drawn {
+    if not (point.input.abs() <= 1.0 and point.output.abs() <= 1.0) { fail :out_of_range(i) }
+    if i > 0 and point.input <= drawn[i - 1].input { fail :out_of_order(i) }
+  }
+
+  var points = copy drawn
+  points[0].is_corner = true
+  points[drawn.size - 1].is_corner = true
+  if first.input > -1.0 {
+    points.insert(0, Point { ..first, input: -1.0, is_corner: true })
+  }
+
+  if last.input < 1.0 { points.push(Point { ..last, input: 1.0, is_corner: true }) }
+
+  segments = List.filled_by(points.size - 1, i => segment(points, i))
+  Drawing { points, segments }
+}
+
+pub fn Drawing.at(self, x: F64) -> F64 { @segments[@segment_index(x)].at(x) }
+
+// Returns the farthest that a cubic strays from the drawing, anywhere from low to high.
+pub fn Drawing.largest_gap(self, cubic: Cubic, low: F64, high: F64) -> F64 {
+  var largest = 0.0
+  for i in @segment_index(low)..=@segment_index(high) {
+    from = max(low, F64(@points[i].input))
+    to = min(high, F64(@points[i + 1].input))
+    largest = max(largest, cubic.largest_gap(@segments[i], from, to))
+  }
+
+  largest
+}
+
+// Counts the inner points that x has reached.
+fn Drawing.segment_index(self, x: F64) -> Size {
+  @points[1..@segments.size].partition_point(point => F64(point.input) <= x)
+}
+
+// Returns the cubic that leaves point i and arrives at the next, each with the right slope.
+fn segment(points: [Point], i: Size) -> Cubic {
+  own = chord(points, i)
+  before = if points[i].is_corner { none } else { some(chord(points, i - 1)) }
+  after = if points[i + 1].is_corner { none } else { some(chord(points, i + 1)) }
+  leaving = slope_at_end(own, before, after)
+  arriving = slope_at_end(own, after, before)
+
+  // These are exactly zero for a straight line.
+  excess_leaving = (leaving - own.slope) / own.width
+  excess_arriving = (arriving - own.slope) / own.width
+  Cubic {
+    origin: points[i].input,
+    c0: points[i].output,
+    c1: leaving,
+    c2: -2.0 * excess_leaving - excess_arriving,
+    c3: (excess_leaving + excess_arriving) / own.width,
+  }
+}
+
+// The straight line from one point to the next.
+data Chord { width: F64, slope: F64 }
+
+fn chord(points: [Point], i: Size) -> Chord {
+  width = F64(points[i + 1].input) - F64(points[i].input)
+  Chord { width, slope: (F64(points[i + 1].output) - F64(points[i].output)) / width }
+}
+
+// Returns the curve's slope at one end of a chord, given the chords that adjoin it at that end and
+// at the other. One that's across a corner is none.
+fn slope_at_end(own: Chord, near: Chord?, far: Chord?) -> F64 {
+  if near is some(next) { return slope_between(own, next) }
+  if far is some(next) { slope_at_corner(own, next) } else { own.slope }
+}
+
+// A weighted harmonic mean, which is level at a peak and beside a level stretch.
+fn slope_between(a: Chord, b: Chord) -> F64 {
+  if a.slope * b.slope <= 0.0 { return 0.0 }
+  weight_a = a.width + 2.0 * b.width
+  weight_b = b.width + 2.0 * a.width
+  (weight_a + weight_b) / (weight_a / a.slope + weight_b / b.slope)
+}
+
+// The slope of the parabola through three points. It's kept between zero and three times the
+// chord's, since a cubic would overshoot outside that range.
+fn slope_at_corner(own: Chord, next: Chord) -> F64 {
+  slope = own.slope + (own.slope - next.slope) * own.width / (own.width + next.width)
+  slope.clamp(min(0.0, 3.0 * own.slope), max(0.0, 3.0 * own.slope))
+}
