@@ -6,7 +6,7 @@ import ./cubic { Cubic }
 pub data Point { input: F32, output: F32, is_corner: Bool = false }
 
 // Why a curve was refused. A number is the index of the point at fault.
-pub type Refusal = too_few_points | out_of_range(Size) | out_of_order(Size)
+pub type Refusal = too_few_points | out_of_range(Size) | out_of_order(Size) | beyond_tolerance
 
 pub Refusal is Shown {
   fn text(self) -> Text {
@@ -14,6 +14,7 @@ pub Refusal is Shown {
       :too_few_points => "a curve needs at least two points"
       :out_of_range(i) => "point {i} isn't between -1 and 1"
       :out_of_order(i) => "point {i} isn't to the right of the one before it"
+      :beyond_tolerance => "sixteen pieces can't follow the curve within the tolerance"
     }
   }
 }

@@ -25,3 +25,26 @@ pub fn points_of(sketch: Sketch) -> List<Point> {
     is_corner: mark.is_corner,
   })
 }
+
+pub fn straight() -> List<Point> { through([(-1.0, -1.0), (1.0, 1.0)]) }
+pub fn hard_clip() -> List<Point> { corners([(-0.5, -0.5), (0.5, 0.5)]) }
+pub fn rectifier() -> List<Point> { corners([(-1.0, 1.0), (0.0, 0.0), (1.0, 1.0)]) }
+
+// Traces a function from -1 to 1 with evenly spaced points.
+pub fn traced(count: Size, f: fn(F64) -> F64) -> List<Point> {
+  List.filled_by(count, i => {
+    x = F64(2 * i - (count - 1)) / F64(count - 1)
+    Point { input: F32(x), output: F32(f(x)) }
+  })
+}
+
+pub fn soft_clip() -> List<Point> { traced(41, x => (3.0 * x).tanh()) }
+
+// Straight strokes between the top and the bottom, each of which needs a piece of its own.
+pub fn zigzag(strokes: Size) -> List<Point> {
+  List.filled_by(strokes + 1, i => Point {
+    input: F32(2 * i - strokes) / F32(strokes),
+    output: if i % 2 == 0 { -1.0 } else { 1.0 },
+    is_corner: true,
+  })
+}

@@ -1,0 +1,68 @@
+import random
+import ./drawing { Point }
+import ./sketches {
+  Sketch, corners, hard_clip, points_of, rectifier, soft_clip, straight, traced, zigzag,
+}
+
+fn count(points: [Point], tolerance: F64 = 0.001) -> Int? {
+  (try fit_pieces(Drawing(points), tolerance)).size
+}
+
+test "simple shapes take the fewest pieces possible" {
+  expect count(straight()) == 1
+  expect count(traced(101, x => 1.5 * x - 0.5 * x * x * x)) == 1
+  expect count(rectifier()) == 2
+  expect count(hard_clip()) == 3
+}
+
+test "a looser tolerance takes fewer pieces" {
+  // With fewer points, the drawing itself would ripple by about the tightest tolerance.
+  dense = traced(401, x => (3.0 * x).tanh())
+  expect [0.3, 0.01, 0.001, 0.0001].map(tolerance => count(dense, tolerance)) == [1, 3, 5, 9]
+}
+
+test "sixteen pieces are allowed, and seventeen aren't" {
+  expect count(zigzag(15)) == 15
+  expect count(zigzag(16)) == 16
+  expect count(zigzag(17)) is none
+}
+
+test "what F32 can't do is refused" {
+  expect count(straight(), 1e-9) is none
+  expect count(corners([(0.0, 0.0), (1e-44, 1.0)])) is none
+}
+
+test "a shaky hand costs no pieces while it's within the tolerance" {
+  var rng = random.new(1)
+  shaky = traced(300, x => 0.9 * (3.0 * x).tanh() + 0.004 * (rng.float() - 0.5))
+  expect count(shaky, 0.01) == count(traced(300, x => 0.9 * (3.0 * x).tanh()), 0.01)
+  expect count(shaky, 0.001) is none
+}
+
+test "a symmetric drawing gets symmetric pieces" {
+  pieces = fit_pieces(Drawing(soft_clip()), 0.001) else panic("it fits")
+  for i, piece in pieces { expect piece.low == -pieces[pieces.size - 1 - i].high }
+}
+
+test "pieces cover every input, join up, and keep to the tolerance" (sketch: Sketch) {
+  tolerance = each(0.0001, 0.01, 0.3)
+  drawing = Drawing(points_of(sketch))
+  fitted = fit_pieces(drawing, tolerance)
+
+  // Each segment is a cubic already, and only the one across zero may take two pieces.
+  expect fitted is not none or drawing.points.size > max_pieces
+  pieces = fitted else return
+  expect pieces.size <= drawing.points.size
+  var reached = F32(-1)
+  for piece in pieces {
+    expect reached == piece.low < piece.high and piece.error <= tolerance
+    reached = piece.high
+    for step in 0..=32 {
+      x = F64(piece.low) + (F64(piece.high) - F64(piece.low)) * F64(step) / 32.0
+      expect piece.cubic.at(x)
+        .is_near(drawing.at(x), if step % 32 == 0 { 1e-9 } else { piece.error })
+    }
+  }
+
+  expect reached == 1.0
+}
