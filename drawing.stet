@@ -21,6 +21,7 @@ pub Refusal is Shown {
 
 // The points run from input -1 to input 1, and segment i joins point i to the next.
 pub type Drawing { pub readonly points: List<Point>, segments: List<Cubic> }
+  where 1 <= segments.size == points.size - 1
 
 // Joins the points by monotone cubic interpolation (PCHIP), so that the line never overshoots them.
 // It stays level before the first point and after the last.

@@ -1,4 +1,5 @@
 // Drawings that the other tests share.
+import random
 import ./drawing { Point }
 
 pub fn through(pairs: [(F32, F32)]) -> List<Point> {
@@ -48,3 +49,11 @@ pub fn zigzag(strokes: Size) -> List<Point> {
     is_corner: true,
   })
 }
+
+// Noise that goes half as far again as full scale.
+pub fn noise(size: Size, seed: Int = 1) -> List<F32> {
+  var rng = random.new(seed)
+  List.filled_by(size, _ => F32(3.0 * rng.float() - 1.5))
+}
+
+pub fn every_i16() -> List<i16> { List.filled_by(65_536, i => i16(i - 32_768)) }

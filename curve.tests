@@ -1,0 +1,64 @@
+import ./sketches { Sketch, hard_clip, points_of, soft_clip, straight, through, traced, zigzag }
+
+// The plain version of Curve.at, which reads the fit's own list of pieces.
+fn plain_at(pieces: [Piece], input: F32) -> F32 {
+  x = input.clamp(-1.0, 1.0)
+  cubic = (pieces.last_where(piece => piece.low <= x) else panic("the first starts at -1")).cubic
+  t = x - F32(cubic.origin)
+  F32(cubic.c3).mul_add(t, F32(cubic.c2)).mul_add(t, F32(cubic.c1)).mul_add(t, F32(cubic.c0))
+}
+
+// Tries a sweep, and both sides of each boundary between pieces.
+fn expect_faithful(points: [Point], tolerance: Tolerance) {
+  drawing = Drawing(points)
+  pieces = fit_pieces(drawing, tolerance) else {
+    expect Curve.fit(points, tolerance) fails :beyond_tolerance
+    return
+  }
+
+  curve = Curve.fit(points, tolerance)
+  expect curve.piece_count == pieces.size and curve.error <= tolerance
+
+  var inputs = List.filled_by(101, i => F32(i - 50) / 47.0)
+  for piece in pieces {
+    inputs.extend([piece.low.nextafter(-2.0), piece.low, piece.low.nextafter(2.0)])
+  }
+
+  for point in points { inputs.push(point.input) }
+  for x in inputs {
+    expect curve.at(x).bits() == plain_at(pieces, x).bits()
+    expect F64(curve.at(x)).is_near(drawing.at(F64(x).clamp(-1.0, 1.0)), curve.error)
+  }
+}
+
+test "each piece is found, however many there are" { expect_faithful(zigzag(each(1..=17)), 0.001) }
+
+test "any drawing's curve stays within its error" (sketch: Sketch) {
+  expect_faithful(points_of(sketch), each(0.00001, 0.001, 1.0))
+}
+
+test "a wavefolder follows the function that it was traced from" {
+  curve = Curve.fit(traced(500, x => (7.0 * x).sin()))
+  expect curve.piece_count > 8
+  for i in -1000..=1000 {
+    x = F64(i) / 1000.0
+    expect F64(curve.at(F32(x))).is_near((7.0 * x).sin(), 0.0011)
+  }
+}
+
+test "a refusal says why" {
+  expect Curve.fit([]) fails :too_few_points
+  expect Curve.fit(zigzag(17)) fails :beyond_tolerance
+  expect "{Refusal.out_of_order(2)}" == "point 2 isn't to the right of the one before it"
+}
+
+test "straight strokes are exact" {
+  x = each(F32(-7), F32(-0.7), F32(-0.3), F32(1e-20), F32(0.5), F32.infinity())
+  expect Curve.fit(straight()).at(x) == x.clamp(-1.0, 1.0)
+  expect Curve.fit(hard_clip()).at(x) == x.clamp(-0.5, 0.5)
+}
+
+test "a curve that's drawn through zero keeps silence silent" {
+  lopsided = through([(-1.0, -0.4), (-0.3, -0.3), (0.0, 0.0), (0.2, 0.5), (1.0, 0.9)])
+  expect Curve.fit(each(lopsided, soft_clip()), each(0.001, 0.05, 1.0)).at(0.0) == 0.0
+}

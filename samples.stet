@@ -1,0 +1,34 @@
+// The formats that audio may come in. All the arithmetic is done in F32, where full scale is 1.
+
+// This is -600 dB, which leaves room for the gains above the subnormal numbers.
+const faintest: F32 = 1e-30
+
+pub trait Sample {
+  // Always returns a finite number.
+  to_signal(self) -> F32
+  from_signal(signal: F32) -> Self
+}
+
+pub F32 is Sample {
+  // One NaN or infinity would spoil every filter downstream, so they count as silence. So does the
+  // far end of a decaying tail, since subnormal numbers would take forty times as long.
+  inline fn to_signal(self) -> F32 {
+    if (@abs() >= faintest) & (@abs() <= F32.max_value()) { self } else { 0.0 }
+  }
+
+  inline fn from_signal(signal: F32) -> F32 { signal }
+}
+
+pub i16 is Sample {
+  inline fn to_signal(self) -> F32 { F32(self) / 32_768.0 }
+
+  // Rounds to the nearest step. A signal beyond full scale stops at the limit on its own side.
+  inline fn from_signal(signal: F32) -> i16 {
+    claim if signal >= 1.0 { result == 32_767 }
+    claim if signal <= -1.0 { result == -32_768 }
+    claim if signal >= 0.0 { result >= 0 } else { result <= 0 }
+    tested claim if -1.0 <= signal <= 1.0 { (F64(result) - F64(signal) * 32_768.0).abs() <= 1.0 }
+
+    i16((signal * 32_768.0).round_half_even().to_int_clamped(-32_768, 32_767))
+  }
+}
