@@ -2,7 +2,7 @@
 
 pub module
 
-part curve, tone
+part curve, tone, shaper
 
 import ./drawing { Drawing }
 import ./fit { Piece, fit_pieces, max_pieces }

@@ -1,0 +1,96 @@
+// An effect that fades from one tone to the next as audio plays.
+part of waveshaper
+
+// A number of samples. A vector lane counts them in 32 bits, and this is six hours at 48 kHz.
+pub type FadeLength = Int where 0 <= it <= 1 << 30
+
+// Its only clock is the count of samples, so the sizes of the blocks can't affect it.
+pub type Shaper {
+  tone: Tone,
+  fade: Fade?,
+  // This begins when the fade ends, so no more than two tones ever sound at once.
+  waiting: Change?,
+}
+
+data Change { target: Tone, length: FadeLength } where length > 0
+
+// The target's share of the output rises in a straight line, from first_share to 1.
+data Fade { target: Tone, first_share: F32, length: FadeLength, done: FadeLength }
+  where done < length
+
+pub fn Shaper.new(tone: Tone) -> Shaper { Shaper { tone, fade: none, waiting: none } }
+
+// Fades to another tone over a number of samples, by default 20 ms at 48 kHz. Zero switches at
+// once.
+//
+// If a fade is under way, it's hurried to end within that many samples, and the new one follows it.
+// Only the latest change waits, so it's fine to call this for each movement of a knob.
+pub fn Shaper.change_to(edit self, target: Tone, over: FadeLength = 960) {
+  claim never panics
+  claim never allocates
+
+  if over == 0 {
+    self = Shaper(target)
+  } else if edit @fade is some(fade) and fade.share_after(0) > 0.0 {
+    if fade.remaining() > over {
+      fade = Fade { target: fade.target, first_share: fade.share_after(0), length: over, done: 0 }
+    }
+
+    @waiting = Change { target, length: over }
+  } else {
+    @begin(Change { target, length: over })
+  }
+}
+
+// Whether some of the samples to come will still be part of a fade.
+pub fn Shaper.is_changing(self) -> Bool { @fade is not none }
+
+// Distorts the next block of F32 or i16 samples in place.
+pub fn Shaper.process<S: Sample + Plain>(edit self, edit block: [S]) {
+  var at: Size = 0
+  while at < block.size {
+    edit fade = @fade else break
+    count = min(fade.remaining(), block.size - at)
+    if @tone.mix != 0.0 or fade.target.mix != 0.0 {
+      crossfade(@tone, fade, edit block[at..at + count])
+    }
+
+    at += count
+    if count < fade.remaining() { fade.done += count } else { @finish_fade(fade.target) }
+  }
+
+  @tone.process(edit block[at..])
+}
+
+fn Shaper.begin(edit self, change: Change) {
+  @fade = Fade { target: change.target, first_share: 0.0, length: change.length, done: 0 }
+}
+
+fn Shaper.finish_fade(edit self, target: Tone) {
+  @tone = target
+  @fade = none
+  if @waiting.take() is some(change) { @begin(change) }
+}
+
+fn Fade.remaining(self) -> FadeLength { @length - @done }
+
+// Returns the target's share so many samples from now. It's worked out from the position, since a
+// running sum would round differently in blocks of different sizes.
+inline fn Fade.share_after(self, samples: i32) -> F32 {
+  F32(i32(@done) + samples).mul_add((1.0 - @first_share) / F32(@length), @first_share)
+}
+
+simd fn crossfade<S: Sample + Plain>(from: Tone, fade: Fade, edit block: [S]) {
+  require block.size <= fade.remaining()
+
+  map_rows(edit block, (at, dry) => {
+    before = from.apply(dry)
+    after = fade.target.apply(dry)
+    var blend = [F32(0); lanes]
+    for k in 0..lanes {
+      blend[k] = (after[k] - before[k]).mul_add(fade.share_after(i32(at) + i32(k)), before[k])
+    }
+
+    blend
+  })
+}

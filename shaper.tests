@@ -1,0 +1,164 @@
+import ./sketches { every_i16, hard_clip, noise, rectifier, soft_clip, straight, through, zigzag }
+
+// A tone whose output is the same for every input, so that a fade's shape can be read off.
+fn constant(level: F32) -> Tone {
+  Tone { curve: Curve.fit(through([(-1.0, level), (1.0, level)])) }
+}
+
+fn next_samples(edit shaper: Shaper, count: Size) -> List<F32> {
+  var block = List.filled(count, F32(0))
+  shaper.process(edit block)
+  block
+}
+
+test "a fade is a straight line of the length that was asked for" {
+  var shaper = Shaper(constant(0.0))
+  shaper.change_to(constant(1.0), over: 4)
+  expect next_samples(edit shaper, 3) == [0.0, 0.25, 0.5] and shaper.is_changing()
+  expect next_samples(edit shaper, 1) == [0.75] and not shaper.is_changing()
+  expect next_samples(edit shaper, 2) == [1.0, 1.0]
+}
+
+test "a change hurries the fade that's under way, and only the latest follows it" {
+  var shaper = Shaper(constant(0.0))
+  shaper.change_to(constant(1.0), over: 8)
+  expect next_samples(edit shaper, 4) == [0.0, 0.125, 0.25, 0.375]
+  shaper.change_to(constant(0.5), over: 100)
+  shaper.change_to(constant(-1.0), over: 2)
+  expect next_samples(edit shaper, 6) == [0.5, 0.75, 1.0, 0.0, -1.0, -1.0]
+}
+
+test "a change replaces one that hasn't been heard yet" {
+  var shaper = Shaper(constant(0.0))
+  shaper.change_to(constant(-1.0))
+  shaper.change_to(constant(1.0), over: 2)
+  expect next_samples(edit shaper, 3) == [0.0, 0.5, 1.0]
+}
+
+test "a change over zero samples drops every other" {
+  var shaper = Shaper(constant(0.0))
+  for level in [F32(1), F32(-1)] {
+    shaper.change_to(constant(level))
+    _ = next_samples(edit shaper, 10)
+  }
+
+  shaper.change_to(constant(0.5), over: 0)
+  expect not shaper.is_changing() and next_samples(edit shaper, 2) == [0.5, 0.5]
+}
+
+test "the longest fade ends on its target" {
+  fade = Fade { target: constant(1.0), first_share: 0.0, length: 1 << 30, done: (1 << 30) - 19 }
+  var shaper = Shaper { tone: constant(0.0), fade, waiting: none }
+  expect next_samples(edit shaper, 40).all(sample => 0.999999 < sample <= 1.0)
+  expect not shaper.is_changing()
+}
+
+test "audio is untouched after a fade to a mix of zero, even as the curve changes" {
+  var shaper = Shaper(Tone { curve: Curve.fit(hard_clip()) })
+  shaper.change_to(Tone { curve: Curve.fit(hard_clip()), mix: 0.0 }, over: 10)
+  _ = next_samples(edit shaper, 10)
+  shaper.change_to(Tone { curve: Curve.fit(rectifier()), mix: 0.0 }, over: 100_000)
+
+  audio: List<F32> = [-0.0, 1e-40, F32.nan(), F32.infinity(), 7.0]
+  var floats = copy audio, integers = every_i16()
+  shaper.process(edit floats)
+  shaper.process(edit integers)
+  expect floats.map(x => x.bits()) == audio.map(x => x.bits()) and integers == every_i16()
+}
+
+test "the loudest samples stay finite, and keep their sign, through a fade" {
+  var shaper = Shaper(Tone { curve: Curve.fit(straight()), mix: 0.0 })
+  shaper.change_to(Tone { curve: Curve.fit(straight()), drive: 1e6, makeup: 1e6 }, over: 37)
+  var other = copy shaper
+
+  var floats = List.filled_by(50, i => if i % 2 == 0 { F32.max_value() } else { F32.min_value() })
+  shaper.process(edit floats)
+  for i, sample in floats { expect sample.is_finite() and (sample > 0.0) == (i % 2 == 0) }
+
+  rails = List.filled_by(50, i => if i % 2 == 0 { i16(32_767) } else { i16(-32_768) })
+  var integers = copy rails
+  other.process(edit integers)
+  expect integers == rails
+}
+
+// Each cue asks for a tone, and then plays some samples.
+type ToneIndex = Int where 0 <= it < tones.size
+data Cue { tone: ToneIndex, over: u8, samples: u8 }
+type Cues = List<Cue> where it.size <= 8
+
+const tones: List<Tone> = some_tones()
+
+fn some_tones() -> List<Tone> {
+  [
+    Tone { curve: fitted(soft_clip()), drive: 1.3, makeup: 0.7 },
+    Tone { curve: fitted(zigzag(16)), drive: 0.6, mix: 0.8 },
+    Tone { curve: fitted(rectifier()), mix: 0.3 },
+    Tone { curve: fitted(hard_clip()), mix: 0.0 },
+  ]
+}
+
+fn fitted(points: [Point]) -> Curve {
+  Curve.fit(points) catch _ { panic("it fits") }
+}
+
+// Plays the cues, and cuts each one's samples into blocks of the given sizes, and then the rest.
+fn perform<S: Sample + Plain>(cues: [Cue], audio: [S], block_sizes: [u8]) -> List<S> {
+  var shaper = Shaper(tones[0]), out = copy audio, at = 0
+  for cue in cues {
+    shaper.change_to(tones[cue.tone], over: cue.over)
+    end = at + cue.samples
+    for size in block_sizes {
+      cut = min(at + size, end)
+      shaper.process(edit out[at..cut])
+      at = cut
+    }
+
+    shaper.process(edit out[at..end])
+    at = end
+  }
+
+  shaper.process(edit out[at..])
+  out
+}
+
+// Long enough for the cues, and for two more fades after them.
+fn length_of(cues: [Cue]) -> Size { cues.sum(cue => Int(cue.samples)) + 520 }
+
+test "block sizes never change a sample" (cues: Cues, block_sizes: List<u8>) {
+  audio = noise(length_of(cues))
+  whole = perform(cues, audio, []).map(x => x.bits())
+  expect perform(cues, audio, block_sizes).map(x => x.bits()) == whole
+  expect perform(cues, audio, [u8(1); 255]).map(x => x.bits()) == whole
+
+  integers = audio.map(x => i16.from_signal(x))
+  expect perform(cues, integers, block_sizes) == perform(cues, integers, [])
+}
+
+test "no run of changes makes a jump, and the last one wins" (cues: Cues) {
+  smooth = cues.map(cue => Cue { ..cue, over: max(cue.over, 32) })
+  out = perform(smooth, List.filled(length_of(cues), F32(-0.4)), [])
+
+  // The tones all give between -1 and 1 here, and no fade is shorter than 32 samples.
+  for i in 1..out.size { expect out[i].is_near(out[i - 1], 2.0 / 32.0) }
+
+  var ends = [F32(-0.4), F32(-0.4)]
+  tones[0].process(edit ends[..1])
+  tones[cues.last()?.tone else 0].process(edit ends[1..])
+  expect [out[0], out[out.size - 1]] == ends
+}
+
+test "a fade blends what the two tones would each give" (from: ToneIndex, to: ToneIndex, over: u8) {
+  var before = noise(300), after = noise(300), faded = noise(300)
+  tones[from].process(edit before)
+  tones[to].process(edit after)
+
+  var shaper = Shaper(tones[from])
+  shaper.change_to(tones[to], over)
+  shaper.process(edit faded)
+  for i in 0..over {
+    share = F32(i) / F32(over)
+    expect faded[i].is_near((1.0 - share) * before[i] + share * after[i], 1e-6)
+  }
+
+  expect faded[over..] == after[over..]
+}
