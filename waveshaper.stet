@@ -2,8 +2,9 @@
 
 pub module
 
-part curve, tone, shaper
+part curve, tone, shaper, overtones
 
+import math { tau }
 import ./drawing { Drawing }
 import ./fit { Piece, fit_pieces, max_pieces }
 import ./samples { Sample }

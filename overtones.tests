@@ -1,0 +1,63 @@
+import math { pi }
+import ./sketches { rectifier, soft_clip, straight, through, traced }
+
+test "a straight line adds nothing" {
+  spectrum = Tone { curve: Curve.fit(straight()) }.spectrum()
+  expect spectrum.fundamental.is_near(0.5, 1e-7) and spectrum.offset.is_near(0.0, 1e-7)
+  expect spectrum.overtones.size == 15 and spectrum.overtones.all(amplitude => amplitude < 1e-7)
+  expect spectrum.distortion() is some(distortion) and distortion < 1e-6
+}
+
+// Chebyshev's third polynomial turns a full-scale note into its third harmonic alone.
+test "the mix is measured too" {
+  tone = Tone { curve: Curve.fit(traced(401, x => 4.0 * x * x * x - 3.0 * x)), mix: 0.2 }
+  spectrum = tone.spectrum(level: 1.0, count: 4)
+  expect spectrum.fundamental.is_near(0.8, 1e-4)
+  for i, expected in [0.0, 0.2, 0.0, 0.0] { expect spectrum.overtones[i].is_near(expected, 1e-4) }
+  expect spectrum.distortion() is some(distortion) and distortion.is_near(0.25, 1e-4)
+}
+
+test "a square wave has the textbook's odd overtones, up to the highest that can be asked for" {
+  spectrum = Tone { curve: Curve.fit(straight()), drive: 1e6 }.spectrum(count: 1024)
+  expect spectrum.fundamental.is_near(4.0 / pi, 1e-6)
+  expect spectrum.distortion() is some(distortion) and distortion.is_near(0.4834, 1e-3)
+  for i, amplitude in spectrum.overtones {
+    expected = if i % 2 == 1 { 4.0 / pi / F64(i + 2) } else { 0.0 }
+    expect amplitude.is_near(expected, 0.01 * expected + 1e-9)
+  }
+}
+
+test "a rectifier has the textbook's even overtones and offset" {
+  spectrum = Tone { curve: Curve.fit(rectifier()) }.spectrum(level: 1.0)
+  expect spectrum.offset.is_near(2.0 / pi, 1e-6) and spectrum.fundamental < 1e-9
+  for i, amplitude in spectrum.overtones {
+    expected = if i % 2 == 0 { 4.0 / pi / F64((i + 2).pow(2) - 1) } else { 0.0 }
+    expect amplitude.is_near(expected, 1e-6)
+  }
+}
+
+test "fitting adds no even overtones to a symmetric drawing, however loose it is" {
+  spectrum = Tone { curve: Curve.fit(soft_clip(), each(0.001, 0.05)) }.spectrum(level: 1.0)
+  for i in 0..15 by 2 { expect spectrum.overtones[i] < 1e-7 }
+  expect spectrum.overtones[1] > 0.1
+}
+
+test "a level curve leaves only its offset" {
+  spectrum = Tone { curve: Curve.fit(through([(-1.0, -0.25), (1.0, -0.25)])) }.spectrum(count: 0)
+  expect spectrum == Spectrum { fundamental: 0.0, overtones: [], all_overtones: 0.0, offset: -0.25 }
+  expect spectrum.distortion() is none
+}
+
+// This is Parseval's theorem, on a note of another phase and length than the package's own.
+test "the parts add up to the power of the output" {
+  lopsided = through([(-1.0, -0.4), (-0.3, -0.3), (0.0, 0.0), (0.2, 0.5), (1.0, 0.9)])
+  tone = Tone { curve: Curve.fit(lopsided), drive: 1.5, makeup: 0.8, mix: 0.9 }
+  var note = List.filled_by(5000, i => F32(0.6 * (1.0 + 2.0 * pi * F64(i) / 5000.0).sin()))
+  tone.process(edit note)
+
+  spectrum = tone.spectrum(level: 0.6, count: 100)
+  power =
+    spectrum.offset.powi(2) + (spectrum.fundamental.powi(2) + spectrum.all_overtones.powi(2)) / 2.0
+  expect power.is_near(note.sum(x => F64(x).powi(2)) / 5000.0, 1e-6)
+  expect spectrum.overtones.sum(x => x * x).sqrt().is_near(spectrum.all_overtones, 1e-6)
+}
