@@ -2,7 +2,7 @@
 
 pub module
 
-part curve, tone, shaper, overtones
+part curve, tone, shaper, overtones, loudness
 
 import math { tau }
 import ./drawing { Drawing }
