@@ -28,6 +28,8 @@ type Half = [F32; 8]
 
 // Fits a curve through points that run from left to right. The default tolerance is -60 dB.
 pub fn Curve.fit(points: [Point], tolerance: Tolerance = 0.001) -> Curve fails Refusal {
+  claim if succeeds { result.piece_count <= 16 }
+
   pieces = fit_pieces(Drawing(points), tolerance) else fail :beyond_tolerance
 
   var starts = [F32.infinity(); max_pieces], error = 0.0

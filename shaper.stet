@@ -18,7 +18,11 @@ data Change { target: Tone, length: FadeLength } where length > 0
 data Fade { target: Tone, first_share: F32, length: FadeLength, done: FadeLength }
   where done < length
 
-pub fn Shaper.new(tone: Tone) -> Shaper { Shaper { tone, fade: none, waiting: none } }
+pub fn Shaper.new(tone: Tone) -> Shaper {
+  claim result.is_dry() == (tone.mix == 0.0)
+
+  Shaper { tone, fade: none, waiting: none }
+}
 
 // Fades to another tone over a number of samples, by default 20 ms at 48 kHz. Zero switches at
 // once.
@@ -28,6 +32,9 @@ pub fn Shaper.new(tone: Tone) -> Shaper { Shaper { tone, fade: none, waiting: no
 pub fn Shaper.change_to(edit self, target: Tone, over: FadeLength = 960) {
   claim never panics
   claim never allocates
+  claim never frees
+  claim terminates
+  claim if target.mix == 0.0 and (over == 0 or (old self).is_dry()) { @is_dry() }
 
   if over == 0 {
     self = Shaper(target)
@@ -47,8 +54,16 @@ pub fn Shaper.is_changing(self) -> Bool { @fade is not none }
 
 // Distorts the next block of F32 or i16 samples in place.
 pub fn Shaper.process<S: Sample + Plain>(edit self, edit block: [S]) {
+  claim never panics
+  claim never allocates
+  claim never frees
+  claim terminates
+  claim if (old self).is_dry() { identical(block, old block) and @is_dry() }
+
   var at: Size = 0
   while at < block.size {
+    invariant if (old self).is_dry() { identical(block, old block) and @is_dry() }
+
     edit fade = @fade else break
     count = min(fade.remaining(), block.size - at)
     if @tone.mix != 0.0 or fade.target.mix != 0.0 {
@@ -93,4 +108,11 @@ simd fn crossfade<S: Sample + Plain>(from: Tone, fade: Fade, edit block: [S]) {
 
     blend
   })
+}
+
+// Whether every tone that is sounding, or is due to, is mixed to zero.
+pub spec fn Shaper.is_dry(self) -> Bool {
+  @tone.mix == 0.0
+    and (if @fade is some(fade) { fade.target.mix == 0.0 } else { true })
+    and (if @waiting is some(change) { change.target.mix == 0.0 } else { true })
 }

@@ -12,6 +12,12 @@ pub data Tone { curve: Curve, drive: Gain = 1.0, makeup: Gain = 1.0, mix: Mix = 
 
 // Distorts a block of F32 or i16 samples in place. To change tones as audio plays, use a Shaper.
 pub fn Tone.process<S: Sample + Plain>(self, edit block: [S]) {
+  claim never panics
+  claim never allocates
+  claim never frees
+  claim terminates
+  claim if @mix == 0.0 { identical(block, old block) }
+
   if @mix != 0.0 { apply_tone(self, edit block) }
 }
 
