@@ -26,8 +26,9 @@ pub type Curve {
 type Column { low: Half, high: Half }
 type Half = [F32; 8]
 
-// Fits a curve through points that run from left to right. The default tolerance is -60 dB.
-pub fn Curve.fit(points: [Point], tolerance: Tolerance = 0.001) -> Curve fails Refusal {
+// Fits a curve through points that run from left to right. The default tolerance is one pixel on a
+// canvas of 400, since a tighter one spends its pieces on the jitter of the hand.
+pub fn Curve.fit(points: [Point], tolerance: Tolerance = 0.005) -> Curve fails Refusal {
   claim if succeeds { result.piece_count <= 16 }
 
   pieces = fit_pieces(Drawing(points), tolerance) else fail :beyond_tolerance
@@ -78,7 +79,7 @@ inline fn Curve.bend(self, inputs: Row) -> Row {
   var x = [F32(0); lanes]
   for k in 0..lanes { x[k] = inputs[k].clamp(-1.0, 1.0) }
 
-  // Most curves fit in the low halves, and skipping the high ones is half as fast again.
+  // Most curves fit in the low halves, and skipping the high ones saves a third of the time.
   if @piece_count <= 8 { @evaluate(x, has_high: false) } else { @evaluate(x, has_high: true) }
 }
 

@@ -38,7 +38,7 @@ test "any drawing's curve stays within its error" (sketch: Sketch) {
 }
 
 test "a wavefolder follows the function that it was traced from" {
-  curve = Curve.fit(traced(500, x => (7.0 * x).sin()))
+  curve = Curve.fit(traced(500, x => (7.0 * x).sin()), 0.001)
   expect curve.piece_count > 8
   for i in -1000..=1000 {
     x = F64(i) / 1000.0
@@ -61,4 +61,9 @@ test "straight strokes are exact" {
 test "a curve that's drawn through zero keeps silence silent" {
   lopsided = through([(-1.0, -0.4), (-0.3, -0.3), (0.0, 0.0), (0.2, 0.5), (1.0, 0.9)])
   expect Curve.fit(each(lopsided, soft_clip()), each(0.001, 0.05, 1.0)).at(0.0) == 0.0
+}
+
+test "the default tolerance accepts a stroke that was snapped to pixels" {
+  stroke = traced(each(20, 30, 50, 257), x => ((5.0 * x).sin() * 128.0).round() / 128.0)
+  expect Curve.fit(stroke).error <= 0.005
 }

@@ -48,7 +48,7 @@ test "with the gain, the sound is as loud as before, and no mix is louder" (
   sketch: Sketch,
   drive: u8,
 ) {
-  curve = Curve.fit(points_of(sketch)) catch :beyond_tolerance { return }
+  curve = Curve.fit(points_of(sketch), 0.001) catch :beyond_tolerance { return }
   tone = Tone { curve, drive: 0.7 + F32(drive) / 16.0 }
   audio = noise(40)
   makeup = tone.suggest_makeup_for(audio) catch :output_too_quiet {

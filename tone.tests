@@ -26,7 +26,7 @@ test "drive comes before the curve, and makeup before the mix" {
 test "audio follows the drawing" (sketch: Sketch, drive: u8, makeup: u8, mix: u8, size: u8) {
   points = points_of(sketch)
   tone = Tone {
-    curve: Curve.fit(points) catch :beyond_tolerance { return },
+    curve: Curve.fit(points, 0.001) catch :beyond_tolerance { return },
     drive: F32(drive) / 16.0,
     makeup: F32(makeup) / 64.0,
     mix: F32(mix) / 255.0,
