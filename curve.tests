@@ -67,3 +67,20 @@ test "the default tolerance accepts a stroke that was snapped to pixels" {
   stroke = traced(each(20, 30, 50, 257), x => ((5.0 * x).sin() * 128.0).round() / 128.0)
   expect Curve.fit(stroke).error <= 0.005
 }
+
+// Its input is one of the first few floats above a power of two, however small.
+data Speck { exponent: u8, steps: u8, is_negative: Bool, output: i8, is_corner: Bool }
+type Specks = List<Speck> where it.size <= 8
+
+test "points as close as floats can be are fitted faithfully, or refused" (specks: Specks) {
+  var points = straight()
+  for speck in specks {
+    size = F32.from_bits((u32(126 - speck.exponent % 127) << 23) + u32(speck.steps))
+    input = if speck.is_negative { -size } else { size }
+    points.push(Point { input, output: F32(speck.output) / 128.0, is_corner: speck.is_corner })
+  }
+
+  points.sort_by(point => point.input)
+  points.dedup_by(point => point.input)
+  expect_faithful(points, each(0.0001, 1.0))
+}
