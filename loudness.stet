@@ -2,13 +2,14 @@
 part of waveshaper
 
 // Why no gain can even out the loudness.
-pub type Unmatchable = silent_input | output_too_quiet
+pub type Unmatchable = silent_input | output_too_quiet | offset_too_large
 
 pub Unmatchable is Shown {
   fn text(self) -> Text {
     match self {
       :silent_input => "the audio is silent, so it has no loudness to match"
       :output_too_quiet => "the curve leaves too little of the sound for any gain to restore"
+      :offset_too_large => "the gain would push the curve's constant offset beyond full scale"
     }
   }
 }
@@ -34,7 +35,11 @@ pub fn Tone.suggest_makeup_for<S: Sample + Plain>(self, audio: [S]) -> Gain fail
   // Where a drawing is level, as in a gate, its fit may still ripple. A gain that raised the ripple
   // to full loudness would be huge. Audio that's faint only because it came in faint is fine.
   if after <= @curve.error and after < before * F64(@drive) / 10.0 { fail :output_too_quiet }
-  Gain.of(F32(before / after)) else fail :output_too_quiet
+  gain = Gain.of(F32(before / after)) else fail :output_too_quiet
+
+  // The gain raises the offset too, and one beyond full scale would pin the output at its limit.
+  if mean(signal).abs() * F64(gain) > 1.0 { fail :offset_too_large }
+  gain
 }
 
 // The RMS level, without any constant offset, since that can't be heard.

@@ -1,5 +1,7 @@
 import math { pi }
-import ./sketches { Sketch, hard_clip, noise, points_of, rectifier, soft_clip, straight, through }
+import ./sketches {
+  Mark, Sketch, hard_clip, noise, points_of, rectifier, soft_clip, straight, through,
+}
 
 // The mean square difference between all pairs of samples is twice the variance.
 fn plain_rms(audio: [F32]) -> F64 {
@@ -51,11 +53,18 @@ test "with the gain, the sound is as loud as before, and no mix is louder" (
   curve = Curve.fit(points_of(sketch), 0.001) catch :beyond_tolerance { return }
   tone = Tone { curve, drive: 0.7 + F32(drive) / 16.0 }
   audio = noise(40)
-  makeup = tone.suggest_makeup_for(audio) catch :output_too_quiet {
-    // That's only right if the drawing itself leaves next to nothing.
+  makeup = tone.suggest_makeup_for(audio) catch reason {
+    // That's only right if the drawing itself leaves next to nothing, or mostly an offset.
     drawing = Drawing(points_of(sketch))
     drawn = audio.map(x => F32(drawing.at((x * tone.drive).clamp(-1.0, 1.0))))
-    expect plain_rms(drawn) <= 2.0 * curve.error + 1e-6
+    offset = F64(drawn.sum()).abs() / 40.0
+    expect match reason {
+      :silent_input => false
+      :output_too_quiet => plain_rms(drawn) <= 2.0 * curve.error + 1e-6
+      :offset_too_large =>
+        (offset + curve.error) * plain_rms(audio) > plain_rms(drawn) - curve.error
+    }
+
     return
   }
 
@@ -66,4 +75,10 @@ test "with the gain, the sound is as loud as before, and no mix is louder" (
     expect ratio <= 1.001
     if mix == 1.0 { expect ratio >= 0.999 }
   }
+}
+
+test "a gain that would drown the sound in its offset is refused" {
+  nearly_level = points_of([Mark { input: 25_000, output: -20_001, is_corner: false }])
+  tone = Tone { curve: Curve.fit(nearly_level), drive: 3.9 }
+  expect tone.suggest_makeup_for(noise(40)) fails :offset_too_large
 }
