@@ -153,5 +153,8 @@ fn rounding_bound(cubic: Cubic, reach: F64) -> F64 {
   (c0, c1, c2, c3) = (cubic.c0.abs(), cubic.c1.abs(), cubic.c2.abs(), cubic.c3.abs())
   if c0 + c1 + c2 + c3 > F64(F32.max_value()) / 2.0 { return F64.infinity() }
   terms = Cubic { origin: 0.0, c0, c1, c2, c3 }.at(reach)
-  4.0 * F64(F32.epsilon()) * terms + F64(F32.smallest_normal())
+  4.0 * F64(F32.epsilon()) * terms + least_error
 }
+
+// This covers the drawing's own rounding in F64, and underflow in F32.
+const least_error = 1e-13

@@ -66,3 +66,21 @@ test "pieces cover every input, join up, and keep to the tolerance" (sketch: Ske
 
   expect reached == 1.0
 }
+
+test "the error allows for rounding in the drawing, where a piece is almost zero" {
+  drawing = Drawing([
+    Point { input: -30_001.0 / 32_768.0, output: -20_248.0 / 32_768.0 },
+    Point { input: -30_000.0 / 32_768.0, output: -20_000.0 / 32_768.0 },
+    Point { input: 2.0 / 32_768.0, output: 0.0, is_corner: true },
+    Point { input: 3.0 / 32_768.0, output: -18.0 / 32_768.0 },
+    Point { input: 25_000.0 / 32_768.0, output: 30_000.0 / 32_768.0 },
+  ])
+
+  pieces = fit_pieces(drawing, 0.0001) else panic("it fits")
+  for piece in pieces {
+    for step in 0..=32 {
+      x = F64(piece.low) + (F64(piece.high) - F64(piece.low)) * F64(step) / 32.0
+      expect piece.cubic.at(x).is_near(drawing.at(x), piece.error)
+    }
+  }
+}
