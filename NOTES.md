@@ -14,3 +14,15 @@
 5. Changing the curve doesn't click.
 6. With the suggested gain, the distorted sound is as loud as the original.
 7. Processing audio never crashes, hangs or allocates memory.
+
+## Other rules
+- A curve that's drawn through (0, 0) turns silence into exact silence, and a symmetric drawing gets no even overtones from its fit.
+- Two points can't share an input. Draw a step as a steep line.
+- A tolerance that F32 can't meet, at around a millionth, is refused like any other.
+- The driven signal is held between -1 and 1. F32 output isn't limited to full scale, since hosts have headroom.
+- Unless the mix is zero, a float that's NaN, infinite or below -600 dB counts as silence.
+- 16-bit output is rounded to the nearest step, halves to even, with no dither.
+- A change of mix fades like any other, so the output is exact once a fade to zero has ended.
+- A change during a fade hurries that fade to end within the new change's length, and then follows it. Only the latest change waits. A change over 0 samples takes effect at once, and may click.
+- The suggested gain ignores the tone's mix. A partial mix may be quieter than the original, but never louder.
+- No gain is suggested for silent audio, if it would be over a million, if it would push the output's constant offset beyond full scale, or if the curve turns the sound down tenfold to no more than the fit's error.
