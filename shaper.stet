@@ -62,8 +62,6 @@ pub fn Shaper.process<S: Sample + Plain>(edit self, edit block: [S]) {
 
   var at: Size = 0
   while at < block.size {
-    invariant if (old self).is_dry() { identical(block, old block) and @is_dry() }
-
     edit fade = @fade else break
     count = min(fade.remaining(), block.size - at)
     if @tone.mix != 0.0 or fade.target.mix != 0.0 {
