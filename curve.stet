@@ -10,11 +10,13 @@ pub type Curve {
   pub readonly piece_count: Size,
   // The fit is never farther than this from the drawing.
   pub readonly error: F64,
-  // Where each piece starts, or infinity for one that isn't used.
-  starts: [F32; max_pieces],
-  // The starts that the last two steps of a binary search choose among.
-  pair_starts: Half,
-  odd_starts: Half,
+  // The pieces' starts, by the level of a binary search that meets them, or infinity where there's
+  // no piece. Each level sets the next higher bit of a slot, which saves shifting the others, so a
+  // piece's slot is its index with the bits reversed.
+  first_split: F32,
+  second_splits: [F32; 2],
+  third_splits: [F32; 8],
+  fourth_splits: [F32; 8],
   origin: Column,
   c0: Column,
   c1: Column,
@@ -22,9 +24,15 @@ pub type Curve {
   c3: Column,
 }
 
-// One number for each piece. AVX2 looks up eight floats in one instruction, so it's kept in halves.
-type Column { low: Half, high: Half }
-type Half = [F32; 8]
+// One number for each slot.
+type Column = [F32; max_pieces]
+
+// How many levels a search has.
+type Depth = Int where 2 <= it <= 4
+
+fn depth_for(piece_count: Size) -> Depth {
+  if piece_count <= 4 { 2 } else if piece_count <= 8 { 3 } else { 4 }
+}
 
 // Fits a curve through points that run from left to right. The default tolerance is one pixel on a
 // canvas of 400, since a tighter one spends its pieces on the jitter of the hand.
@@ -33,91 +41,136 @@ pub fn Curve.fit(points: [Point], tolerance: Tolerance = 0.005) -> Curve fails R
 
   pieces = fit_pieces(Drawing(points), tolerance) else fail :beyond_tolerance
 
-  var starts = [F32.infinity(); max_pieces], error = 0.0
+  depth = depth_for(pieces.size)
+  var error = 0.0, columns = [[F32(0); max_pieces]; 5]
+  var splits = [[F32.infinity(); 8]; 4]
   for i, piece in pieces {
-    starts[i] = piece.low
     error = max(error, piece.error)
-  }
+    slot = Int(u8(i).reverse_bits() >> (8 - depth))
+    cubic = piece.cubic
+    for column, number in [cubic.origin, cubic.c0, cubic.c1, cubic.c2, cubic.c3] {
+      columns[column][slot] = F32(number)
+    }
 
-  var pair_starts = [F32(0); 8], odd_starts = [F32(0); 8]
-  for i in 0..4 { pair_starts[i] = starts[4 * i + 2] }
-  for i in 0..8 { odd_starts[i] = starts[2 * i + 1] }
+    // The level that sets a slot's highest bit is the one that compares with its start.
+    if slot > 0 {
+      level = slot.bit_width() - 1
+      splits[level][slot - (1 << level)] = piece.low
+    }
+  }
 
   Curve {
     piece_count: pieces.size,
     error,
-    starts,
-    pair_starts,
-    odd_starts,
-    origin: column_of(pieces, piece => piece.cubic.origin),
-    c0: column_of(pieces, piece => piece.cubic.c0),
-    c1: column_of(pieces, piece => piece.cubic.c1),
-    c2: column_of(pieces, piece => piece.cubic.c2),
-    c3: column_of(pieces, piece => piece.cubic.c3),
+    first_split: splits[0][0],
+    second_splits: [splits[1][0], splits[1][1]],
+    third_splits: splits[2],
+    fourth_splits: splits[3],
+    origin: columns[0],
+    c0: columns[1],
+    c1: columns[2],
+    c2: columns[3],
+    c3: columns[4],
   }
-}
-
-fn column_of(pieces: [Piece], number: fn(Piece) -> F64) -> Column {
-  require pieces.size <= max_pieces
-
-  var low = [F32(0); 8], high = [F32(0); 8]
-  for i, piece in pieces {
-    if i < 8 { low[i] = F32(number(piece)) } else { high[i - 8] = F32(number(piece)) }
-  }
-
-  Column { low, high }
 }
 
 // Returns the fitted curve's output for one input, as for plotting it. It's level beyond -1 and 1.
-pub fn Curve.at(self, input: F32) -> F32 { @bend([input; lanes])[0] }
+pub fn Curve.at(self, input: F32) -> F32 {
+  @evaluate(@locate([input; lanes], depth: 4), depth: 4)[0]
+}
 
 // A row is one AVX-512 vector, or two AVX2 vectors whose work overlaps.
 const lanes = 16
 type Row = [F32; lanes]
+type Slots = [u32; lanes]
 
-inline fn Curve.bend(self, inputs: Row) -> Row {
-  var x = [F32(0); lanes]
+// Inputs from -1 to 1, and the slots of their pieces.
+data Located { x: Row, slots: Slots }
+
+// Picks each lane's piece by a binary search. One that's deeper than the curve needs finds the same
+// pieces.
+inline fn Curve.locate(self, inputs: Row, depth: Depth) -> Located {
+  var x = [F32(0); lanes], split = [F32(0); lanes], slots = [u32(0); lanes]
   for k in 0..lanes { x[k] = inputs[k].clamp(-1.0, 1.0) }
 
-  // Most curves fit in the low halves, and skipping the high ones saves a third of the time.
-  if @piece_count <= 8 { @evaluate(x, has_high: false) } else { @evaluate(x, has_high: true) }
+  (lower, upper) = (@second_splits[0], @second_splits[1])
+  for k in 0..lanes {
+    is_upper = x[k] >= @first_split
+    slots[k] = u32(is_upper)
+    split[k] = if is_upper { upper } else { lower }
+  }
+
+  slots = descend(slots, x, split, 2)
+  if depth >= 3 {
+    slots = descend(slots, x, pick_of_eight(@third_splits, slots), 4)
+  }
+
+  if depth >= 4 {
+    slots = descend(slots, x, pick_of_eight(@fourth_splits, slots), 8)
+  }
+
+  Located { x, slots }
 }
 
-// Picks each lane's piece by a binary search, and evaluates it by Horner's rule.
-inline fn Curve.evaluate(self, x: Row, has_high: Bool) -> Row {
-  var piece = [u32(0); lanes], y = [F32(0); lanes]
-
-  // The first two steps compare with fixed starts, so that they needn't wait for a lookup.
-  for k in 0..lanes { piece[k] = u32(x[k] >= @starts[4]) }
-  if has_high {
-    for k in 0..lanes {
-      piece[k] += u32(x[k] >= @starts[8]) + u32(x[k] >= @starts[12])
-    }
-  }
-
-  // A lookup reads just the low three bits of its index, and the masks say so.
+inline fn descend(slots: Slots, x: Row, split: Row, bit: u32) -> Slots {
+  var next = [u32(0); lanes]
   for k in 0..lanes {
-    piece[k] = (piece[k] <<% 1) | u32(x[k] >= @pair_starts[piece[k] & 7])
+    next[k] = if x[k] >= split[k] { slots[k] | bit } else { slots[k] }
   }
 
-  for k in 0..lanes {
-    piece[k] = (piece[k] <<% 1) | u32(x[k] >= @odd_starts[piece[k] & 7])
-  }
-
-  for k in 0..lanes {
-    is_high = has_high and x[k] >= @starts[8]
-    t = x[k] - @origin.pick(is_high, piece[k])
-    y[k] = @c3.pick(is_high, piece[k])
-      .mul_add(t, @c2.pick(is_high, piece[k]))
-      .mul_add(t, @c1.pick(is_high, piece[k]))
-      .mul_add(t, @c0.pick(is_high, piece[k]))
-  }
-
-  y
+  next
 }
 
-inline fn Column.pick(self, is_high: Bool, piece: u32) -> F32 {
-  low = @low[piece & 7]
-  high = @high[piece & 7]
-  if is_high { high } else { low }
+// Evaluates each lane's piece by Horner's rule.
+inline fn Curve.evaluate(self, located: Located, depth: Depth) -> Row {
+  slots = located.slots
+  origin = pick(@origin, slots, depth)
+  var t = [F32(0); lanes]
+  for k in 0..lanes { t[k] = located.x[k] - origin[k] }
+
+  var y = pick(@c3, slots, depth)
+  y = mul_add(y, t, pick(@c2, slots, depth))
+  y = mul_add(y, t, pick(@c1, slots, depth))
+  mul_add(y, t, pick(@c0, slots, depth))
+}
+
+inline fn mul_add(a: Row, b: Row, c: Row) -> Row {
+  var sum = [F32(0); lanes]
+  for k in 0..lanes { sum[k] = a[k].mul_add(b[k], c[k]) }
+  sum
+}
+
+// Looks up each lane's slot. Short of the full depth, only a column's first half is used.
+inline fn pick(column: Column, slots: Slots, depth: Depth) -> Row {
+  if depth < 4 { return pick_of_eight(column[..8], slots) }
+
+  var row = [F32(0); lanes]
+  for k in 0..lanes { row[k] = column[slots[k] & 15] }
+  row
+}
+
+// AVX2 takes one instruction to look among eight floats, and five among sixteen. AVX-512 takes two
+// among eight and one among sixteen, so there the eight are doubled, once for a whole block.
+inline fn pick_of_eight(eight: [F32], slots: Slots) -> Row {
+  require eight.size == 8
+  tested claim same as plain_pick_of_eight
+
+  var row = [F32(0); lanes]
+  if has_vectors() and not has_avx512() {
+    for k in 0..lanes { row[k] = eight[slots[k] & 7] }
+  } else {
+    var doubled = [F32(0); 16]
+    for k in 0..16 { doubled[k] = eight[k & 7] }
+    for k in 0..lanes { row[k] = doubled[slots[k] & 15] }
+  }
+
+  row
+}
+
+fn plain_pick_of_eight(eight: [F32], slots: Slots) -> Row {
+  require eight.size == 8
+
+  var row = [F32(0); lanes]
+  for k in 0..lanes { row[k] = eight[slots[k] & 7] }
+  row
 }

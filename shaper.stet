@@ -96,16 +96,30 @@ inline fn Fade.share_after(self, samples: i32) -> F32 {
 simd fn crossfade<S: Sample + Plain>(from: Tone, fade: Fade, edit block: [S]) {
   require block.size <= fade.remaining()
 
-  map_rows(edit block, (at, dry) => {
-    before = from.apply(dry)
-    after = fade.target.apply(dry)
-    var blend = [F32(0); lanes]
-    for k in 0..lanes {
-      blend[k] = (after[k] - before[k]).mul_add(fade.share_after(i32(at) + i32(k)), before[k])
-    }
+  match depth_for(max(from.curve.piece_count, fade.target.curve.piece_count)) {
+    2 => fade_rows(from, fade, edit block, 2)
+    3 => fade_rows(from, fade, edit block, 3)
+    else => fade_rows(from, fade, edit block, 4)
+  }
+}
 
-    blend
-  })
+inline fn fade_rows<S: Sample + Plain>(from: Tone, fade: Fade, edit block: [S], depth: Depth) {
+  require block.size <= fade.remaining()
+
+  map_rows(
+    edit block,
+    dry => (from.locate(dry, depth), fade.target.locate(dry, depth)),
+    (at, dry, located) => {
+      before = from.blend(dry, from.curve.evaluate(located.0, depth))
+      after = fade.target.blend(dry, fade.target.curve.evaluate(located.1, depth))
+      var blend = [F32(0); lanes]
+      for k in 0..lanes {
+        blend[k] = (after[k] - before[k]).mul_add(fade.share_after(i32(at) + i32(k)), before[k])
+      }
+
+      blend
+    },
+  )
 }
 
 // Whether every tone that is sounding, or is due to, is mixed to zero.

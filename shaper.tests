@@ -1,3 +1,4 @@
+import ./plain { plain_signal }
 import ./sketches { every_i16, hard_clip, noise, rectifier, soft_clip, straight, through, zigzag }
 
 // A tone whose output is the same for every input, so that a fade's shape can be read off.
@@ -161,4 +162,23 @@ test "a fade blends what the two tones would each give" (from: ToneIndex, to: To
   }
 
   expect faded[over..] == after[over..]
+}
+
+// Fades over 50 samples, and compares each with the plain version's.
+fn expect_plain_fade(from: Tone, to: Tone) {
+  audio = noise(50)
+  var faded = copy audio, shaper = Shaper(from)
+  shaper.change_to(to, over: 50)
+  shaper.process(edit faded)
+  for i, x in audio {
+    (before, after) = (plain_signal(from, x), plain_signal(to, x))
+    expect faded[i].bits() == (after - before).mul_add(F32(i) * (F32(1) / 50.0), before).bits()
+  }
+}
+
+test "a fade between curves of any two sizes gives the plain version's bits" {
+  expect_plain_fade(
+    Tone { curve: fitted(zigzag(each(3, 7, 16))), drive: 0.6, mix: 0.8 },
+    Tone { curve: fitted(zigzag(each(4, 5, 9))), makeup: 0.5, mix: 0.3 },
+  )
 }

@@ -22,13 +22,29 @@ pub fn Tone.process<S: Sample + Plain>(self, edit block: [S]) {
 }
 
 simd fn apply_tone<S: Sample + Plain>(tone: Tone, edit block: [S]) {
-  map_rows(edit block, (_, dry) => tone.apply(dry))
+  match depth_for(tone.curve.piece_count) {
+    2 => tone.apply(edit block, depth: 2)
+    3 => tone.apply(edit block, depth: 3)
+    else => tone.apply(edit block, depth: 4)
+  }
 }
 
-inline fn Tone.apply(self, dry: Row) -> Row {
-  var driven = [F32(0); lanes], mixed = [F32(0); lanes]
+inline fn Tone.apply<S: Sample + Plain>(self, edit block: [S], depth: Depth) {
+  map_rows(
+    edit block,
+    dry => @locate(dry, depth),
+    (_, dry, located) => @blend(dry, @curve.evaluate(located, depth)),
+  )
+}
+
+inline fn Tone.locate(self, dry: Row, depth: Depth) -> Located {
+  var driven = [F32(0); lanes]
   for k in 0..lanes { driven[k] = dry[k] * @drive }
-  wet = @curve.bend(driven)
+  @curve.locate(driven, depth)
+}
+
+inline fn Tone.blend(self, dry: Row, wet: Row) -> Row {
+  var mixed = [F32(0); lanes]
   for k in 0..lanes {
     mixed[k] = wet[k].mul_add(@mix * @makeup, dry[k] * (1.0 - @mix))
   }
@@ -36,21 +52,50 @@ inline fn Tone.apply(self, dry: Row) -> Row {
   mixed
 }
 
-// Replaces each row of a block by f of its position and its signal. The last few samples are padded
-// to a row, so a sample gets the same arithmetic wherever in a block it falls.
-inline fn map_rows<S: Sample + Plain>(edit block: [S], f: fn(Size, Row) -> Row) {
-  var at: Size = 0
-  while at + lanes <= block.size {
-    var row = [F32(0); lanes]
-    for k in 0..lanes { row[k] = block[at + k].to_signal() }
-    shaped = f(at, row)
-    for k in 0..lanes { block[at + k] = S.from_signal(shaped[k]) }
-    at += lanes
+// Replaces each row of a block by what `finish` makes of its position, its signal and what `start`
+// made of that. Each row is started before the one before it is finished, so that the processor
+// has work while it waits for a search. That also lets the last row overlap its neighbor.
+inline fn map_rows<S: Sample + Plain, T: Plain>(
+  edit block: [S],
+  start: fn(Row) -> T,
+  finish: fn(Size, Row, T) -> Row,
+) {
+  var dry = [F32(0); lanes]
+  if block.size < lanes {
+    var padded = [F32(0); lanes]
+    for k in 0..block.size { padded[k] = block[k].to_signal() }
+    dry = padded
+  } else {
+    dry = read_row(block, 0)
   }
 
-  if at == block.size { return }
+  var at: Size = 0, started = start(dry)
+  while at + lanes < block.size {
+    next_at = min(at + lanes, block.size - lanes)
+    next_dry = read_row(block, next_at)
+    next = start(next_dry)
+    write_row(edit block, at, finish(at, dry, started))
+    (at, dry, started) = (next_at, next_dry, next)
+  }
+
+  shaped = finish(at, dry, started)
+  if block.size < lanes {
+    for k in 0..block.size { block[k] = S.from_signal(shaped[k]) }
+  } else {
+    write_row(edit block, at, shaped)
+  }
+}
+
+inline fn read_row<S: Sample + Plain>(block: [S], at: Size) -> Row {
+  require at + lanes <= block.size
+
   var row = [F32(0); lanes]
-  for k in 0..block.size - at { row[k] = block[at + k].to_signal() }
-  shaped = f(at, row)
-  for k in 0..block.size - at { block[at + k] = S.from_signal(shaped[k]) }
+  for k in 0..lanes { row[k] = block[at + k].to_signal() }
+  row
+}
+
+inline fn write_row<S: Sample + Plain>(edit block: [S], at: Size, row: Row) {
+  require at + lanes <= block.size
+
+  for k in 0..lanes { block[at + k] = S.from_signal(row[k]) }
 }

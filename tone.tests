@@ -1,3 +1,4 @@
+import ./plain { plain_signal }
 import ./sketches { Sketch, every_i16, hard_clip, noise, points_of, soft_clip, straight, zigzag }
 
 fn shaped<S: Sample + Plain>(tone: Tone, audio: [S]) -> List<S> {
@@ -96,4 +97,26 @@ test "a sample comes out the same wherever in a block it falls" {
 test "a sample below -600 dB counts as silence" {
   expect shaped<F32>(Tone { curve: Curve.fit(straight()) }, [1e-30, 9e-31, -1e-40])
     == [1e-30, 0.0, 0.0]
+}
+
+test "each depth of search gives the plain version's bits, in blocks of any size" {
+  tone = Tone { curve: Curve.fit(zigzag(each(1, 4, 5, 8, 9, 16))), drive: 0.9, mix: 0.7 }
+  floats = (odd_floats + noise(60))[..each(0, 1, 15, 16, 17, 32, 37, 68)]
+  expect shaped(tone, floats).map(x => x.bits()) == floats.map(x => plain_signal(tone, x).bits())
+
+  integers = floats.map(x => i16.from_signal(x.to_signal()))
+  expect shaped(tone, integers) == integers.map(x => i16.from_signal(plain_signal(tone, x)))
+}
+
+test "any tone gives the plain version's bits" (
+  sketch: Sketch,
+  drive: Gain,
+  makeup: Gain,
+  mix: Mix,
+  audio: List<F32>,
+) {
+  curve = Curve.fit(points_of(sketch)) catch :beyond_tolerance { return }
+  tone = Tone { curve, drive, makeup, mix }
+  expected = if mix == 0.0 { audio } else { audio.map(x => plain_signal(tone, x)) }
+  expect shaped(tone, audio).map(x => x.bits()) == expected.map(x => x.bits())
 }
