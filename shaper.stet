@@ -15,8 +15,14 @@ pub type Shaper {
 data Change { target: Tone, length: FadeLength } where length > 0
 
 // The target's share of the output rises in a straight line, from first_share to 1.
-data Fade { target: Tone, first_share: F32, length: FadeLength, done: FadeLength }
-  where done < length
+data Fade {
+  target: Tone,
+  first_share: F32,
+  length: FadeLength,
+  done: FadeLength,
+  // Whether only the mix or the makeup is changing, so that one pass through the curve serves both.
+  shares_curve: Bool = false,
+} where done < length
 
 pub fn Shaper.new(tone: Tone) -> Shaper {
   claim result.is_dry() == (tone.mix == 0.0)
@@ -40,7 +46,7 @@ pub fn Shaper.change_to(edit self, target: Tone, over: FadeLength = 960) {
     self = Shaper(target)
   } else if edit @fade is some(fade) and fade.share_after(0) > 0.0 {
     if fade.remaining() > over {
-      fade = Fade { target: fade.target, first_share: fade.share_after(0), length: over, done: 0 }
+      fade = Fade { ..fade, first_share: fade.share_after(0), length: over, done: 0 }
     }
 
     @waiting = Change { target, length: over }
@@ -72,11 +78,13 @@ pub fn Shaper.process<S: Sample + Plain>(edit self, edit block: [S]) {
     if count < fade.remaining() { fade.done += count } else { @finish_fade(fade.target) }
   }
 
-  @tone.process(edit block[at..])
+  if at < block.size { @tone.process(edit block[at..]) }
 }
 
 fn Shaper.begin(edit self, change: Change) {
-  @fade = Fade { target: change.target, first_share: 0.0, length: change.length, done: 0 }
+  target = change.target
+  shares_curve = target.drive == @tone.drive and target.curve == @tone.curve
+  @fade = Fade { target, first_share: 0.0, length: change.length, done: 0, shares_curve }
 }
 
 fn Shaper.finish_fade(edit self, target: Tone) {
@@ -106,20 +114,36 @@ simd fn crossfade<S: Sample + Plain>(from: Tone, fade: Fade, edit block: [S]) {
 inline fn fade_rows<S: Sample + Plain>(from: Tone, fade: Fade, edit block: [S], depth: Depth) {
   require block.size <= fade.remaining()
 
-  map_rows(
-    edit block,
-    dry => (from.locate(dry, depth), fade.target.locate(dry, depth)),
-    (at, dry, located) => {
-      before = from.blend(dry, from.curve.evaluate(located.0, depth))
-      after = fade.target.blend(dry, fade.target.curve.evaluate(located.1, depth))
-      var blend = [F32(0); lanes]
-      for k in 0..lanes {
-        blend[k] = (after[k] - before[k]).mul_add(fade.share_after(i32(at) + i32(k)), before[k])
-      }
+  if fade.shares_curve {
+    map_rows(
+      edit block,
+      dry => from.locate(dry, depth),
+      (at, dry, located) => {
+        wet = from.curve.evaluate(located, depth)
+        fade.between(at, from.blend(dry, wet), fade.target.blend(dry, wet))
+      },
+    )
+  } else {
+    map_rows(
+      edit block,
+      dry => (from.locate(dry, depth), fade.target.locate(dry, depth)),
+      (at, dry, located) => {
+        before = from.blend(dry, from.curve.evaluate(located.0, depth))
+        after = fade.target.blend(dry, fade.target.curve.evaluate(located.1, depth))
+        fade.between(at, before, after)
+      },
+    )
+  }
+}
 
-      blend
-    },
-  )
+// Blends two tones' rows, which start so many samples from now.
+inline fn Fade.between(self, at: Size, before: Row, after: Row) -> Row {
+  var blend = [F32(0); lanes]
+  for k in 0..lanes {
+    blend[k] = (after[k] - before[k]).mul_add(@share_after(i32(at) + i32(k)), before[k])
+  }
+
+  blend
 }
 
 // Whether every tone that is sounding, or is due to, is mixed to zero.

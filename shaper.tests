@@ -182,3 +182,11 @@ test "a fade between curves of any two sizes gives the plain version's bits" {
     Tone { curve: fitted(zigzag(each(4, 5, 9))), makeup: 0.5, mix: 0.3 },
   )
 }
+
+test "a fade of any one knob gives the plain version's bits" {
+  tone = Tone { curve: fitted(zigzag(each(3, 7, 16))), drive: 0.6, mix: 0.8 }
+  expect_plain_fade(tone, Tone { ..tone, mix: each(0.0, 0.3) })
+  expect_plain_fade(tone, Tone { ..tone, makeup: 2.0 })
+  expect_plain_fade(tone, Tone { ..tone, drive: 2.0 })
+  expect_plain_fade(tone, Tone { ..tone, curve: fitted(soft_clip()) })
+}
