@@ -1,5 +1,6 @@
 import math { pi }
-import ./sketches { rectifier, soft_clip, straight, through, traced }
+import ./plain { plain_spectrum }
+import ./sketches { Sketch, corners, points_of, rectifier, soft_clip, straight, through, traced }
 
 test "a straight line adds nothing" {
   spectrum = Tone { curve: Curve.fit(straight()) }.spectrum()
@@ -60,4 +61,34 @@ test "the parts add up to the power of the output" {
     spectrum.offset.powi(2) + (spectrum.fundamental.powi(2) + spectrum.all_overtones.powi(2)) / 2.0
   expect power.is_near(note.sum(x => F64(x).powi(2)) / 5000.0, 1e-6)
   expect spectrum.overtones.sum(x => x * x).sqrt().is_near(spectrum.all_overtones, 1e-6)
+}
+
+// The sums are taken in another order, so they may differ by F64's rounding.
+fn expect_plain(tone: Tone, level: Level, count: OvertoneCount) {
+  (fast, plain) = (tone.spectrum(level, count), plain_spectrum(tone, level, count))
+  margin = 1e-12 * (plain.fundamental + plain.all_overtones + plain.offset.abs())
+  expect fast.fundamental.is_near(plain.fundamental, margin)
+  expect fast.all_overtones.is_near(plain.all_overtones, margin)
+  expect fast.offset.is_near(plain.offset, margin)
+  expect (fast.distortion() is none) == (plain.distortion() is none)
+  expect fast.overtones.size == count
+  for i, amplitude in plain.overtones { expect fast.overtones[i].is_near(amplitude, margin) }
+}
+
+test "any tone has the plain version's spectrum" (sketch: Sketch, drive: u8, mix: u8, level: u8) {
+  curve = Curve.fit(points_of(sketch)) catch :beyond_tolerance { return }
+  tone = Tone { curve, drive: F32(drive) / 16.0, mix: F32(mix) / 255.0 }
+  expect_plain(tone, (F32(level) + 1.0) / 256.0, count: 3)
+}
+
+test "any number of overtones are the plain version's" {
+  lopsided = through([(-1.0, -0.4), (-0.3, -0.3), (0.0, 0.0), (0.2, 0.5), (1.0, 0.9)])
+  expect_plain(Tone { curve: Curve.fit(lopsided), drive: 3.0 }, 0.5, each(0, 15, 16, 100))
+}
+
+test "odd curves and faint notes have the plain version's spectrum" {
+  step = corners([(0.0, -1.0), (1e-12, 1.0)])
+  spike = corners([(-1e-12, 0.0), (0.0, 1.0), (1e-12, 0.0)])
+  curve = Curve.fit(each(straight(), rectifier(), step, spike))
+  expect_plain(Tone { curve, drive: each(1.0, 1e6) }, each(1.0, 1e-29, 1e-45), count: 4)
 }

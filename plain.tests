@@ -1,9 +1,40 @@
 // Slow and obvious versions of the package's calculations, which the tests compare it with.
+import math { tau }
 import ./samples { Sample }
-import ./waveshaper { Tone }
+import ./waveshaper { Spectrum, Tone }
 
 // The plain version of a tone, for one sample. curve.tests ties Curve.at to the fit's own pieces.
 pub fn plain_signal<S: Sample + Plain>(tone: Tone, sample: S) -> F32 {
   dry = sample.to_signal()
   tone.curve.at(dry * tone.drive).mul_add(tone.mix * tone.makeup, dry * (1.0 - tone.mix))
+}
+
+const cycle = 32_768
+const cosine: List<F64> = List.filled_by(cycle, i => (tau * F64(i) / F64(cycle)).cos())
+
+pub fn plain_note(level: F32) -> List<F32> { cosine.map(x => F32(x * F64(level))) }
+
+// Plays the whole cycle, and sums it once for each harmonic.
+pub fn plain_spectrum(tone: Tone, level: F32, count: Size) -> Spectrum {
+  var note = plain_note(level)
+  tone.process(edit note)
+
+  offset = mean(note)
+  wave = note.map(sample => F64(sample) - offset)
+  first = partial(wave, 1)
+  rest_power = math.sum_of_pairs(wave, cosine, (x, c) => (x - first * c).powi(2)) / F64(cycle)
+  Spectrum {
+    fundamental: first.abs(),
+    overtones: List.filled_by(count, i => partial(wave, i + 2).abs()),
+    all_overtones: (2.0 * rest_power).sqrt(),
+    offset,
+  }
+}
+
+fn mean(signal: [F32]) -> F64 { math.sum_of(signal, x => F64(x)) / F64(signal.size) }
+
+fn partial(wave: [F64], multiple: Size) -> F64 {
+  var sum = 0.0
+  for i, x in wave { sum += x * cosine[(multiple * i) % cycle] }
+  2.0 * sum / F64(cycle)
 }

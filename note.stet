@@ -1,0 +1,54 @@
+// The test note, which is exactly one cycle of a cosine, so that each overtone is measured without
+// leakage. Its second half mirrors its first, and its second quarter is its first upside down, so
+// only a quarter is kept, and only half is played.
+part of waveshaper
+
+// A test note's peak, where full scale is 1. A tone has no memory, so the pitch doesn't matter.
+pub type Level = F32 where 0.0 < it <= 1.0
+
+const cycle = 32_768
+const quarter = cycle / 4
+
+fn cosine_of(sample: Int) -> F64 { (tau * F64(sample) / F64(cycle)).cos() }
+
+const cosine: List<F64> = List.filled_by(quarter, cosine_of)
+
+// These aren't quite zero, and a curve with a step there tells them apart.
+const falling_cosine = cosine_of(quarter)
+const rising_cosine = cosine_of(3 * quarter)
+
+// Audio is measured a batch at a time, so that it stays in the cache and needs no heap.
+const batch_size = 1024
+const batch_pairs = batch_size / 2
+type Batch = [F32; batch_size]
+
+// Sums are kept in F64, one for each lane.
+const wide_lanes = 8
+type WideRow = [F64; wide_lanes]
+const zeros: WideRow = [0.0; wide_lanes]
+
+inline fn widened(signal: [F32], at: Size) -> WideRow {
+  require at + wide_lanes <= signal.size
+
+  var row = zeros
+  for k in 0..wide_lanes { row[k] = F64(signal[at + k]) }
+  row
+}
+
+// Returns the samples that sound only once in a cycle: the peak, the trough, and the falling and
+// rising zero crossings.
+fn note_landmarks(level: Level) -> [F32; 4] {
+  [level, -level, F32(falling_cosine * F64(level)), F32(rising_cosine * F64(level))]
+}
+
+// Writes part of the first quarter in a batch's first half, and the same upside down in its second.
+simd fn write_note(cosines: [F64], level: Level, edit batch: Batch) {
+  require cosines.size == batch_pairs
+
+  for at in 0..batch_pairs by lanes {
+    var row = [F32(0); lanes]
+    for k in 0..lanes { row[k] = F32(cosines[at + k] * F64(level)) }
+    for k in 0..lanes { batch[at + k] = row[k] }
+    for k in 0..lanes { batch[batch_pairs + at + k] = -row[k] }
+  }
+}
