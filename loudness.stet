@@ -17,7 +17,20 @@ pub Unmatchable is Shown {
 // Suggests a makeup gain for a test note. How much a curve squashes a sound depends on its level,
 // so choose one that's like the music's, or use suggest_makeup_for.
 pub fn Tone.suggest_makeup(self, level: Level = 0.5) -> Gain fails Unmatchable {
-  @suggest_makeup_for(test_note(level))
+  var meter = Meter.new(self), batch = [F32(0); batch_size]
+  meter.add(note_landmarks(level), times: 1)
+  for start in 0..quarter by batch_pairs {
+    write_note(cosine[start..start + batch_pairs], level, edit batch)
+    if start == 0 {
+      // The peak and the trough have been counted already.
+      meter.add(batch[1..batch_pairs], times: 2)
+      meter.add(batch[batch_pairs + 1..], times: 2)
+    } else {
+      meter.add(batch, times: 2)
+    }
+  }
+
+  meter.makeup()
 }
 
 // Returns the makeup gain that gives the distorted audio the original's RMS level.
@@ -25,28 +38,117 @@ pub fn Tone.suggest_makeup(self, level: Level = 0.5) -> Gain fails Unmatchable {
 // The tone's own makeup and mix are ignored. A gain that suited a low mix could be deafening once
 // the mix was turned up, but with this one, no mix is louder than the original.
 pub fn Tone.suggest_makeup_for<S: Sample + Plain>(self, audio: [S]) -> Gain fails Unmatchable {
-  var signal = audio.map(sample => sample.to_signal())
-  before = loudness(signal)
-  if before == 0.0 { fail :silent_input }
+  var meter = Meter.new(self)
+  for samples in audio.chunks(batch_size) { meter.add(samples, times: 1) }
+  meter.makeup()
+}
 
-  Tone { curve: @curve, drive: @drive }.process(edit signal)
-  after = loudness(signal)
+// Some audio's level, before and after a tone's curve.
+type Meter { tone: Tone, dry: Spread, wet: Spread, scratch: Batch }
+
+fn Meter.new(tone: Tone) -> Meter {
+  Meter {
+    tone: Tone { curve: tone.curve, drive: tone.drive },
+    dry: Spread {},
+    wet: Spread {},
+    scratch: [0.0; batch_size],
+  }
+}
+
+fn Meter.makeup(self) -> Gain fails Unmatchable {
+  (before, after) = (@dry.loudness(), @wet.loudness())
+  if before == 0.0 { fail :silent_input }
 
   // Where a drawing is level, as in a gate, its fit may still ripple. A gain that raised the ripple
   // to full loudness would be huge. Audio that's faint only because it came in faint is fine.
-  if after <= @curve.error and after < before * F64(@drive) / 10.0 { fail :output_too_quiet }
+  if after <= @tone.curve.error and after < before * F64(@tone.drive) / 10.0 {
+    fail :output_too_quiet
+  }
+
   gain = Gain.of(F32(before / after)) else fail :output_too_quiet
 
   // The gain raises the offset too, and one beyond full scale would pin the output at its limit.
-  if mean(signal).abs() * F64(gain) > 1.0 { fail :offset_too_large }
+  if @wet.mean().abs() * F64(gain) > 1.0 { fail :offset_too_large }
   gain
 }
 
-// The RMS level, without any constant offset, since that can't be heard.
-fn loudness(signal: [F32]) -> F64 {
-  // A constant's mean may be off by a rounding, which mustn't pass for a faint sound.
-  if signal.all(x => x == signal[0]) { return 0.0 }
+// Measures a batch of samples that each sound so many times.
+simd fn Meter.add<S: Sample + Plain>(edit self, samples: [S], times: Size) {
+  require 0 < samples.size <= batch_size
 
-  offset = mean(signal)
-  (math.sum_of(signal, x => (F64(x) - offset).powi(2)) / F64(signal.size)).sqrt()
+  edit signal = @scratch[..samples.size]
+  for i, sample in samples { signal[i] = sample.to_signal() }
+  @dry.add(signal, times)
+  @tone.process(edit signal)
+  @wet.add(signal, times)
+}
+
+// A signal's mean and variance so far. Samples are summed by their distance from the first, so a
+// constant has no variance at all, and its rounding can't pass for a faint sound.
+data Spread {
+  count: F64 = 0.0,
+  first: F64 = 0.0,
+  // The sum of the distances from the first sample.
+  excess: F64 = 0.0,
+  // The sum of the squared distances from the mean.
+  squares: F64 = 0.0,
+}
+
+fn Spread.mean(self) -> F64 { (@first * @count + @excess) / @count }
+
+// The RMS level, without any constant offset, since that can't be heard.
+fn Spread.loudness(self) -> F64 {
+  if @count == 0.0 { 0.0 } else { (@squares / @count).sqrt() }
+}
+
+// Measures a batch about its own first sample, and merges it in by Chan's formula. About a sample
+// from long before, such as a click, a faint batch's variance would be lost in rounding.
+inline fn Spread.add(edit self, signal: [F32], times: Size) {
+  require signal.size > 0
+
+  origin = F64(signal[0])
+  (sum, squares) = sums_about(signal, origin)
+  (size, count) = (F64(signal.size), F64(times * signal.size))
+  if @count == 0.0 { @first = origin }
+
+  excess = F64(times) * sum + count * (origin - @first)
+  shift = if @count == 0.0 { 0.0 } else { excess / count - @excess / @count }
+  @squares += F64(times) * (squares - sum * sum / size)
+    + shift * shift * @count * count / (@count + count)
+  @excess += excess
+  @count += count
+}
+
+// Returns the sum of the samples' distances from an origin, and the sum of their squares.
+inline fn sums_about(signal: [F32], origin: F64) -> (F64, F64) {
+  var sums = [zeros; strands], squares = [zeros; strands], at: Size = 0
+  while at + strands * wide_lanes <= signal.size {
+    for i in 0..strands {
+      row = widened(signal, at + i * wide_lanes)
+      for k in 0..wide_lanes {
+        distance = row[k] - origin
+        sums[i][k] += distance
+        squares[i][k] = distance.mul_add(distance, squares[i][k])
+      }
+    }
+
+    at += strands * wide_lanes
+  }
+
+  var sum = total_of(sums), square = total_of(squares)
+  for x in signal[at..] {
+    sum += F64(x) - origin
+    square += (F64(x) - origin).powi(2)
+  }
+
+  (sum, square)
+}
+
+inline fn total_of(rows: [WideRow; strands]) -> F64 {
+  var total = rows[0]
+  for i in 1..strands {
+    for k in 0..wide_lanes { total[k] += rows[i][k] }
+  }
+
+  ((total[0] + total[4]) + (total[2] + total[6])) + ((total[1] + total[5]) + (total[3] + total[7]))
 }

@@ -1,6 +1,7 @@
 import math { pi }
+import ./plain { plain_makeup, plain_note }
 import ./sketches {
-  Mark, Sketch, hard_clip, noise, points_of, rectifier, soft_clip, straight, through,
+  Mark, Sketch, corners, hard_clip, noise, points_of, rectifier, soft_clip, straight, through,
 }
 
 // The mean square difference between all pairs of samples is twice the variance.
@@ -81,4 +82,45 @@ test "a gain that would drown the sound in its offset is refused" {
   nearly_level = points_of([Mark { input: 25_000, output: -20_001, is_corner: false }])
   tone = Tone { curve: Curve.fit(nearly_level), drive: 3.9 }
   expect tone.suggest_makeup_for(noise(40)) fails :offset_too_large
+}
+
+type Advice = gain(Gain) | refused(Unmatchable)
+
+fn advice(suggest: fn() -> Gain fails Unmatchable) -> Advice {
+  Advice.gain(suggest()) catch reason { :refused(reason) }
+}
+
+fn expect_plain<S: Sample + Plain>(tone: Tone, audio: [S]) {
+  expect advice(() => tone.suggest_makeup_for(audio)) == advice(() => plain_makeup(tone, audio))
+}
+
+fn expect_plain_for_note(tone: Tone, level: Level) {
+  expect advice(() => tone.suggest_makeup(level))
+    == advice(() => plain_makeup(tone, plain_note(level)))
+}
+
+test "any tone gets the plain version's gain" (sketch: Sketch, drive: u8, level: u8, size: u16) {
+  curve = Curve.fit(points_of(sketch)) catch :beyond_tolerance { return }
+  tone = Tone { curve, drive: F32(drive) / 16.0, makeup: 3.0, mix: 0.5 }
+  expect_plain_for_note(tone, (F32(level) + 1.0) / 256.0)
+  expect_plain(tone, noise(size % 4000))
+}
+
+test "any audio gets the plain version's gain" (floats: List<F32>, integers: List<i16>) {
+  tone = Tone { curve: Curve.fit(each(soft_clip(), rectifier())), drive: 2.0 }
+  expect_plain(tone, floats)
+  expect_plain(tone, integers)
+}
+
+test "steps and faint notes get the plain version's gain" {
+  curve = Curve.fit(each(straight(), rectifier(), corners([(0.0, -1.0), (1e-12, 1.0)])))
+  expect_plain_for_note(Tone { curve, drive: each(1.0, 1e6) }, each(1.0, 1e-29, 1e-45))
+}
+
+test "a click or an offset doesn't hide a faint sound, and a long constant is silent" {
+  tone = Tone { curve: Curve.fit(soft_clip()) }
+  faint = noise(each(1023, 1024, 1025, 20_000)).map(x => x * 1e-5)
+  expect_plain(tone, [F32(1)] + faint)
+  expect_plain(tone, faint.map(x => x + 0.001))
+  expect tone.suggest_makeup_for(faint.map(_ => F32(0.1))) fails :silent_input
 }

@@ -27,6 +27,9 @@ const wide_lanes = 8
 type WideRow = [F64; wide_lanes]
 const zeros: WideRow = [0.0; wide_lanes]
 
+// How many rows are worked on together, so that none waits for its last step.
+const strands = 4
+
 inline fn widened(signal: [F32], at: Size) -> WideRow {
   require at + wide_lanes <= signal.size
 

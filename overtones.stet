@@ -119,10 +119,8 @@ simd fn Sums.add(edit self, batch: Batch, cosines: [F64], trend: Trend) {
   (@total, @squares) = (total, squares)
 }
 
-// Some pairs' products with one harmonic's cosine. Several rows go through the harmonics together,
-// so that none waits for its last step.
+// Some pairs' products with one harmonic's cosine.
 type Terms = [WideRow; strands]
-const strands = 4
 const no_terms: Terms = [zeros; strands]
 
 // Adds a harmonic's terms to its sum, and replaces those of the harmonic two below by those two
@@ -138,9 +136,3 @@ inline fn add_and_step(sum: WideRow, terms: Terms, edit others: Terms, steps: Te
 
   total
 }
-
-const whole_cosine: List<F64> = List.filled_by(cycle, cosine_of)
-
-fn test_note(level: Level) -> List<F32> { whole_cosine.map(x => F32(x * F64(level))) }
-
-fn mean(signal: [F32]) -> F64 { math.sum_of(signal, x => F64(x)) / F64(signal.size) }

@@ -1,7 +1,7 @@
 // Slow and obvious versions of the package's calculations, which the tests compare it with.
 import math { tau }
 import ./samples { Sample }
-import ./waveshaper { Spectrum, Tone }
+import ./waveshaper { Gain, Spectrum, Tone, Unmatchable }
 
 // The plain version of a tone, for one sample. curve.tests ties Curve.at to the fit's own pieces.
 pub fn plain_signal<S: Sample + Plain>(tone: Tone, sample: S) -> F32 {
@@ -37,4 +37,28 @@ fn partial(wave: [F64], multiple: Size) -> F64 {
   var sum = 0.0
   for i, x in wave { sum += x * cosine[(multiple * i) % cycle] }
   2.0 * sum / F64(cycle)
+}
+
+// Distorts a copy of all the audio, and measures it in two passes.
+pub fn plain_makeup<S: Sample + Plain>(tone: Tone, audio: [S]) -> Gain fails Unmatchable {
+  var signal = audio.map(sample => sample.to_signal())
+  before = loudness(signal)
+  if before == 0.0 { fail :silent_input }
+
+  Tone { curve: tone.curve, drive: tone.drive }.process(edit signal)
+  after = loudness(signal)
+  if after <= tone.curve.error and after < before * F64(tone.drive) / 10.0 {
+    fail :output_too_quiet
+  }
+
+  gain = Gain.of(F32(before / after)) else fail :output_too_quiet
+  if mean(signal).abs() * F64(gain) > 1.0 { fail :offset_too_large }
+  gain
+}
+
+fn loudness(signal: [F32]) -> F64 {
+  if signal.all(x => x == signal[0]) { return 0.0 }
+
+  offset = mean(signal)
+  (math.sum_of(signal, x => (F64(x) - offset).powi(2)) / F64(signal.size)).sqrt()
 }
