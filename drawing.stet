@@ -59,8 +59,10 @@ pub fn Drawing.largest_gap(self, cubic: Cubic, low: F64, high: F64) -> F64 {
   largest
 }
 
+pub fn Drawing.segment(self, i: Size) -> Cubic { @segments[i] }
+
 // Counts the inner points that x has reached.
-fn Drawing.segment_index(self, x: F64) -> Size {
+pub fn Drawing.segment_index(self, x: F64) -> Size {
   @points[1..@segments.size].partition_point(point => F64(point.input) <= x)
 }
 

@@ -5,7 +5,7 @@
 // overtones. Each piece is pinned to the drawing at both ends, so the fit has no steps.
 import math { pi }
 import ./cubic { Cubic }
-import ./drawing { Drawing }
+import ./drawing { Drawing, Point }
 
 pub const max_pieces = 16
 
@@ -15,30 +15,38 @@ pub data Piece { low: F32, high: F32, cubic: Cubic, error: F64 }
 
 // Returns pieces that cover the inputs from -1 to 1 in order, or none if it takes too many.
 pub fn fit_pieces(drawing: Drawing, tolerance: F64) -> List<Piece>? {
-  claim if result is some(pieces) { pieces.size <= max_pieces }
+  tested claim if result is some(pieces) { pieces.size <= max_pieces }
 
   // One piece across zero usually saves a piece, but costs one if the curve has a corner there.
-  split = fit_sides(drawing, none, tolerance)
-  middle = longest_piece(drawing, :both, 0.0, tolerance) else return split
-  joined = fit_sides(drawing, middle, tolerance) else return split
-  if split is some(pieces) and pieces.size < joined.size { pieces } else { joined }
+  middle = longest_piece(drawing, :both, 0.0, tolerance)
+  joined = if middle is none { none } else { fit_sides(drawing, middle, tolerance, max_pieces) }
+  limit = if joined is some(pieces) { pieces.size - 1 } else { max_pieces }
+  fit_sides(drawing, none, tolerance, limit) else joined
 }
 
 // The way that a piece grows from zero.
 type Direction = left | right | both
 
-// Fits what lies on each side of the middle piece, or of zero if there's none.
-fn fit_sides(drawing: Drawing, middle: Piece?, tolerance: F64) -> List<Piece>? {
+// Fits what lies on each side of the middle piece, or of zero if there's none. It gives up as soon
+// as it's sure to take more pieces than the limit.
+fn fit_sides(drawing: Drawing, middle: Piece?, tolerance: F64, limit: Int) -> List<Piece>? {
   var pieces = List<Piece>()
   if middle is some(piece) { pieces.push(piece) }
 
   for direction in [Direction.left, :right] {
+    // The left side has to leave a piece for the right.
+    side_limit = if direction is :left { limit - 1 } else { limit }
     var covered: F32 = middle?.high else 0.0
     while covered < 1.0 {
-      decreases max_pieces - pieces.size
+      decreases side_limit - pieces.size
 
-      if pieces.size == max_pieces { return none }
-      piece = try longest_piece(drawing, direction, covered, tolerance)
+      if pieces.size >= side_limit { return none }
+      piece = try if pieces.size + 1 == side_limit {
+        piece_between(drawing, direction, covered, 1.0, tolerance)
+      } else {
+        longest_piece(drawing, direction, covered, tolerance)
+      }
+
       covered = max(-piece.low, piece.high)
       pieces.insert(if direction is :left { 0 } else { pieces.size }, piece)
     }
@@ -50,26 +58,25 @@ fn fit_sides(drawing: Drawing, middle: Piece?, tolerance: F64) -> List<Piece>? {
 // Finds the longest piece that starts at a distance from zero and stays within the tolerance. It
 // bisects among the drawn points, and then between two of them.
 fn longest_piece(drawing: Drawing, direction: Direction, start: F32, tolerance: F64) -> Piece? {
-  whole = piece_between(drawing, direction, start, 1.0)
-  if whole.error <= tolerance { return whole }
+  if piece_between(drawing, direction, start, 1.0, tolerance) is some(whole) { return whole }
 
   stops = stops_beyond(drawing, direction, start)
-  var best: Piece? = none, low = 0, high = stops.size - 1
+  var best: Piece? = none, low = 0, high = stops.size() - 1
   while low < high {
     at = (low + high) / 2
-    piece = piece_between(drawing, direction, start, stops[at].distance)
-    if piece.error <= tolerance { (best, low) = (piece, at + 1) } else { high = at }
+    piece = piece_between(drawing, direction, start, stops.at(at).distance, tolerance)
+    if piece is none { high = at } else { (best, low) = (piece, at + 1) }
   }
 
   // A piece that crept past a corner would gain next to nothing, and blunt it.
-  if low > 0 and stops[low - 1].is_corner { return best }
+  if low > 0 and stops.at(low - 1).is_corner { return best }
 
-  var good = if low > 0 { stops[low - 1].distance } else { start }, bad = stops[low].distance
+  var good = if low > 0 { stops.at(low - 1).distance } else { start }, bad = stops.at(low).distance
   for _ in 0..bisections {
     end = (good + bad) / 2.0
     if not good < end < bad { break }
-    piece = piece_between(drawing, direction, start, end)
-    if piece.error <= tolerance { (best, good) = (piece, end) } else { bad = end }
+    piece = piece_between(drawing, direction, start, end, tolerance)
+    if piece is none { bad = end } else { (best, good) = (piece, end) }
   }
 
   best
@@ -81,25 +88,57 @@ const bisections = 16
 // A drawn point, by its distance from input zero.
 data Stop { distance: F32, is_corner: Bool }
 
-// Returns the drawn points that a growing piece would meet, nearest first. The last is at 1.
-fn stops_beyond(drawing: Drawing, direction: Direction, start: F32) -> List<Stop> {
-  var stops = List<Stop>()
-  for point in drawing.points {
-    distance = match direction {
-      :left => -point.input
-      :right => point.input
-      :both => point.input.abs()
-    }
+// The drawn points that a growing piece would meet, on each side of zero.
+type Stops { left: [Point], right: [Point] }
 
-    if distance > start { stops.push(Stop { distance, is_corner: point.is_corner }) }
+fn stops_beyond(drawing: Drawing, direction: Direction, start: F32) -> Stops {
+  points = drawing.points[..]
+  left_end = if direction is :right { 0 } else { points.partition_point(p => p.input < -start) }
+  right_start = if direction is :left {
+    points.size
+  } else {
+    points.partition_point(p => p.input <= start)
   }
 
-  stops.sort_by(stop => stop.distance)
-  stops
+  Stops { left: points[..left_end], right: points[right_start..] }
 }
 
-// Fits one piece between two distances from zero.
-fn piece_between(drawing: Drawing, direction: Direction, start: F32, end: F32) -> Piece {
+fn Stops.size(self) -> Int { @left.size + @right.size }
+
+// Returns a stop by its rank, nearest first, and left before right in a tie. The last is at 1.
+fn Stops.at(self, rank: Size) -> Stop {
+  // Find how many of the stops before it are on the left.
+  var low = max(0, rank - @right.size), high = min(rank, @left.size)
+  while low < high {
+    count = (low + high) / 2
+    if @left_stop(count).distance <= @right_stop(rank - count - 1).distance {
+      low = count + 1
+    } else {
+      high = count
+    }
+  }
+
+  if low == @left.size { return @right_stop(rank - low) }
+  if rank - low == @right.size { return @left_stop(low) }
+  (left, right) = (@left_stop(low), @right_stop(rank - low))
+  if left.distance <= right.distance { left } else { right }
+}
+
+fn Stops.left_stop(self, rank: Size) -> Stop { stop_at(@left[@left.size - 1 - rank]) }
+fn Stops.right_stop(self, rank: Size) -> Stop { stop_at(@right[rank]) }
+
+fn stop_at(point: Point) -> Stop {
+  Stop { distance: point.input.abs(), is_corner: point.is_corner }
+}
+
+// Fits one piece between two distances from zero, or returns none if it's beyond the tolerance.
+fn piece_between(
+  drawing: Drawing,
+  direction: Direction,
+  start: F32,
+  end: F32,
+  tolerance: F64,
+) -> Piece? {
   (low, high, origin) = match direction {
     :left => (-end, -start, -start)
     :right => (start, end, start)
@@ -109,7 +148,7 @@ fn piece_between(drawing: Drawing, direction: Direction, start: F32, end: F32) -
   var cubic = pinned_cubic(drawing, low, high, is_middle_pinned: direction is :both).about(origin)
   cubic.c0 = drawing.at(origin)  // This is true already, but only to within rounding.
   error = drawing.largest_gap(cubic, low, high) + rounding_bound(cubic, F64(end) - F64(start))
-  Piece { low, high, cubic, error }
+  if error <= tolerance { Piece { low, high, cubic, error } } else { none }
 }
 
 // Chebyshev nodes between 0 and 1. Least squares on these comes close to the least worst error.

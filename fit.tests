@@ -1,5 +1,6 @@
 import random
 import ./drawing { Point }
+import ./plain_fit { plain_fit }
 import ./sketches {
   Sketch, corners, hard_clip, points_of, rectifier, soft_clip, straight, traced, zigzag,
 }
@@ -83,4 +84,45 @@ test "the error allows for rounding in the drawing, where a piece is almost zero
       expect piece.cubic.at(x).is_near(drawing.at(x), piece.error)
     }
   }
+}
+
+fn bits_of(fitted: List<Piece>?) -> List<[u64; 8]>? {
+  (try fitted).map(piece => {
+    Cubic { origin, c0, c1, c2, c3 } = piece.cubic
+    [
+      F64(piece.low).bits(),
+      F64(piece.high).bits(),
+      piece.error.bits(),
+      origin.bits(),
+      c0.bits(),
+      c1.bits(),
+      c2.bits(),
+      c3.bits(),
+    ]
+  })
+}
+
+fn expect_plain(points: [Point], tolerance: F64) {
+  drawing = Drawing(points)
+  expect bits_of(fit_pieces(drawing, tolerance)) == bits_of(plain_fit(drawing, tolerance))
+}
+
+test "any sketch gets the plain version's pieces" (sketch: Sketch) {
+  expect_plain(points_of(sketch), each(0.00001, 0.005, 0.3))
+}
+
+test "simple shapes get the plain version's pieces" {
+  shape = each(straight(), hard_clip(), rectifier(), soft_clip(), zigzag(16), zigzag(17))
+  expect_plain(shape, each(1e-9, 0.00001, 0.005, 1.0))
+}
+
+// The points are evenly spaced, so the two sides tie, but their corners differ.
+test "long strokes get the plain version's pieces" (seed: u32, extra_points: u8, turns: u8) {
+  var rng = random.new(seed)
+  var points = traced(
+    3 + Int(extra_points),
+    x => 0.9 * (F64(turns) / 16.0 * x + 0.3).sin() + 0.002 * rng.float(),
+  )
+  for edit point in points { point.is_corner = rng.below(8) == 0 }
+  expect_plain(points, each(0.002, 0.03))
 }
