@@ -3,13 +3,13 @@
 // Its value at x is c0 + c1 t + c2 t^2 + c3 t^3, where t is x - origin.
 pub data Cubic { origin: F64, c0: F64, c1: F64, c2: F64, c3: F64 }
 
-pub fn Cubic.at(self, x: F64) -> F64 {
+pub inline fn Cubic.at(self, x: F64) -> F64 {
   t = x - @origin
   ((@c3 * t + @c2) * t + @c1) * t + @c0
 }
 
 // Returns the same polynomial, written about another origin.
-pub fn Cubic.about(self, origin: F64) -> Cubic {
+pub inline fn Cubic.about(self, origin: F64) -> Cubic {
   t = origin - @origin
   Cubic {
     origin,
@@ -22,23 +22,28 @@ pub fn Cubic.about(self, origin: F64) -> Cubic {
 
 // Returns the largest distance between two cubics from low to high. That's at an end or where
 // their difference turns, so unlike sampling, this can't miss a narrow spike.
-pub fn Cubic.largest_gap(self, other: Cubic, low: F64, high: F64) -> F64 {
+pub inline fn Cubic.largest_gap(self, other: Cubic, low: F64, high: F64) -> F64 {
   a = @about(low)
   b = other.about(low)
   gap = Cubic { origin: 0.0, c0: a.c0 - b.c0, c1: a.c1 - b.c1, c2: a.c2 - b.c2, c3: a.c3 - b.c3 }
   width = high - low
 
-  var largest = max(gap.at(0.0).abs(), gap.at(width).abs())
-  for t in quadratic_roots(3.0 * gap.c3, 2.0 * gap.c2, gap.c1) {
-    if 0.0 < t < width { largest = max(largest, gap.at(t).abs()) }
-  }
-
-  largest
+  // This form of the slope's roots stays accurate when c3 is tiny or zero. A root that doesn't
+  // exist comes out as an infinity or a NaN.
+  (square, linear) = (3.0 * gap.c3, 2.0 * gap.c2)
+  q = -0.5 * (linear + (linear * linear - 4.0 * square * gap.c1).sqrt().copysign(linear))
+  at_turns = larger(gap.size_within(q / square, width), gap.size_within(gap.c1 / q, width))
+  larger(larger(gap.c0.abs(), gap.at(width).abs()), at_turns)
 }
 
-// Solves a t^2 + b t + c = 0, in the form that stays accurate when a is tiny or zero. A root that
-// doesn't exist comes out as an infinity or a NaN.
-fn quadratic_roots(a: F64, b: F64, c: F64) -> [F64; 2] {
-  q = -0.5 * (b + (b * b - 4.0 * a * c).sqrt().copysign(b))
-  [q / a, c / q]
+// Returns a cubic's size at t, or zero unless t is between zero and the width. It has no branches,
+// so that it can be a lane of a vector.
+inline fn Cubic.size_within(self, t: F64, width: F64) -> F64 {
+  size = @at(t).abs()
+  if (0.0 < t) & (t < width) { size } else { 0.0 }
+}
+
+// This is one instruction, where `max` takes several to allow for NaNs and signed zeros.
+pub inline fn larger(a: F64, b: F64) -> F64 {
+  if a > b { a } else { b }
 }

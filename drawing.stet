@@ -1,5 +1,5 @@
 // The line that a designer's points stand for, which is what a fit is judged against.
-import ./cubic { Cubic }
+import ./cubic { Cubic, larger }
 
 // A point on a curve. Both numbers run from -1 to 1, which is full scale. The curve passes smoothly
 // through a point unless it's a corner, and runs straight from one corner to the next.
@@ -19,9 +19,25 @@ pub Refusal is Shown {
   }
 }
 
-// The points run from input -1 to input 1, and segment i joins point i to the next.
-pub type Drawing { pub readonly points: List<Point>, segments: List<Cubic> }
-  where 1 <= segments.size == points.size - 1
+// The points run from input -1 to input 1, and segment i joins point i to the next. The segments'
+// cubics are kept by columns, so that a row of them can be loaded at once from any segment on. A
+// row of padding follows them, whose origins are infinite.
+pub type Drawing {
+  pub readonly points: List<Point>,
+  origins: List<F64>,
+  c0: List<F64>,
+  c1: List<F64>,
+  c2: List<F64>,
+  c3: List<F64>,
+}
+  where points.size >= 2
+    and origins.size == points.size - 1 + lanes
+    and c0.size == origins.size
+    and c1.size == origins.size
+    and c2.size == origins.size
+    and c3.size == origins.size
+
+const lanes = 8
 
 // Joins the points by monotone cubic interpolation (PCHIP), so that the line never overshoots them.
 // It stays level before the first point and after the last.
@@ -41,29 +57,74 @@ pub fn Drawing.new(drawn: [Point]) -> Drawing fails Refusal {
 
   if last.input < 1.0 { points.push(Point { ..last, input: 1.0, is_corner: true }) }
 
-  segments = List.filled_by(points.size - 1, i => segment(points, i))
-  Drawing { points, segments }
-}
-
-pub fn Drawing.at(self, x: F64) -> F64 { @segments[@segment_index(x)].at(x) }
-
-// Returns the farthest that a cubic strays from the drawing, anywhere from low to high.
-pub fn Drawing.largest_gap(self, cubic: Cubic, low: F64, high: F64) -> F64 {
-  var largest = 0.0
-  for i in @segment_index(low)..=@segment_index(high) {
-    from = max(low, F64(@points[i].input))
-    to = min(high, F64(@points[i + 1].input))
-    largest = max(largest, cubic.largest_gap(@segments[i], from, to))
+  size = points.size - 1 + lanes
+  var origins = List.filled(size, F64.infinity())
+  var c0 = List.filled(size, 0.0), c1 = List.filled(size, 0.0)
+  var c2 = List.filled(size, 0.0), c3 = List.filled(size, 0.0)
+  for i in 0..points.size - 1 {
+    cubic = segment(points, i)
+    (origins[i], c0[i], c1[i], c2[i], c3[i]) =
+      (cubic.origin, cubic.c0, cubic.c1, cubic.c2, cubic.c3)
   }
 
-  largest
+  Drawing { points, origins, c0, c1, c2, c3 }
 }
 
-pub fn Drawing.segment(self, i: Size) -> Cubic { @segments[i] }
+pub fn Drawing.at(self, x: F64) -> F64 { @segment(@segment_index(x)).at(x) }
 
-// Counts the inner points that x has reached.
-pub fn Drawing.segment_index(self, x: F64) -> Size {
-  @points[1..@segments.size].partition_point(point => F64(point.input) <= x)
+pub inline fn Drawing.segment(self, i: Size) -> Cubic {
+  require i < @origins.size
+
+  Cubic { origin: @origins[i], c0: @c0[i], c1: @c1[i], c2: @c2[i], c3: @c3[i] }
+}
+
+// Counts the inner points that x has reached. The search has no branch to mispredict.
+pub inline fn Drawing.segment_index(self, x: F64) -> Size {
+  var first: Size = 0, count: Size = @points.size - 1
+  while count > 1 {
+    half = count / 2
+    first += half * Int(@origins[first + half] <= x)
+    count -= half
+  }
+
+  first
+}
+
+// Returns the farthest that a cubic strays from the drawing, anywhere from low to high. It returns
+// infinity as soon as that's beyond the limit.
+pub simd fn Drawing.largest_gap(
+  self,
+  cubic: Cubic,
+  low: F64,
+  high: F64,
+  limit: F64 = F64.infinity(),
+) -> F64 {
+  var at = @segment_index(low), largest = [0.0; lanes]
+  start = max(low, @origins[at])
+  while @origins[at] <= high {
+    origins = @origins[at..at + lanes + 1]
+    (c0, c1, c2, c3) =
+      (@c0[at..at + lanes], @c1[at..at + lanes], @c2[at..at + lanes], @c3[at..at + lanes])
+    for k in 0..lanes {
+      drawn = Cubic { origin: origins[k], c0: c0[k], c1: c1[k], c2: c2[k], c3: c3[k] }
+      end = if origins[k + 1] < high { origins[k + 1] } else { high }
+      gap = cubic.largest_gap(drawn, larger(origins[k], start), end)
+      largest[k] = larger(largest[k], if origins[k] <= high { gap } else { 0.0 })
+    }
+
+    var beyond: u32 = 0
+    for k in 0..lanes {
+      beyond |= if largest[k] > limit { u32(1) << k } else { 0 }
+    }
+
+    if beyond != 0 { return F64.infinity() }
+    at += lanes
+  }
+
+  larger(
+    larger(larger(largest[0], largest[4]), larger(largest[2], largest[6])),
+    larger(larger(largest[1], largest[5]), larger(largest[3], largest[7])),
+  )
 }
 
 // Returns the cubic that leaves point i and arrives at the next, each with the right slope.

@@ -55,3 +55,11 @@ test "a gap is found however narrow it is" {
   expect drawing.largest_gap(level, -1.0, 1.0).is_near(0.5, 1e-9)
   expect drawing.largest_gap(level, -1.0, 0.25) == 0.0
 }
+
+test "a gap is found in any segment, and is infinite beyond the limit" {
+  var points = List.filled_by(21, i => Point { input: F32(i - 10) / 10.0, output: 0.0 })
+  points[each(0..21)].output = 0.5
+  level = Cubic { origin: 0.0, c0: 0.0, c1: 0.0, c2: 0.0, c3: 0.0 }
+  expect Drawing(points).largest_gap(level, -1.0, 1.0, limit: 0.6).is_near(0.5, 1e-9)
+  expect Drawing(points).largest_gap(level, -1.0, 1.0, limit: 0.4) == F64.infinity()
+}

@@ -147,7 +147,8 @@ fn piece_between(
 
   var cubic = pinned_cubic(drawing, low, high, is_middle_pinned: direction is :both).about(origin)
   cubic.c0 = drawing.at(origin)  // This is true already, but only to within rounding.
-  error = drawing.largest_gap(cubic, low, high) + rounding_bound(cubic, F64(end) - F64(start))
+  error = drawing.largest_gap(cubic, low, high, limit: tolerance)
+    + rounding_bound(cubic, F64(end) - F64(start))
   if error <= tolerance { Piece { low, high, cubic, error } } else { none }
 }
 
