@@ -1,4 +1,6 @@
-import ./sketches { Sketch, hard_clip, points_of, soft_clip, straight, through, traced, zigzag }
+import ./sketches {
+  Sketch, Specks, hard_clip, points_of, soft_clip, speckled, straight, through, traced, zigzag,
+}
 
 // The plain version of Curve.at, which reads the fit's own list of pieces.
 fn plain_at(pieces: [Piece], input: F32) -> F32 {
@@ -68,19 +70,6 @@ test "the default tolerance accepts a stroke that was snapped to pixels" {
   expect Curve.fit(stroke).error <= 0.005
 }
 
-// Its input is one of the first few floats above a power of two, however small.
-data Speck { exponent: u8, steps: u8, is_negative: Bool, output: i8, is_corner: Bool }
-type Specks = List<Speck> where it.size <= 8
-
 test "points as close as floats can be are fitted faithfully, or refused" (specks: Specks) {
-  var points = straight()
-  for speck in specks {
-    size = F32.from_bits((u32(126 - speck.exponent % 127) << 23) + u32(speck.steps))
-    input = if speck.is_negative { -size } else { size }
-    points.push(Point { input, output: F32(speck.output) / 128.0, is_corner: speck.is_corner })
-  }
-
-  points.sort_by(point => point.input)
-  points.dedup_by(point => point.input)
-  expect_faithful(points, each(0.0001, 1.0))
+  expect_faithful(speckled(specks), each(0.0001, 1.0))
 }

@@ -29,6 +29,7 @@ pub type Drawing {
   c1: List<F64>,
   c2: List<F64>,
   c3: List<F64>,
+  grid: Grid,
 }
   where points.size >= 2
     and origins.size == points.size - 1 + lanes
@@ -67,7 +68,7 @@ pub fn Drawing.new(drawn: [Point]) -> Drawing fails Refusal {
       (cubic.origin, cubic.c0, cubic.c1, cubic.c2, cubic.c3)
   }
 
-  Drawing { points, origins, c0, c1, c2, c3 }
+  Drawing { points, origins, c0, c1, c2, c3, grid: Grid(origins[..points.size - 1]) }
 }
 
 pub fn Drawing.at(self, x: F64) -> F64 { @segment(@segment_index(x)).at(x) }
@@ -80,7 +81,7 @@ pub inline fn Drawing.segment(self, i: Size) -> Cubic {
 
 // Counts the inner points that x has reached. The search has no branch to mispredict.
 pub inline fn Drawing.segment_index(self, x: F64) -> Size {
-  var first: Size = 0, count: Size = @points.size - 1
+  var first: Size = @grid.first_near(x), count: Size = @grid.span
   while count > 1 {
     half = count / 2
     first += half * Int(@origins[first + half] <= x)
@@ -125,6 +126,32 @@ pub simd fn Drawing.largest_gap(
     larger(larger(largest[0], largest[4]), larger(largest[2], largest[6])),
     larger(larger(largest[1], largest[5]), larger(largest[3], largest[7])),
   )
+}
+
+// Cuts the inputs into equal cells, so that the search for a segment starts close to it.
+type Grid {
+  // Every input in a cell is in one of `span` segments, from that cell's first on.
+  firsts: List<u32>,
+  span: Size,
+}
+
+fn Grid.new(origins: [F64]) -> Grid {
+  var firsts = List.filled(2 * origins.size, u32(0))
+  for x in origins[1..] { firsts[cell_of(x, firsts.size)] += 1 }
+  span = Int(firsts.max() else 0) + 1
+
+  var passed = 0
+  for edit first in firsts {
+    (first, passed) = (u32(min(passed, origins.size - span)), passed + first)
+  }
+
+  Grid { firsts, span }
+}
+
+inline fn Grid.first_near(self, x: F64) -> Size { @firsts[cell_of(x, @firsts.size)] }
+
+inline fn cell_of(x: F64, cell_count: Size) -> Size {
+  ((x + 1.0) * (F64(cell_count) / 2.0)).to_int_clamped(0, cell_count - 1)
 }
 
 // Returns the cubic that leaves point i and arrives at the next, each with the right slope.

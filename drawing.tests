@@ -1,4 +1,4 @@
-import ./sketches { Sketch, corners, points_of, through }
+import ./sketches { Sketch, Specks, corners, points_of, speckled, through }
 
 test "points that aren't a curve are refused" {
   expect Drawing([]) fails :too_few_points
@@ -62,4 +62,18 @@ test "a gap is found in any segment, and is infinite beyond the limit" {
   level = Cubic { origin: 0.0, c0: 0.0, c1: 0.0, c2: 0.0, c3: 0.0 }
   expect Drawing(points).largest_gap(level, -1.0, 1.0, limit: 0.6).is_near(0.5, 1e-9)
   expect Drawing(points).largest_gap(level, -1.0, 1.0, limit: 0.4) == F64.infinity()
+}
+
+test "an input's segment is found, however the points are bunched" (
+  sketch: Sketch,
+  specks: Specks,
+) {
+  drawing = Drawing(each(points_of(sketch), speckled(specks)))
+  inner = drawing.points[1..drawing.points.size - 1]
+  for point in drawing.points {
+    at = F64(point.input)
+    for x in [at.nextafter(-2.0), at, at.nextafter(2.0), at / 2.0] {
+      expect drawing.segment_index(x) == inner.count(other => F64(other.input) <= x)
+    }
+  }
 }

@@ -6,6 +6,7 @@
 import math { pi }
 import ./cubic { Cubic }
 import ./drawing { Drawing, Point }
+import ./sampler { Probes, Sampler, probe_count }
 
 pub const max_pieces = 16
 
@@ -30,7 +31,7 @@ type Direction = left | right | both
 // Fits what lies on each side of the middle piece, or of zero if there's none. It gives up as soon
 // as it's sure to take more pieces than the limit.
 fn fit_sides(drawing: Drawing, middle: Piece?, tolerance: F64, limit: Int) -> List<Piece>? {
-  var pieces = List<Piece>()
+  var pieces = List<Piece>(), sampler = Sampler()
   if middle is some(piece) { pieces.push(piece) }
 
   for direction in [Direction.left, :right] {
@@ -42,7 +43,7 @@ fn fit_sides(drawing: Drawing, middle: Piece?, tolerance: F64, limit: Int) -> Li
 
       if pieces.size >= side_limit { return none }
       piece = try if pieces.size + 1 == side_limit {
-        piece_between(drawing, direction, covered, 1.0, tolerance)
+        piece_between(drawing, edit sampler, direction, covered, 1.0, tolerance)
       } else {
         longest_piece(drawing, direction, covered, tolerance)
       }
@@ -58,13 +59,16 @@ fn fit_sides(drawing: Drawing, middle: Piece?, tolerance: F64, limit: Int) -> Li
 // Finds the longest piece that starts at a distance from zero and stays within the tolerance. It
 // bisects among the drawn points, and then between two of them.
 fn longest_piece(drawing: Drawing, direction: Direction, start: F32, tolerance: F64) -> Piece? {
-  if piece_between(drawing, direction, start, 1.0, tolerance) is some(whole) { return whole }
+  var sampler = Sampler()
+  if piece_between(drawing, edit sampler, direction, start, 1.0, tolerance) is some(whole) {
+    return whole
+  }
 
   stops = stops_beyond(drawing, direction, start)
   var best: Piece? = none, low = 0, high = stops.size() - 1
   while low < high {
     at = (low + high) / 2
-    piece = piece_between(drawing, direction, start, stops.at(at).distance, tolerance)
+    piece = piece_between(drawing, edit sampler, direction, start, stops.at(at).distance, tolerance)
     if piece is none { high = at } else { (best, low) = (piece, at + 1) }
   }
 
@@ -75,7 +79,7 @@ fn longest_piece(drawing: Drawing, direction: Direction, start: F32, tolerance: 
   for _ in 0..bisections {
     end = (good + bad) / 2.0
     if not good < end < bad { break }
-    piece = piece_between(drawing, direction, start, end, tolerance)
+    piece = piece_between(drawing, edit sampler, direction, start, end, tolerance)
     if piece is none { bad = end } else { (best, good) = (piece, end) }
   }
 
@@ -132,8 +136,9 @@ fn stop_at(point: Point) -> Stop {
 }
 
 // Fits one piece between two distances from zero, or returns none if it's beyond the tolerance.
-fn piece_between(
+simd fn piece_between(
   drawing: Drawing,
+  edit sampler: Sampler,
   direction: Direction,
   start: F32,
   end: F32,
@@ -145,36 +150,77 @@ fn piece_between(
     :both => (-end, end, F32(0))
   }
 
-  var cubic = pinned_cubic(drawing, low, high, is_middle_pinned: direction is :both).about(origin)
-  cubic.c0 = drawing.at(origin)  // This is true already, but only to within rounding.
+  outputs = sampler.read(drawing, probes_between(low, high))
+  var cubic = pinned_cubic(outputs, low, high, is_middle_pinned: direction is :both).about(origin)
+
+  // This is true already, but only to within rounding.
+  cubic.c0 = match direction {
+    :left => outputs[high_probe]
+    :right => outputs[low_probe]
+    :both => outputs[middle_probe]
+  }
+
   error = drawing.largest_gap(cubic, low, high, limit: tolerance)
     + rounding_bound(cubic, F64(end) - F64(start))
   if error <= tolerance { Piece { low, high, cubic, error } } else { none }
 }
 
 // Chebyshev nodes between 0 and 1. Least squares on these comes close to the least worst error.
-const nodes: List<F64> = List.filled_by(16, i => ((F64(i) + 0.5) * pi / 32.0).cos())
+const node_count = 16
+const nodes: List<F64> = List.filled_by(node_count, i => ((F64(i) + 0.5) * pi / 32.0).cos())
+const arches: List<F64> = nodes.map(s => 1.0 - s * s)
+const twists: List<F64> = List.filled_by(node_count, i => arches[i] * nodes[i])
+const even_weight = arches.sum(arch => arch * arch)
+const odd_weight = List.filled_by(node_count, i => twists[i] * arches[i] * nodes[i]).sum()
+
+// A piece is probed at the nodes left of its middle, at those to the right, and then at these.
+const low_probe = 2 * node_count
+const high_probe = low_probe + 1
+const middle_probe = low_probe + 2
+
+inline fn probes_between(low: F64, high: F64) -> Probes {
+  (middle, radius) = ((low + high) / 2.0, (high - low) / 2.0)
+  var inputs = [0.0; probe_count]
+  for i in 0..node_count { inputs[i] = middle - nodes[i] * radius }
+  for i in 0..node_count { inputs[node_count + i] = middle + nodes[i] * radius }
+  for k in 0..probe_count - low_probe {
+    inputs[low_probe + k] = if k == 0 {
+      low
+    } else if k == 1 {
+      high
+    } else if k == 2 {
+      middle
+    } else {
+      0.0
+    }
+  }
+
+  inputs
+}
 
 // Returns the cubic that meets the drawing at low and high, and follows it best in between.
 //
 // With s running from -1 to 1, that's the chord plus (1 - s^2) (bow + twist s). The bow only
 // affects the even part of the error, and the twist the odd part, so each is solved for alone.
-fn pinned_cubic(drawing: Drawing, low: F64, high: F64, is_middle_pinned: Bool) -> Cubic {
+inline fn pinned_cubic(outputs: Probes, low: F64, high: F64, is_middle_pinned: Bool) -> Cubic {
   (middle, radius) = ((low + high) / 2.0, (high - low) / 2.0)
-  level = (drawing.at(high) + drawing.at(low)) / 2.0
-  tilt = (drawing.at(high) - drawing.at(low)) / 2.0
+  level = (outputs[high_probe] + outputs[low_probe]) / 2.0
+  tilt = (outputs[high_probe] - outputs[low_probe]) / 2.0
 
-  var even_sum = 0.0, even_weight = 0.0, odd_sum = 0.0, odd_weight = 0.0
-  for s in nodes {
-    (left, right) = (drawing.at(middle - s * radius), drawing.at(middle + s * radius))
-    arch = 1.0 - s * s
-    even_sum += arch * ((right + left) / 2.0 - level)
-    even_weight += arch * arch
-    odd_sum += arch * s * ((right - left) / 2.0 - tilt * s)
-    odd_weight += arch * s * arch * s
+  var even = [0.0; node_count], odd = [0.0; node_count]
+  for i in 0..node_count {
+    (left, right) = (outputs[i], outputs[node_count + i])
+    even[i] = arches[i] * ((right + left) / 2.0 - level)
+    odd[i] = twists[i] * ((right - left) / 2.0 - tilt * nodes[i])
   }
 
-  bow = if is_middle_pinned { drawing.at(middle) - level } else { even_sum / even_weight }
+  var even_sum = 0.0, odd_sum = 0.0
+  for i in 0..node_count {
+    even_sum += even[i]
+    odd_sum += odd[i]
+  }
+
+  bow = if is_middle_pinned { outputs[middle_probe] - level } else { even_sum / even_weight }
   twist = odd_sum / odd_weight
   Cubic {
     origin: middle,
@@ -189,7 +235,7 @@ fn pinned_cubic(drawing: Drawing, low: F64, high: F64, is_middle_pinned: Bool) -
 //
 // A term is rounded at most seven times, by half an epsilon each: once in its coefficient, three
 // times in t, and three times by Horner's rule. The bound is infinite if F32 can't hold the cubic.
-fn rounding_bound(cubic: Cubic, reach: F64) -> F64 {
+inline fn rounding_bound(cubic: Cubic, reach: F64) -> F64 {
   (c0, c1, c2, c3) = (cubic.c0.abs(), cubic.c1.abs(), cubic.c2.abs(), cubic.c3.abs())
   if c0 + c1 + c2 + c3 > F64(F32.max_value()) / 2.0 { return F64.infinity() }
   terms = Cubic { origin: 0.0, c0, c1, c2, c3 }.at(reach)

@@ -2,7 +2,8 @@ import random
 import ./drawing { Point }
 import ./plain_fit { plain_fit }
 import ./sketches {
-  Sketch, corners, hard_clip, points_of, rectifier, soft_clip, straight, traced, zigzag,
+  Sketch, Specks, corners, hard_clip, points_of, rectifier, soft_clip, speckled, straight, traced,
+  zigzag,
 }
 
 fn count(points: [Point], tolerance: F64 = 0.001) -> Int? {
@@ -125,4 +126,8 @@ test "long strokes get the plain version's pieces" (seed: u32, extra_points: u8,
   )
   for edit point in points { point.is_corner = rng.below(8) == 0 }
   expect_plain(points, each(0.002, 0.03))
+}
+
+test "points as close as floats can be get the plain version's pieces" (specks: Specks) {
+  expect_plain(speckled(specks), each(0.0001, 1.0))
 }

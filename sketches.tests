@@ -57,3 +57,20 @@ pub fn noise(size: Size, seed: Int = 1) -> List<F32> {
 }
 
 pub fn every_i16() -> List<i16> { List.filled_by(65_536, i => i16(i - 32_768)) }
+
+// Its input is one of the first few floats above a power of two, however small.
+pub data Speck { exponent: u8, steps: u8, is_negative: Bool, output: i8, is_corner: Bool }
+pub type Specks = List<Speck> where it.size <= 8
+
+pub fn speckled(specks: Specks) -> List<Point> {
+  var points = straight()
+  for speck in specks {
+    size = F32.from_bits((u32(126 - speck.exponent % 127) << 23) + u32(speck.steps))
+    input = if speck.is_negative { -size } else { size }
+    points.push(Point { input, output: F32(speck.output) / 128.0, is_corner: speck.is_corner })
+  }
+
+  points.sort_by(point => point.input)
+  points.dedup_by(point => point.input)
+  points
+}
