@@ -76,7 +76,14 @@ pub fn Curve.fit(points: [Point], tolerance: Tolerance = 0.005) -> Curve fails R
 
 // Returns the fitted curve's output for one input, as for plotting it. It's level beyond -1 and 1.
 pub fn Curve.at(self, input: F32) -> F32 {
-  @evaluate(@locate([input; lanes], depth: 4), depth: 4)[0]
+  x = input.clamp(-1.0, 1.0)
+  var slot = Int(x >= @first_split)
+  slot += 2 * Int(x >= @second_splits[slot])
+  slot += 4 * Int(x >= @third_splits[slot])
+  slot += 8 * Int(x >= @fourth_splits[slot])
+
+  t = x - @origin[slot]
+  @c3[slot].mul_add(t, @c2[slot]).mul_add(t, @c1[slot]).mul_add(t, @c0[slot])
 }
 
 // A row is one AVX-512 vector, or two AVX2 vectors whose work overlaps.

@@ -1,3 +1,4 @@
+import ./plain { plain_signal }
 import ./sketches {
   Sketch, Specks, hard_clip, points_of, soft_clip, speckled, straight, through, traced, zigzag,
 }
@@ -31,6 +32,11 @@ fn expect_faithful(points: [Point], tolerance: Tolerance) {
     expect curve.at(x).bits() == plain_at(pieces, x).bits()
     expect F64(curve.at(x)).is_near(drawing.at(F64(x).clamp(-1.0, 1.0)), curve.error)
   }
+
+  tone = Tone { curve }
+  var block = copy inputs
+  tone.process(edit block)
+  expect block.map(y => y.bits()) == inputs.map(x => plain_signal(tone, x).bits())
 }
 
 test "each piece is found, however many there are" { expect_faithful(zigzag(each(1..=17)), 0.001) }

@@ -46,7 +46,7 @@ pub fn Tone.suggest_makeup_for<S: Sample + Plain>(self, audio: [S]) -> Gain fail
 // Some audio's level, before and after a tone's curve.
 type Meter { tone: Tone, dry: Spread, wet: Spread, scratch: Batch }
 
-fn Meter.new(tone: Tone) -> Meter {
+inline fn Meter.new(tone: Tone) -> Meter {
   Meter {
     tone: Tone { curve: tone.curve, drive: tone.drive },
     dry: Spread {},
