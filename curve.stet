@@ -160,7 +160,7 @@ inline fn pick(column: Column, slots: Slots, depth: Depth) -> Row {
 // among eight and one among sixteen, so there the eight are doubled, once for a whole block.
 inline fn pick_of_eight(eight: [F32], slots: Slots) -> Row {
   require eight.size == 8
-  tested claim same as plain_pick_of_eight
+  claim same as plain_pick_of_eight
 
   var row = [F32(0); lanes]
   if has_vectors() and not has_avx512() {

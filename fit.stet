@@ -16,7 +16,7 @@ pub data Piece { low: F32, high: F32, cubic: Cubic, error: F64 }
 
 // Returns pieces that cover the inputs from -1 to 1 in order, or none if it takes too many.
 pub fn fit_pieces(drawing: Drawing, tolerance: F64) -> List<Piece>? {
-  tested claim if result is some(pieces) { pieces.size <= max_pieces }
+  claim if result is some(pieces) { pieces.size <= max_pieces }
 
   // One piece across zero usually saves a piece, but costs one if the curve has a corner there.
   middle = longest_piece(drawing, :both, 0.0, tolerance)
