@@ -160,7 +160,11 @@ inline fn pick(column: Column, slots: Slots, depth: Depth) -> Row {
 // among eight and one among sixteen, so there the eight are doubled, once for a whole block.
 inline fn pick_of_eight(eight: [F32], slots: Slots) -> Row {
   require eight.size == 8
-  claim same as plain_pick_of_eight
+
+  // With `claim same as` in place of these, a user's release gives up the choice of processor.
+  claim never panics
+  claim terminates
+  claim identical(result, plain_pick_of_eight(eight, slots))
 
   var row = [F32(0); lanes]
   if has_vectors() and not has_avx512() {
