@@ -183,6 +183,8 @@ inline fn probes_between(low: F64, high: F64) -> Probes {
   var inputs = [0.0; probe_count]
   for i in 0..node_count { inputs[i] = middle - nodes[i] * radius }
   for i in 0..node_count { inputs[node_count + i] = middle + nodes[i] * radius }
+
+  // The last row is chosen lane by lane, since storing its three numbers would stall its load.
   for k in 0..probe_count - low_probe {
     inputs[low_probe + k] = if k == 0 {
       low

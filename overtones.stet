@@ -25,7 +25,8 @@ pub fn Spectrum.distortion(self) -> F64? {
 pub fn Tone.spectrum(self, level: Level = 0.5, count: OvertoneCount = 15) -> Spectrum {
   var landmarks = note_landmarks(level)
   @process(edit landmarks)
-  [peak, trough, falling, rising] = arrays.map(landmarks, F64)
+  (peak, trough) = (F64(landmarks[0]), F64(landmarks[1]))
+  (falling, rising) = (F64(landmarks[2]), F64(landmarks[3]))
   trend = Trend { offset: (peak + trough) / 2.0, amplitude: (peak - trough) / 2.0 }
 
   var sums = Sums { harmonics: List.filled(count / 4 + 1, [zeros; 4]) }

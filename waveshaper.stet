@@ -4,7 +4,6 @@ pub module
 
 part curve, tone, shaper, note, overtones, loudness
 
-import arrays
 import math { tau }
 import ./drawing { Drawing }
 import ./fit { Piece, fit_pieces, max_pieces }
