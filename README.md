@@ -41,12 +41,22 @@ fn main() {
 
 Points run from left to right, between -1 and 1. They're joined by a smooth line that never overshoots them, and that stays level beyond the first and the last. Set `is_corner: true` for a sharp bend. The line between two corners is straight.
 
-Fitting and measuring allocate memory, so do them off the audio thread. There's no oversampling or DC filter: a harsh curve aliases on high notes, and a lopsided one adds an offset.
+Fitting and measuring take time and may allocate memory, so do them off the audio thread. There's no oversampling or DC filter: a harsh curve aliases on high notes, and a lopsided one adds an offset.
 
 ## Demo and speed
 `stet build demo/main.stet -o tmp/demo && tmp/demo tmp/riff.wav` plots three curves with their overtones, and writes a riff that fades through them.
 
-bench/main.stet, built the same way, times ten minutes of audio. On one core of a Xeon, in blocks of 512, a sample takes 0.6 to 1.7 ns, depending on the format, the number of pieces and whether there's AVX-512, and about twice that during a fade. A drawing of a thousand points is fitted in about a millisecond.
+bench/session.stet, built the same way, times a studio session, and bench/main.stet times single calls. These are from one core of a Xeon with AVX-512.
+
+| Work | Time |
+|-|-|
+| Ten minutes of a 64-channel mix, with a quarter of the channels fading | 1.3 s |
+| A sample, in blocks of 512 | 0.4 to 0.6 ns, and up to twice that during a fade |
+| Fitting a drawing of 5 to 300 points | 50 µs on average |
+| Measuring 15 overtones | 20 µs |
+| Suggesting a gain | 15 µs for the test note, and 0.2 ms for five seconds of audio |
+
+The whole session takes 1.5 MB of memory. With only AVX2, the mix takes two to three times as long. Time it there with `stet release`, since a plain build of your program can't choose this package's code by processor.
 
 ## How it's checked
 **Proved**
@@ -54,12 +64,14 @@ bench/main.stet, built the same way, times ten minutes of audio. On one core of 
 - Writing a 16-bit sample never flips its sign, and a signal at or beyond full scale becomes the limit on its own side. The arithmetic that makes that signal is only tested.
 - `process` and `change_to` never panic, loop forever, or allocate or free memory.
 - An accepted curve has at most sixteen pieces.
+- The one table lookup that's written differently for AVX-512 gives the same numbers on every processor.
 
 **Checked on every fit:** each piece's greatest distance from the drawing is worked out, with an allowance for F32 rounding, and has to be within the tolerance. That calculation is itself only tested.
 
 **Only tested**
 - Block sizes never change a sample, during fades too.
-- The vector code agrees with a plain version bit for bit, and the audio follows the drawing.
+- The audio follows the drawing.
+- Samples, fits and suggested gains agree with plain versions bit for bit. A spectrum agrees to a trillionth of the output's level, since its sums are taken in another order.
 - A fade is a straight blend, and no run of fades makes a jump.
 - A drawing of up to sixteen points, counting one at each edge and no closer than a 16-bit step, is accepted at a tolerance of 0.0001, and simple shapes take the fewest pieces possible. In general the fit is greedy, so another method might use fewer.
 - Overtones match the textbook's for known waves, and the suggested gain matches the loudness.
