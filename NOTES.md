@@ -24,5 +24,6 @@
 - 16-bit output is rounded to the nearest step, halves to even, with no dither.
 - A change of mix fades like any other, so the output is exact once a fade to zero has ended.
 - A change during a fade hurries that fade to end within the new change's length, and then follows it. Only the latest change waits. A change over 0 samples takes effect at once, and may click.
+- A fundamental that's 132 dB or more below the rest of the output and the dry signal is only rounding. It's reported as zero, and `distortion()` gives none.
 - The suggested gain ignores the tone's mix. A partial mix may be quieter than the original, but never louder.
 - No gain is suggested for silent audio, if it would be over a million, if it would push the output's constant offset beyond full scale, or if the curve turns the sound down tenfold to no more than the fit's error.

@@ -6,7 +6,7 @@ pub type OvertoneCount = Int where 0 <= it <= cycle / 32
 
 // What a test note comes out as. Each number is a peak amplitude, where full scale is 1.
 pub data Spectrum {
-  // What's left at the note's own frequency.
+  // What's left at the note's own frequency. It's zero if rounding alone could have left it.
   fundamental: F64,
   // The first is at twice the note's frequency, the next at three times, and so on.
   overtones: List<F64>,
@@ -49,13 +49,19 @@ pub fn Tone.spectrum(self, level: Level = 0.5, count: OvertoneCount = 15) -> Spe
   crossing_share = (falling - offset) * falling_cosine + (rising - offset) * rising_cosine
   extra_amplitude = sums.amplitude(1, crossing_share)
   rest_power = power - extra_offset.powi(2) - extra_amplitude.powi(2) / 2.0
+  fundamental = (trend.amplitude + extra_amplitude).abs()
+  all_overtones = (2.0 * rest_power).sqrt()
+
+  // A sample is rounded in proportion to its size, or to the dry signal's if the wet one cancels
+  // it.
+  rounding = 2.0 * F64(F32.epsilon()) * (offset.abs() + all_overtones + F64(level * (1.0 - @mix)))
   Spectrum {
-    fundamental: (trend.amplitude + extra_amplitude).abs(),
+    fundamental: if fundamental > rounding { fundamental } else { 0.0 },
     overtones: List.filled_by(
       count,
       i => sums.amplitude(i + 2, crossings * cosine_at_crossings[(i + 2) % 4]).abs(),
     ),
-    all_overtones: (2.0 * rest_power).sqrt(),
+    all_overtones,
     offset,
   }
 }

@@ -49,6 +49,27 @@ test "a level curve leaves only its offset" {
   expect spectrum.distortion() is none
 }
 
+test "a curve that's the same on both sides leaves no note to compare the overtones with" {
+  curve = Curve.fit(each(rectifier(), traced(41, x => x * x), traced(60, x => (7.0 * x).cos())))
+  tone = Tone { curve, drive: each(0.7, 1.0, 30.0), makeup: each(1e-9, 1.0, 1e6) }
+  spectrum = tone.spectrum(level: each(0.1, 0.5, 1.0))
+  expect spectrum.distortion() is none and spectrum.all_overtones > 0.0
+}
+
+test "nor does an upside-down copy that cancels the original" {
+  inverter = Curve.fit(through([(-1.0, 1.0), (1.0, -1.0)]))
+  expect Tone { curve: inverter, makeup: 3.0, mix: 0.25 }.spectrum().distortion() is none
+}
+
+test "a note that's only faint still has its distortion" {
+  // A hundred-thousandth of the note gets past the rectifier, whose overtones come to 0.435 of it.
+  leaky = Tone { curve: Curve.fit(rectifier()), mix: 0.99999 }
+  expect leaky.spectrum().distortion() is some(leak) and leak.is_near(43_500.0, 500.0)
+
+  quiet = Tone { curve: Curve.fit(straight()), drive: 1e6, makeup: 1e-20 }
+  expect quiet.spectrum().distortion() is some(square) and square.is_near(0.4834, 1e-3)
+}
+
 // This is Parseval's theorem, on a note of another phase and length than the package's own.
 test "the parts add up to the power of the output" {
   lopsided = through([(-1.0, -0.4), (-0.3, -0.3), (0.0, 0.0), (0.2, 0.5), (1.0, 0.9)])

@@ -23,10 +23,12 @@ pub fn plain_spectrum(tone: Tone, level: F32, count: Size) -> Spectrum {
   wave = note.map(sample => F64(sample) - offset)
   first = partial(wave, 1)
   rest_power = math.sum_of_pairs(wave, cosine, (x, c) => (x - first * c).powi(2)) / F64(cycle)
+  all_overtones = (2.0 * rest_power).sqrt()
+  parts = offset.abs() + all_overtones + F64(level) * (1.0 - F64(tone.mix))
   Spectrum {
-    fundamental: first.abs(),
+    fundamental: if first.abs() > parts / F64(1 << 22) { first.abs() } else { 0.0 },
     overtones: List.filled_by(count, i => partial(wave, i + 2).abs()),
-    all_overtones: (2.0 * rest_power).sqrt(),
+    all_overtones,
     offset,
   }
 }
