@@ -23,6 +23,9 @@ pub type Curve {
   c2: Column,
   c3: Column,
 }
+  // The levels that the curve doesn't need send every input the same way.
+  claim if @piece_count <= 4 { @third_splits.all(split => split > 1.0) }
+  claim if @piece_count <= 8 { @fourth_splits.all(split => split > 1.0) }
 
 // One number for each slot.
 type Column = [F32; max_pieces]
@@ -77,11 +80,19 @@ pub fn Curve.fit(points: [Point], tolerance: Tolerance = 0.005) -> Curve fails R
 // Returns the fitted curve's output for one input, as for plotting it. It's level beyond -1 and 1.
 pub fn Curve.at(self, input: F32) -> F32 {
   x = input.clamp(-1.0, 1.0)
+  @in_slot(@slot_of(x), x)
+}
+
+type Slot = Int where 0 <= it < max_pieces
+
+inline fn Curve.slot_of(self, x: F32) -> Slot {
   var slot = Int(x >= @first_split)
   slot += 2 * Int(x >= @second_splits[slot])
   slot += 4 * Int(x >= @third_splits[slot])
-  slot += 8 * Int(x >= @fourth_splits[slot])
+  slot + 8 * Int(x >= @fourth_splits[slot])
+}
 
+inline fn Curve.in_slot(self, slot: Slot, x: F32) -> F32 {
   t = x - @origin[slot]
   @c3[slot].mul_add(t, @c2[slot]).mul_add(t, @c1[slot]).mul_add(t, @c0[slot])
 }
@@ -97,6 +108,9 @@ data Located { x: Row, slots: Slots }
 // Picks each lane's piece by a binary search. One that's deeper than the curve needs finds the same
 // pieces.
 inline fn Curve.locate(self, inputs: Row, depth: Depth) -> Located {
+  claim every k in 0..lanes { identical(result.x[k], inputs[k].clamp(-1.0, 1.0)) }
+  claim if depth >= depth_for(@piece_count) { @has_located(result, depth) }
+
   var x = [F32(0); lanes], split = [F32(0); lanes], slots = [u32(0); lanes]
   for k in 0..lanes { x[k] = inputs[k].clamp(-1.0, 1.0) }
 
@@ -119,7 +133,17 @@ inline fn Curve.locate(self, inputs: Row, depth: Depth) -> Located {
   Located { x, slots }
 }
 
+spec fn Curve.has_located(self, located: Located, depth: Depth) -> Bool {
+  every k in 0..lanes {
+    located.slots[k] == @slot_of(located.x[k]) and (depth == 4 or located.slots[k] < 8)
+  }
+}
+
 inline fn descend(slots: Slots, x: Row, split: Row, bit: u32) -> Slots {
+  claim every k in 0..lanes {
+    result[k] == if x[k] >= split[k] { slots[k] | bit } else { slots[k] }
+  }
+
   var next = [u32(0); lanes]
   for k in 0..lanes {
     next[k] = if x[k] >= split[k] { slots[k] | bit } else { slots[k] }
@@ -130,6 +154,12 @@ inline fn descend(slots: Slots, x: Row, split: Row, bit: u32) -> Slots {
 
 // Evaluates each lane's piece by Horner's rule.
 inline fn Curve.evaluate(self, located: Located, depth: Depth) -> Row {
+  claim if @has_located(located, depth) {
+    every k in 0..lanes {
+      identical(result[k], @in_slot(@slot_of(located.x[k]), located.x[k]))
+    }
+  }
+
   slots = located.slots
   origin = pick(@origin, slots, depth)
   var t = [F32(0); lanes]

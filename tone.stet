@@ -17,11 +17,16 @@ pub fn Tone.process<S: Sample + Plain>(self, edit block: [S]) {
   claim never frees
   claim terminates
   claim if @mix == 0.0 { identical(block, old block) }
+  claim every i in 0..block.size { identical(block[i], @output((old block)[i])) }
 
   if @mix != 0.0 { apply_tone(self, edit block) }
 }
 
 simd fn apply_tone<S: Sample + Plain>(tone: Tone, edit block: [S]) {
+  claim every i in 0..block.size {
+    identical(block[i], S.from_signal(tone.signal((old block)[i].to_signal())))
+  }
+
   match depth_for(tone.curve.piece_count) {
     2 => tone.apply(edit block, depth: 2)
     3 => tone.apply(edit block, depth: 3)
@@ -30,6 +35,11 @@ simd fn apply_tone<S: Sample + Plain>(tone: Tone, edit block: [S]) {
 }
 
 inline fn Tone.apply<S: Sample + Plain>(self, edit block: [S], depth: Depth) {
+  proved require depth >= depth_for(@curve.piece_count)
+  claim every i in 0..block.size {
+    identical(block[i], S.from_signal(@signal((old block)[i].to_signal())))
+  }
+
   map_rows(
     edit block,
     dry => @locate(dry, depth),
@@ -38,12 +48,17 @@ inline fn Tone.apply<S: Sample + Plain>(self, edit block: [S], depth: Depth) {
 }
 
 inline fn Tone.locate(self, dry: Row, depth: Depth) -> Located {
+  claim every k in 0..lanes { identical(result.x[k], (dry[k] * @drive).clamp(-1.0, 1.0)) }
+  claim if depth >= depth_for(@curve.piece_count) { @curve.has_located(result, depth) }
+
   var driven = [F32(0); lanes]
   for k in 0..lanes { driven[k] = dry[k] * @drive }
   @curve.locate(driven, depth)
 }
 
 inline fn Tone.blend(self, dry: Row, wet: Row) -> Row {
+  claim every k in 0..lanes { identical(result[k], @mixed(dry[k], wet[k])) }
+
   var mixed = [F32(0); lanes]
   for k in 0..lanes {
     mixed[k] = wet[k].mul_add(@mix * @makeup, dry[k] * (1.0 - @mix))
@@ -60,21 +75,31 @@ inline fn map_rows<S: Sample + Plain, T: Plain>(
   start: fn(Row) -> T,
   finish: fn(Size, Row, T) -> Row,
 ) {
-  var dry = [F32(0); lanes]
-  if block.size < lanes {
-    var padded = [F32(0); lanes]
-    for k in 0..block.size { padded[k] = block[k].to_signal() }
-    dry = padded
-  } else {
-    dry = read_row(block, 0)
+  claim every i in 0..block.size {
+    first = row_start(i, block.size)
+    row = row_at(old block, first)
+    identical(block[i], S.from_signal(finish(first, row, start(row))[i - first]))
   }
 
+  var dry = if block.size < lanes { padded_row(block) } else { read_row(block, 0) }
   var at: Size = 0, started = start(dry)
+  spec var written = 0
   while at + lanes < block.size {
+    invariant written % lanes == 0 and at == max(0, min(written, block.size - lanes))
+    invariant written == 0 or written < block.size
+    invariant identical(dry, row_at(old block, at)) and identical(started, start(dry))
+    invariant every i in written..block.size { identical(block[i], (old block)[i]) }
+    invariant every i in 0..at {
+      first = row_start(i, block.size)
+      row = row_at(old block, first)
+      identical(block[i], S.from_signal(finish(first, row, start(row))[i - first]))
+    }
+
     next_at = min(at + lanes, block.size - lanes)
     next_dry = read_row(block, next_at)
     next = start(next_dry)
     write_row(edit block, at, finish(at, dry, started))
+    spec written += lanes
     (at, dry, started) = (next_at, next_dry, next)
   }
 
@@ -86,8 +111,29 @@ inline fn map_rows<S: Sample + Plain, T: Plain>(
   }
 }
 
+// Where the row starts that's the last to write a sample.
+spec fn row_start(i: Int, size: Int) -> Int {
+  if i >= size - lanes { max(0, size - lanes) } else { i - i % lanes }
+}
+
+spec fn row_at<S: Sample + Plain>(block: [S], at: Size) -> Row {
+  require at == 0 or at + lanes <= block.size
+
+  if block.size < lanes { padded_row(block) } else { read_row(block, at) }
+}
+
+inline fn padded_row<S: Sample + Plain>(block: [S]) -> Row {
+  require block.size < lanes
+  claim every k in 0..block.size { identical(result[k], block[k].to_signal()) }
+
+  var row = [F32(0); lanes]
+  for k in 0..block.size { row[k] = block[k].to_signal() }
+  row
+}
+
 inline fn read_row<S: Sample + Plain>(block: [S], at: Size) -> Row {
   require at + lanes <= block.size
+  claim every k in 0..lanes { identical(result[k], block[at + k].to_signal()) }
 
   var row = [F32(0); lanes]
   for k in 0..lanes { row[k] = block[at + k].to_signal() }
@@ -96,6 +142,12 @@ inline fn read_row<S: Sample + Plain>(block: [S], at: Size) -> Row {
 
 inline fn write_row<S: Sample + Plain>(edit block: [S], at: Size, row: Row) {
   require at + lanes <= block.size
+  claim every i in 0..block.size {
+    identical(
+      block[i],
+      if at <= i < at + lanes { S.from_signal(row[i - at]) } else { (old block)[i] },
+    )
+  }
 
   for k in 0..lanes { block[at + k] = S.from_signal(row[k]) }
 }

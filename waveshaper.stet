@@ -2,7 +2,7 @@
 
 pub module
 
-part curve, tone, shaper, note, overtones, loudness
+part curve, tone, shaper, model, note, overtones, loudness
 
 import math { tau }
 import ./drawing { Drawing }
