@@ -98,8 +98,13 @@ fn Fade.remaining(self) -> FadeLength { @length - @done }
 // Returns the target's share so many samples from now. It's worked out from the position, since a
 // running sum would round differently in blocks of different sizes.
 inline fn Fade.share_after(self, samples: i32) -> F32 {
-  F32(i32(@done) + samples).mul_add((1.0 - @first_share) / F32(@length), @first_share)
+  share = F32(i32(@done) + samples).mul_add((1.0 - @first_share) / F32(@length), @first_share)
+  if share < last_share { share } else { last_share }
 }
+
+// The float just below 1. With any more, rounding could carry a fade past its target, and so past
+// zero or the largest float.
+const last_share: F32 = 0.999_999_94
 
 simd fn crossfade<S: Sample + Plain>(from: Tone, fade: Fade, edit block: [S]) {
   require block.size <= fade.remaining()

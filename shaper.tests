@@ -82,6 +82,25 @@ test "the loudest samples stay finite, and keep their sign, through a fade" {
   expect integers == rails
 }
 
+// The share rounds up to 1 before the fade ends, and the two tones' difference may round up too.
+test "the largest float stays finite at the end of a long fade" {
+  curve = Curve.fit(straight())
+  length = 1 << 26
+  fade = Fade { target: Tone { curve, mix: 0.0 }, first_share: 0.0, length, done: length - 5 }
+  var shaper = Shaper { tone: Tone { curve, mix: F32(each(1..20)) / 20.0 }, fade, waiting: none }
+  var block = [F32.max_value(); 8]
+  shaper.process(edit block)
+  expect block.all(sample => sample.is_finite())
+}
+
+// A share that rounded to more than 1 would take away more of the loud tone than there is.
+test "the end of a long, hurried fade from a huge gain keeps its sign" {
+  length = 17_176_113
+  fade = Fade { target: constant(0.01), first_share: 0.349, length, done: length - 40 }
+  var shaper = Shaper { tone: Tone { ..constant(1.0), makeup: 1e6 }, fade, waiting: none }
+  expect next_samples(edit shaper, 50).all(sample => sample >= 0.01)
+}
+
 // Each cue asks for a tone, and then plays some samples.
 type ToneIndex = Int where 0 <= it < tones.size
 data Cue { tone: ToneIndex, over: u8, samples: u8 }
