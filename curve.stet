@@ -97,6 +97,29 @@ inline fn Curve.in_slot(self, slot: Slot, x: F32) -> F32 {
   @c3[slot].mul_add(t, @c2[slot]).mul_add(t, @c1[slot]).mul_add(t, @c0[slot])
 }
 
+// Unlike `==`, this tells the two zeros apart.
+fn Curve.is_copy_of(self, other: Curve) -> Bool {
+  claim if result { identical(self, other) }
+
+  @piece_count == other.piece_count
+    and @error.bits() == other.error.bits()
+    and @first_split.bits() == other.first_split.bits()
+    and have_same_bits(@second_splits, other.second_splits)
+    and have_same_bits(@third_splits, other.third_splits)
+    and have_same_bits(@fourth_splits, other.fourth_splits)
+    and have_same_bits(@origin, other.origin)
+    and have_same_bits(@c0, other.c0)
+    and have_same_bits(@c1, other.c1)
+    and have_same_bits(@c2, other.c2)
+    and have_same_bits(@c3, other.c3)
+}
+
+inline fn have_same_bits<n>(a: [F32; n], b: [F32; n]) -> Bool {
+  claim if result { identical(a, b) }
+
+  every k in 0..n { a[k].bits() == b[k].bits() }
+}
+
 // A row is one AVX-512 vector, or two AVX2 vectors whose work overlaps.
 const lanes = 16
 type Row = [F32; lanes]

@@ -14,3 +14,56 @@ pub spec fn Tone.signal(self, dry: F32) -> F32 { @mixed(dry, @wet(dry)) }
 pub spec fn Tone.output<S: Sample + Plain>(self, sample: S) -> S {
   if @mix == 0.0 { sample } else { S.from_signal(@signal(sample.to_signal())) }
 }
+
+// The target's share of a fade's next sample.
+spec fn Fade.share(self) -> F32 {
+  share = F32(i32(@done)).mul_add((1.0 - @first_share) / F32(@length), @first_share)
+  if share < last_share { share } else { last_share }
+}
+
+spec fn Fade.signal(self, from: Tone, dry: F32) -> F32 {
+  (@target.signal(dry) - from.signal(dry)).mul_add(@share(), from.signal(dry))
+}
+
+// What a shaper makes of its next sample.
+pub spec fn Shaper.output<S: Sample + Plain>(self, sample: S) -> S {
+  fade = @fade else return @tone.output(sample)
+  if @tone.mix == 0.0 and fade.target.mix == 0.0 { return sample }
+  S.from_signal(fade.signal(@tone, sample.to_signal()))
+}
+
+// A shaper, one sample later.
+spec fn Shaper.next(self) -> Shaper {
+  fade = @fade else return self
+  if fade.done + 1 < fade.length { return Shaper { ..self, fade: fade.after(1) } }
+
+  change = @waiting else return Shaper { tone: fade.target, fade: none, waiting: none }
+  Shaper { tone: fade.target, fade: Fade(fade.target, change), waiting: none }
+}
+
+spec fn Fade.after(self, samples: Int) -> Fade {
+  require 0 <= samples < @length - @done
+
+  Fade { ..self, done: @done + samples }
+}
+
+pub spec fn Shaper.after(self, samples: Int) -> Shaper {
+  decreases samples
+
+  if samples <= 0 { self } else { @after(samples - 1).next() }
+}
+
+pub proof fn waits_add_up(shaper: Shaper, first: Int, second: Int) {
+  require first >= 0, second >= 0
+  claim identical(shaper.after(first).after(second), shaper.after(first + second))
+}
+
+proof fn a_fade_only_counts(shaper: Shaper, fade: Fade, samples: Int) {
+  require identical(shaper.fade, some(fade)), 0 <= samples < fade.length - fade.done
+  claim identical(shaper.after(samples), Shaper { ..shaper, fade: fade.after(samples) })
+}
+
+proof fn a_steady_tone_stays(shaper: Shaper, samples: Int) {
+  require shaper.fade is none
+  claim identical(shaper.after(samples), shaper)
+}

@@ -11,6 +11,7 @@ pub type Shaper {
   // This begins when the fade ends, so no more than two tones ever sound at once.
   waiting: Change?,
 }
+  claim if @fade is some(fade) { fade.can_follow(@tone) }
 
 data Change { target: Tone, length: FadeLength } where length > 0
 
@@ -23,6 +24,19 @@ data Fade {
   // Whether only the mix or the makeup is changing, so that one pass through the curve serves both.
   shares_curve: Bool = false,
 } where done < length
+
+fn Fade.new(from: Tone, change: Change) -> Fade {
+  claim result.can_follow(from)
+
+  target = change.target
+  shares_curve = target.drive.bits() == from.drive.bits() and target.curve.is_copy_of(from.curve)
+  Fade { target, first_share: 0.0, length: change.length, done: 0, shares_curve }
+}
+
+spec fn Fade.can_follow(self, from: Tone) -> Bool {
+  not @shares_curve
+    or (identical(@target.drive, from.drive) and identical(@target.curve, from.curve))
+}
 
 pub fn Shaper.new(tone: Tone) -> Shaper {
   claim result.is_dry() == (tone.mix == 0.0)
@@ -51,7 +65,7 @@ pub fn Shaper.change_to(edit self, target: Tone, over: FadeLength = 960) {
 
     @waiting = Change { target, length: over }
   } else {
-    @begin(Change { target, length: over })
+    @fade = Fade(@tone, Change { target, length: over })
   }
 }
 
@@ -65,11 +79,35 @@ pub fn Shaper.process<S: Sample + Plain>(edit self, edit block: [S]) {
   claim never frees
   claim terminates
   claim if (old self).is_dry() { identical(block, old block) and @is_dry() }
+  claim every i in 0..block.size {
+    identical(block[i], (old self).after(i).output((old block)[i]))
+  }
+
+  claim identical(self, (old self).after(block.size))
 
   var at: Size = 0
   while at < block.size {
+    invariant at <= block.size and identical(self, (old self).after(at))
+    invariant every i in 0..at {
+      identical(block[i], (old self).after(i).output((old block)[i]))
+    }
+
+    invariant every i in at..block.size { identical(block[i], (old block)[i]) }
+
+    spec now = self
     edit fade = @fade else break
     count = min(fade.remaining(), block.size - at)
+    prove every i in at..at + count {
+      identical((old self).after(i), Shaper { ..now, fade: fade.after(i - at) })
+    } by {
+      waits_add_up(old self, at, i - at)
+      a_fade_only_counts(now, fade, i - at)
+    }
+
+    prove identical(
+      (old self).after(at + count),
+      Shaper { ..now, fade: fade.after(count - 1) }.next(),
+    )
     if @tone.mix != 0.0 or fade.target.mix != 0.0 {
       crossfade(@tone, fade, edit block[at..at + count])
     }
@@ -78,27 +116,28 @@ pub fn Shaper.process<S: Sample + Plain>(edit self, edit block: [S]) {
     if count < fade.remaining() { fade.done += count } else { @finish_fade(fade.target) }
   }
 
-  if at < block.size { @tone.process(edit block[at..]) }
-}
+  if at < block.size {
+    prove every i in at..=block.size { identical((old self).after(i), self) } by {
+      waits_add_up(old self, at, i - at)
+      a_steady_tone_stays(self, i - at)
+    }
 
-fn Shaper.begin(edit self, change: Change) {
-  target = change.target
-  shares_curve = target.drive == @tone.drive and target.curve == @tone.curve
-  @fade = Fade { target, first_share: 0.0, length: change.length, done: 0, shares_curve }
+    @tone.process(edit block[at..])
+  }
 }
 
 fn Shaper.finish_fade(edit self, target: Tone) {
   @tone = target
-  @fade = none
-  if @waiting.take() is some(change) { @begin(change) }
+  @fade = if @waiting.take() is some(change) { Fade(target, change) } else { none }
 }
 
 fn Fade.remaining(self) -> FadeLength { @length - @done }
 
 // Returns the target's share so many samples from now. It's worked out from the position, since a
-// running sum would round differently in blocks of different sizes.
+// running sum would round differently in blocks of different sizes. Only a lane that's past the end
+// of the fade, and so is never written, could wrap.
 inline fn Fade.share_after(self, samples: i32) -> F32 {
-  share = F32(i32(@done) + samples).mul_add((1.0 - @first_share) / F32(@length), @first_share)
+  share = F32(i32(@done) +% samples).mul_add((1.0 - @first_share) / F32(@length), @first_share)
   if share < last_share { share } else { last_share }
 }
 
@@ -108,6 +147,11 @@ const last_share: F32 = 0.999_999_94
 
 simd fn crossfade<S: Sample + Plain>(from: Tone, fade: Fade, edit block: [S]) {
   require block.size <= fade.remaining()
+  claim if fade.can_follow(from) {
+    every i in 0..block.size {
+      identical(block[i], S.from_signal(fade.after(i).signal(from, (old block)[i].to_signal())))
+    }
+  }
 
   match depth_for(max(from.curve.piece_count, fade.target.curve.piece_count)) {
     2 => fade_rows(from, fade, edit block, 2)
@@ -118,6 +162,13 @@ simd fn crossfade<S: Sample + Plain>(from: Tone, fade: Fade, edit block: [S]) {
 
 inline fn fade_rows<S: Sample + Plain>(from: Tone, fade: Fade, edit block: [S], depth: Depth) {
   require block.size <= fade.remaining()
+  proved require depth >= depth_for(from.curve.piece_count)
+  proved require depth >= depth_for(fade.target.curve.piece_count)
+  claim if fade.can_follow(from) {
+    every i in 0..block.size {
+      identical(block[i], S.from_signal(fade.after(i).signal(from, (old block)[i].to_signal())))
+    }
+  }
 
   if fade.shares_curve {
     map_rows(
@@ -143,9 +194,15 @@ inline fn fade_rows<S: Sample + Plain>(from: Tone, fade: Fade, edit block: [S], 
 
 // Blends two tones' rows, which start so many samples from now.
 inline fn Fade.between(self, at: Size, before: Row, after: Row) -> Row {
+  claim every k in 0..lanes {
+    if at + k < @remaining() {
+      identical(result[k], (after[k] - before[k]).mul_add(@after(at + k).share(), before[k]))
+    }
+  }
+
   var blend = [F32(0); lanes]
   for k in 0..lanes {
-    blend[k] = (after[k] - before[k]).mul_add(@share_after(i32(at) + i32(k)), before[k])
+    blend[k] = (after[k] - before[k]).mul_add(@share_after(i32.wrap(at) +% i32(k)), before[k])
   }
 
   blend
