@@ -67,3 +67,21 @@ proof fn a_steady_tone_stays(shaper: Shaper, samples: Int) {
   require shaper.fade is none
   claim identical(shaper.after(samples), shaper)
 }
+
+// The tone that's left once every fade has ended.
+pub spec fn Shaper.destination(self) -> Tone {
+  fade = @fade else return @tone
+  if @waiting is some(change) { change.target } else { fade.target }
+}
+
+// How long that will take.
+pub spec fn Shaper.samples_left(self) -> Int {
+  fade = @fade else return 0
+  fade.length - fade.done + (@waiting?.length else 0)
+}
+
+proof fn fades_run_out(shaper: Shaper, samples: Int) {
+  require samples >= 0
+  claim identical(shaper.after(samples).destination(), shaper.destination())
+  claim shaper.after(samples).samples_left() == max(0, shaper.samples_left() - samples)
+}

@@ -47,3 +47,34 @@ pub fn block_sizes_never_matter(shaper: Shaper, floats: [F32], integers: [i16], 
   if cut <= floats.size { _ = cut_anywhere(shaper, floats, cut) }
   if cut <= integers.size { _ = cut_anywhere(shaper, integers, cut) }
 }
+
+// Whatever a shaper was doing, a change ends within twice its length. From that very sample on, the
+// output is the new tone's, and at a mix of zero that's exactly the input.
+fn play_a_change<S: Sample + Plain>(
+  edit shaper: Shaper,
+  target: Tone,
+  over: FadeLength,
+  edit block: [S],
+) {
+  claim every i in 2 * over..block.size { identical(block[i], target.output((old block)[i])) }
+  claim if target.mix == 0.0 {
+    every i in 2 * over..block.size { identical(block[i], (old block)[i]) }
+  }
+
+  claim if block.size >= 2 * over { not shaper.is_changing() }
+  claim if target.mix == 0.0 and not shaper.is_changing() { shaper.is_dry() }
+
+  shaper.change_to(target, over)
+  shaper.process(edit block)
+}
+
+pub fn every_change_ends(
+  edit shaper: Shaper,
+  target: Tone,
+  over: FadeLength,
+  edit floats: [F32],
+  edit integers: [i16],
+) {
+  play_a_change(edit shaper, target, over, edit floats)
+  play_a_change(edit shaper, target, over, edit integers)
+}

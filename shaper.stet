@@ -11,7 +11,7 @@ pub type Shaper {
   // This begins when the fade ends, so no more than two tones ever sound at once.
   waiting: Change?,
 }
-  claim if @fade is some(fade) { fade.can_follow(@tone) }
+  claim if @fade is some(fade) { fade.can_follow(@tone) } else { @waiting is none }
 
 data Change { target: Tone, length: FadeLength } where length > 0
 
@@ -55,6 +55,7 @@ pub fn Shaper.change_to(edit self, target: Tone, over: FadeLength = 960) {
   claim never frees
   claim terminates
   claim if target.mix == 0.0 and (over == 0 or (old self).is_dry()) { @is_dry() }
+  claim identical(@destination(), target) and over <= @samples_left() <= 2 * over
 
   if over == 0 {
     self = Shaper(target)
@@ -65,12 +66,16 @@ pub fn Shaper.change_to(edit self, target: Tone, over: FadeLength = 960) {
 
     @waiting = Change { target, length: over }
   } else {
-    @fade = Fade(@tone, Change { target, length: over })
+    (@fade, @waiting) = (Fade(@tone, Change { target, length: over }), none)
   }
 }
 
 // Whether some of the samples to come will still be part of a fade.
-pub fn Shaper.is_changing(self) -> Bool { @fade is not none }
+pub fn Shaper.is_changing(self) -> Bool {
+  claim result == (@samples_left() > 0)
+
+  @fade is not none
+}
 
 // Distorts the next block of F32 or i16 samples in place.
 pub fn Shaper.process<S: Sample + Plain>(edit self, edit block: [S]) {
@@ -84,6 +89,20 @@ pub fn Shaper.process<S: Sample + Plain>(edit self, edit block: [S]) {
   }
 
   claim identical(self, (old self).after(block.size))
+
+  // Every change is over on time, and then the output is the last tone's alone.
+  claim identical(@destination(), (old self).destination())
+  claim @samples_left() == max(0, (old self).samples_left() - block.size)
+  claim every i in (old self).samples_left()..block.size {
+    identical(block[i], @destination().output((old block)[i]))
+  }
+
+  prove every i in 0..=block.size {
+    identical(@after(i).destination(), @destination())
+      and @after(i).samples_left() == max(0, @samples_left() - i)
+  } by {
+    fades_run_out(self, i)
+  }
 
   var at: Size = 0
   while at < block.size {
