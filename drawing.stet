@@ -1,4 +1,6 @@
 // The line that a designer's points stand for, which is what a fit is judged against.
+part grid
+
 import ./cubic { Cubic, larger }
 
 // A point on a curve. Both numbers run from -1 to 1, which is full scale. The curve passes smoothly
@@ -37,14 +39,38 @@ pub type Drawing {
     and c1.size == origins.size
     and c2.size == origins.size
     and c3.size == origins.size
+  claim is_curve(@points) and @points[0].input == -1.0 and @points[@points.size - 1].input == 1.0
+  claim every i in 0..@origins.size {
+    identical(
+      @origins[i],
+      if i < @points.size - 1 { F64(@points[i].input) } else { F64.infinity() },
+    )
+  }
+  claim is_rising(@origins[..@points.size - 1])
+  claim @grid.suits(@origins[..@points.size - 1])
+
+// Whether points make a curve: there are at least two, all in range, and from left to right.
+pub spec fn is_curve(points: [Point]) -> Bool {
+  points.size >= 2 and every j, point in points {
+    -1.0 <= point.input <= 1.0
+      and -1.0 <= point.output <= 1.0
+      and every i in 0..j { points[i].input < point.input }
+  }
+}
 
 const lanes = 8
 
 // Joins the points by monotone cubic interpolation (PCHIP), so that the line never overshoots them.
 // It stays level before the first point and after the last.
 pub fn Drawing.new(drawn: [Point]) -> Drawing fails Refusal {
+  claim never panics
+  claim succeeds == is_curve(drawn)
+
   [first, .., last] = drawn else fail :too_few_points
   for i, point in drawn {
+    invariant i < 2 or is_curve(drawn[..i])
+    invariant i == 0 or (-1.0 <= first.input <= 1.0 and -1.0 <= first.output <= 1.0)
+
     if not (point.input.abs() <= 1.0 and point.output.abs() <= 1.0) { fail :out_of_range(i) }
     if i > 0 and point.input <= drawn[i - 1].input { fail :out_of_order(i) }
   }
@@ -58,14 +84,25 @@ pub fn Drawing.new(drawn: [Point]) -> Drawing fails Refusal {
 
   if last.input < 1.0 { points.push(Point { ..last, input: 1.0, is_corner: true }) }
 
+  prove is_curve(points)
   size = points.size - 1 + lanes
   var origins = List.filled(size, F64.infinity())
   var c0 = List.filled(size, 0.0), c1 = List.filled(size, 0.0)
   var c2 = List.filled(size, 0.0), c3 = List.filled(size, 0.0)
   for i in 0..points.size - 1 {
+    invariant every j in 0..size {
+      identical(origins[j], if j < i { F64(points[j].input) } else { F64.infinity() })
+    }
+
     cubic = segment(points, i)
     (origins[i], c0[i], c1[i], c2[i], c3[i]) =
       (cubic.origin, cubic.c0, cubic.c1, cubic.c2, cubic.c3)
+  }
+
+  prove every j in 0..points.size - 1 {
+    every i in 0..j { origins[i] < origins[j] }
+  } by {
+    widening_keeps_order(points[i].input, points[j].input)
   }
 
   Drawing { points, origins, c0, c1, c2, c3, grid: Grid(origins[..points.size - 1]) }
@@ -81,14 +118,38 @@ pub inline fn Drawing.segment(self, i: Size) -> Cubic {
 
 // Counts the inner points that x has reached. The search has no branch to mispredict.
 pub inline fn Drawing.segment_index(self, x: F64) -> Size {
+  claim never panics
+  claim result < @points.size - 1
+  claim if x.is_finite() { @is_segment_of(result, x) }
+
   var first: Size = @grid.first_near(x), count: Size = @grid.span
+  prove if x.is_finite() and first > 0 { @origins[first] <= x } by {
+    if x <= @origins[first] { cells_are_in_order(x, @origins[first], @grid.firsts.size) }
+  }
+
+  prove if x.is_finite() { x < @origins[first + count] } by {
+    if @origins[first + count] <= x {
+      cells_are_in_order(@origins[first + count], x, @grid.firsts.size)
+    }
+  }
+
   while count > 1 {
+    invariant count >= 1 and first + count < @points.size
+    invariant if x.is_finite() {
+      (first == 0 or @origins[first] <= x) and x < @origins[first + count]
+    }
+
     half = count / 2
     first += half * Int(@origins[first + half] <= x)
     count -= half
   }
 
   first
+}
+
+// The first segment and the last also take any inputs beyond -1 and 1.
+pub spec fn Drawing.is_segment_of(self, i: Int, x: F64) -> Bool {
+  0 <= i < @points.size - 1 and (i == 0 or @origins[i] <= x) and x < @origins[i + 1]
 }
 
 // Returns the farthest that a cubic strays from the drawing, anywhere from low to high. It returns
@@ -128,34 +189,10 @@ pub simd fn Drawing.largest_gap(
   )
 }
 
-// Cuts the inputs into equal cells, so that the search for a segment starts close to it.
-type Grid {
-  // Every input in a cell is in one of `span` segments, from that cell's first on.
-  firsts: List<u32>,
-  span: Size,
-}
-
-fn Grid.new(origins: [F64]) -> Grid {
-  var firsts = List.filled(2 * origins.size, u32(0))
-  for x in origins[1..] { firsts[cell_of(x, firsts.size)] += 1 }
-  span = Int(firsts.max() else 0) + 1
-
-  var passed = 0
-  for edit first in firsts {
-    (first, passed) = (u32(min(passed, origins.size - span)), passed + first)
-  }
-
-  Grid { firsts, span }
-}
-
-inline fn Grid.first_near(self, x: F64) -> Size { @firsts[cell_of(x, @firsts.size)] }
-
-inline fn cell_of(x: F64, cell_count: Size) -> Size {
-  ((x + 1.0) * (F64(cell_count) / 2.0)).to_int_clamped(0, cell_count - 1)
-}
-
 // Returns the cubic that leaves point i and arrives at the next, each with the right slope.
 fn segment(points: [Point], i: Size) -> Cubic {
+  claim identical(result.origin, F64(points[i].input))
+
   own = chord(points, i)
   before = if points[i].is_corner { none } else { some(chord(points, i - 1)) }
   after = if points[i + 1].is_corner { none } else { some(chord(points, i + 1)) }
@@ -202,4 +239,9 @@ fn slope_between(a: Chord, b: Chord) -> F64 {
 fn slope_at_corner(own: Chord, next: Chord) -> F64 {
   slope = own.slope + (own.slope - next.slope) * own.width / (own.width + next.width)
   slope.clamp(min(0.0, 3.0 * own.slope), max(0.0, 3.0 * own.slope))
+}
+
+proof fn widening_keeps_order(a: F32, b: F32) {
+  require -1.0 <= a < b <= 1.0
+  claim F64(a) < F64(b)
 }
