@@ -23,6 +23,8 @@ pub inline fn Cubic.about(self, origin: F64) -> Cubic {
 // Returns the largest distance between two cubics from low to high. That's at an end or where
 // their difference turns, so unlike sampling, this can't miss a narrow spike.
 pub inline fn Cubic.largest_gap(self, other: Cubic, low: F64, high: F64) -> F64 {
+  claim not result < 0.0
+
   a = @about(low)
   b = other.about(low)
   gap = Cubic { origin: 0.0, c0: a.c0 - b.c0, c1: a.c1 - b.c1, c2: a.c2 - b.c2, c3: a.c3 - b.c3 }
@@ -33,7 +35,9 @@ pub inline fn Cubic.largest_gap(self, other: Cubic, low: F64, high: F64) -> F64 
   (square, linear) = (3.0 * gap.c3, 2.0 * gap.c2)
   q = -0.5 * (linear + (linear * linear - 4.0 * square * gap.c1).sqrt().copysign(linear))
   at_turns = larger(gap.size_within(q / square, width), gap.size_within(gap.c1 / q, width))
-  larger(larger(gap.c0.abs(), gap.at(width).abs()), at_turns)
+
+  // `larger` only passes on a NaN that comes second, and any NaN in the gap shows at its far end.
+  larger(at_turns, larger(gap.c0.abs(), gap.at(width).abs()))
 }
 
 // Returns a cubic's size at t, or zero unless t is between zero and the width. It has no branches,

@@ -153,7 +153,7 @@ pub spec fn Drawing.is_segment_of(self, i: Int, x: F64) -> Bool {
 }
 
 // Returns the farthest that a cubic strays from the drawing, anywhere from low to high. It returns
-// infinity as soon as that's beyond the limit.
+// infinity as soon as that's beyond the limit, or isn't a number.
 pub simd fn Drawing.largest_gap(
   self,
   cubic: Cubic,
@@ -161,32 +161,115 @@ pub simd fn Drawing.largest_gap(
   high: F64,
   limit: F64 = F64.infinity(),
 ) -> F64 {
+  require -1.0 <= low <= high <= 1.0
+  claim never panics
+  claim terminates
+  claim result >= 0.0
+  claim every bound: F64 {
+    if 0.0 <= bound <= limit and bound.is_finite() {
+      (result <= bound) == @is_within(bound, cubic, low, high)
+    }
+  }
+
   var at = @segment_index(low), largest = [0.0; lanes]
-  start = max(low, @origins[at])
+  spec first = at
+  prove every i in 0..first { @gap_in(i, cubic, low, high) == 0.0 }
   while @origins[at] <= high {
-    origins = @origins[at..at + lanes + 1]
-    (c0, c1, c2, c3) =
-      (@c0[at..at + lanes], @c1[at..at + lanes], @c2[at..at + lanes], @c3[at..at + lanes])
-    for k in 0..lanes {
-      drawn = Cubic { origin: origins[k], c0: c0[k], c1: c1[k], c2: c2[k], c3: c3[k] }
-      end = if origins[k + 1] < high { origins[k + 1] } else { high }
-      gap = cubic.largest_gap(drawn, larger(origins[k], start), end)
-      largest[k] = larger(largest[k], if origins[k] <= high { gap } else { 0.0 })
+    invariant first <= at < @origins.size
+    invariant every k in 0..lanes { largest[k] >= 0.0 }
+    invariant every bound: F64 {
+      if bound >= 0.0 {
+        are_within(largest, bound) == every i in 0..at { @gap_in(i, cubic, low, high) <= bound }
+      }
     }
 
-    var beyond: u32 = 0
-    for k in 0..lanes {
-      beyond |= if largest[k] > limit { u32(1) << k } else { 0 }
-    }
+    decreases @origins.size - at
 
-    if beyond != 0 { return F64.infinity() }
+    gaps = @row_of_gaps(at, cubic, low, high)
+    if is_any_beyond(gaps, limit) { return F64.infinity() }
+    largest = larger_of_each(largest, gaps)
     at += lanes
   }
 
+  prove every i in at..@points.size - 1 { @gap_in(i, cubic, low, high) == 0.0 }
+  largest_of(largest)
+}
+
+type Gaps = [F64; lanes]
+
+// Measures a row of segments. A lane that's past the piece's end, or in the padding, gets zero.
+inline fn Drawing.row_of_gaps(self, at: Size, cubic: Cubic, low: F64, high: F64) -> Gaps {
+  require at + lanes < @origins.size
+  proved require high <= 1.0 and low < @origins[at + 1]
+  claim every k in 0..lanes { identical(result[k], @gap_in(at + k, cubic, low, high)) }
+  claim every k in 0..lanes { not result[k] < 0.0 }
+
+  origins = @origins[at..at + lanes + 1]
+  (c0, c1, c2, c3) =
+    (@c0[at..at + lanes], @c1[at..at + lanes], @c2[at..at + lanes], @c3[at..at + lanes])
+  var gaps = [0.0; lanes]
+  for k in 0..lanes {
+    invariant every j in 0..k { identical(gaps[j], @gap_in(at + j, cubic, low, high)) }
+
+    drawn = Cubic { origin: origins[k], c0: c0[k], c1: c1[k], c2: c2[k], c3: c3[k] }
+    end = if origins[k + 1] < high { origins[k + 1] } else { high }
+    gap = cubic.largest_gap(drawn, larger(origins[k], low), end)
+    prove low < origins[k + 1]
+    prove identical(drawn, @segment(at + k))
+    gaps[k] = if origins[k] <= high { gap } else { 0.0 }
+  }
+
+  gaps
+}
+
+spec fn are_within(gaps: Gaps, bound: F64) -> Bool {
+  every k in 0..lanes { gaps[k] <= bound }
+}
+
+inline fn is_any_beyond(gaps: Gaps, limit: F64) -> Bool {
+  claim result == not are_within(gaps, limit)
+
+  var beyond: u32 = 0
+  for k in 0..lanes {
+    beyond |= if gaps[k] <= limit { 0 } else { u32(1) << k }
+  }
+
+  beyond != 0
+}
+
+inline fn larger_of_each(a: Gaps, b: Gaps) -> Gaps {
+  claim every k in 0..lanes { identical(result[k], larger(a[k], b[k])) }
+
+  var row = [0.0; lanes]
+  for k in 0..lanes { row[k] = larger(a[k], b[k]) }
+  row
+}
+
+inline fn largest_of(gaps: Gaps) -> F64 {
+  proved require every k in 0..lanes { gaps[k] >= 0.0 }
+  claim result >= 0.0
+  claim every bound: F64 { (result <= bound) == are_within(gaps, bound) }
+
   larger(
-    larger(larger(largest[0], largest[4]), larger(largest[2], largest[6])),
-    larger(larger(largest[1], largest[5]), larger(largest[3], largest[7])),
+    larger(larger(gaps[0], gaps[4]), larger(gaps[2], gaps[6])),
+    larger(larger(gaps[1], gaps[5]), larger(gaps[3], gaps[7])),
   )
+}
+
+// Whether a cubic keeps that close to every segment, in the part of it from low to high.
+pub spec fn Drawing.is_within(self, bound: F64, cubic: Cubic, low: F64, high: F64) -> Bool {
+  every i in 0..@points.size - 1 { @gap_in(i, cubic, low, high) <= bound }
+}
+
+pub spec fn Drawing.gap_in(self, i: Int, cubic: Cubic, low: F64, high: F64) -> F64 {
+  opaque
+
+  claim not result < 0.0
+
+  if not 0 <= i < @points.size - 1 { return 0.0 }
+  (from, to) = (@origins[i], @origins[i + 1])
+  if to <= low or from > high { return 0.0 }
+  cubic.largest_gap(@segment(i), larger(from, low), if to < high { to } else { high })
 }
 
 // Returns the cubic that leaves point i and arrives at the next, each with the right slope.

@@ -64,6 +64,12 @@ test "a gap is found in any segment, and is infinite beyond the limit" {
   expect Drawing(points).largest_gap(level, -1.0, 1.0, limit: 0.4) == F64.infinity()
 }
 
+test "a gap that isn't a number is beyond any limit" {
+  broken = Cubic { origin: 0.0, c0: F64.nan(), c1: 0.0, c2: 0.0, c3: 0.0 }
+  drawing = Drawing(through([(-1.0, 0.0), (1.0, 0.0)]))
+  expect drawing.largest_gap(broken, -1.0, 1.0, limit: 1.0) == F64.infinity()
+}
+
 test "an input's segment is found, however the points are bunched" (
   sketch: Sketch,
   specks: Specks,
