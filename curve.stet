@@ -1,9 +1,6 @@
 // A fitted curve, laid out so that vector code can look up a different piece in each lane.
 part of waveshaper
 
-// How far a fit may stray from its drawing, where full scale is 1.
-pub type Tolerance = F64 where 0.0 < it <= 1.0
-
 // A drawing that has been fitted with cubic pieces. It owns no memory, so an audio callback can
 // copy or drop one.
 pub type Curve {

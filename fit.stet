@@ -3,6 +3,9 @@
 // Pieces grow outward from input zero, and each reaches as far as the tolerance lets it. Starting
 // there keeps silence exact, and gives a symmetric drawing a symmetric fit, which adds no even
 // overtones. Each piece is pinned to the drawing at both ends, so the fit has no steps.
+
+part fit_rules
+
 import math { pi }
 import ./cubic { Cubic }
 import ./drawing { Drawing, Point }
@@ -10,13 +13,20 @@ import ./sampler { Probes, Sampler, probe_count }
 
 pub const max_pieces = 16
 
+// How far a fit may stray from its drawing, where full scale is 1.
+pub type Tolerance = F64 where 0.0 < it <= 1.0
+
 // The error bounds how far the cubic is from the drawing between low and high, even when it's
 // evaluated in F32. The cubic's origin is the piece's input that is nearest to zero.
 pub data Piece { low: F32, high: F32, cubic: Cubic, error: F64 }
 
 // Returns pieces that cover the inputs from -1 to 1 in order, or none if it takes too many.
-pub fn fit_pieces(drawing: Drawing, tolerance: F64) -> List<Piece>? {
-  claim if result is some(pieces) { pieces.size <= max_pieces }
+pub fn fit_pieces(drawing: Drawing, tolerance: Tolerance) -> List<Piece>? {
+  claim never panics
+  claim terminates
+  claim if result is some(pieces) {
+    pieces.size <= max_pieces and is_fit(pieces, drawing, tolerance)
+  }
 
   // One piece across zero usually saves a piece, but costs one if the curve has a corner there.
   middle = longest_piece(drawing, :both, 0.0, tolerance)
@@ -30,35 +40,83 @@ type Direction = left | right | both
 
 // Fits what lies on each side of the middle piece, or of zero if there's none. It gives up as soon
 // as it's sure to take more pieces than the limit.
-fn fit_sides(drawing: Drawing, middle: Piece?, tolerance: F64, limit: Int) -> List<Piece>? {
-  var pieces = List<Piece>(), sampler = Sampler()
+fn fit_sides(drawing: Drawing, middle: Piece?, tolerance: Tolerance, limit: Int) -> List<Piece>? {
+  proved require 0 <= limit <= max_pieces
+  proved require if middle is some(piece) {
+    piece.follows(drawing, tolerance) and piece.grows(:both, 0.0) and limit > 0
+  }
+
+  claim if result is some(pieces) { pieces.size <= limit and is_fit(pieces, drawing, tolerance) }
+
+  start = middle?.high else 0.0
+  room = if middle is none { limit } else { limit - 1 }
+
+  // The left side has to leave a piece for the right.
+  var pieces = try fit_side(drawing, :left, start, tolerance, max(0, room - 1))
+  right = try fit_side(drawing, :right, start, tolerance, room - pieces.size)
   if middle is some(piece) { pieces.push(piece) }
+  prove runs_between(pieces, -1.0, start)
+  pieces.append(right)
+  pieces
+}
 
-  for direction in [Direction.left, :right] {
-    // The left side has to leave a piece for the right.
-    side_limit = if direction is :left { limit - 1 } else { limit }
-    var covered: F32 = middle?.high else 0.0
-    while covered < 1.0 {
-      decreases side_limit - pieces.size
+// Fits from a distance from zero out to one edge, and returns the pieces from left to right.
+fn fit_side(
+  drawing: Drawing,
+  direction: Direction,
+  start: F32,
+  tolerance: Tolerance,
+  limit: Int,
+) -> List<Piece>? {
+  proved require direction != :both and 0.0 <= start <= 1.0 and 0 <= limit <= max_pieces
+  claim if result is some(pieces) {
+    pieces.size <= limit
+      and pieces.all(piece => piece.follows(drawing, tolerance))
+      and runs_outward(pieces, direction, start, 1.0)
+  }
 
-      if pieces.size >= side_limit { return none }
-      piece = try if pieces.size + 1 == side_limit {
-        piece_between(drawing, edit sampler, direction, covered, 1.0, tolerance)
-      } else {
-        longest_piece(drawing, direction, covered, tolerance)
-      }
+  var pieces = List<Piece>(), covered = start
+  while covered < 1.0 {
+    invariant pieces.size <= limit and start <= covered <= 1.0
+    invariant pieces.all(piece => piece.follows(drawing, tolerance))
+    invariant runs_outward(pieces, direction, start, covered)
+    decreases limit - pieces.size
 
-      covered = max(-piece.low, piece.high)
-      pieces.insert(if direction is :left { 0 } else { pieces.size }, piece)
+    if pieces.size == limit { return none }
+    piece = try if pieces.size + 1 == limit {
+      var sampler = Sampler()
+      piece_between(drawing, edit sampler, direction, covered, 1.0, tolerance)
+    } else {
+      longest_piece(drawing, direction, covered, tolerance)
     }
+
+    covered = piece.distance(direction)
+    pieces.insert(if direction is :left { 0 } else { pieces.size }, piece)
   }
 
   pieces
 }
 
+// How far from zero a piece gets.
+fn Piece.distance(self, direction: Direction) -> F32 {
+  if direction is :left { -@low } else { @high }
+}
+
 // Finds the longest piece that starts at a distance from zero and stays within the tolerance. It
 // bisects among the drawn points, and then between two of them.
-fn longest_piece(drawing: Drawing, direction: Direction, start: F32, tolerance: F64) -> Piece? {
+fn longest_piece(
+  drawing: Drawing,
+  direction: Direction,
+  start: F32,
+  tolerance: Tolerance,
+) -> Piece? {
+  proved require can_grow(direction, start, 1.0)
+  claim never panics
+  claim terminates
+  claim if result is some(piece) {
+    piece.follows(drawing, tolerance) and piece.grows(direction, start)
+  }
+
   var sampler = Sampler()
   if piece_between(drawing, edit sampler, direction, start, 1.0, tolerance) is some(whole) {
     return whole
@@ -67,6 +125,11 @@ fn longest_piece(drawing: Drawing, direction: Direction, start: F32, tolerance: 
   stops = stops_beyond(drawing, direction, start)
   var best: Piece? = none, low = 0, high = stops.size() - 1
   while low < high {
+    invariant sampler.is_for(drawing)
+    invariant if best is some(piece) {
+      piece.follows(drawing, tolerance) and piece.grows(direction, start)
+    }
+
     at = (low + high) / 2
     piece = piece_between(drawing, edit sampler, direction, start, stops.at(at).distance, tolerance)
     if piece is none { high = at } else { (best, low) = (piece, at + 1) }
@@ -77,6 +140,12 @@ fn longest_piece(drawing: Drawing, direction: Direction, start: F32, tolerance: 
 
   var good = if low > 0 { stops.at(low - 1).distance } else { start }, bad = stops.at(low).distance
   for _ in 0..bisections {
+    invariant start <= good and bad <= 1.0
+    invariant sampler.is_for(drawing)
+    invariant if best is some(piece) {
+      piece.follows(drawing, tolerance) and piece.grows(direction, start)
+    }
+
     end = (good + bad) / 2.0
     if not good < end < bad { break }
     piece = piece_between(drawing, edit sampler, direction, start, end, tolerance)
@@ -96,6 +165,9 @@ data Stop { distance: F32, is_corner: Bool }
 type Stops { left: [Point], right: [Point] }
 
 fn stops_beyond(drawing: Drawing, direction: Direction, start: F32) -> Stops {
+  proved require 0.0 <= start < 1.0
+  claim result.size() > 0 and result.are_beyond(start)
+
   points = drawing.points[..]
   left_end = if direction is :right { 0 } else { points.partition_point(p => p.input < -start) }
   right_start = if direction is :left {
@@ -107,10 +179,21 @@ fn stops_beyond(drawing: Drawing, direction: Direction, start: F32) -> Stops {
   Stops { left: points[..left_end], right: points[right_start..] }
 }
 
+spec fn Stops.are_beyond(self, start: F32) -> Bool {
+  @left.all(point => -1.0 <= point.input < -start)
+    and @right.all(point => start < point.input <= 1.0)
+}
+
 fn Stops.size(self) -> Int { @left.size + @right.size }
 
 // Returns a stop by its rank, nearest first, and left before right in a tie. The last is at 1.
 fn Stops.at(self, rank: Size) -> Stop {
+  require rank < @size()
+  claim never panics
+  claim every start: F32 {
+    if start >= 0.0 and @are_beyond(start) { start < result.distance <= 1.0 }
+  }
+
   // Find how many of the stops before it are on the left.
   var low = max(0, rank - @right.size), high = min(rank, @left.size)
   while low < high {
@@ -142,8 +225,18 @@ simd fn piece_between(
   direction: Direction,
   start: F32,
   end: F32,
-  tolerance: F64,
+  tolerance: Tolerance,
 ) -> Piece? {
+  proved require can_grow(direction, start, end) and sampler.is_for(drawing)
+  claim never panics
+  claim terminates
+  claim sampler.is_for(drawing)
+  claim if result is some(piece) {
+    piece.follows(drawing, tolerance)
+      and piece.grows(direction, start)
+      and piece.distance(direction) == end
+  }
+
   (low, high, origin) = match direction {
     :left => (-end, -start, -start)
     :right => (start, end, start)
@@ -160,8 +253,13 @@ simd fn piece_between(
     :both => outputs[middle_probe]
   }
 
-  error = drawing.largest_gap(cubic, low, high, limit: tolerance)
-    + rounding_bound(cubic, F64(end) - F64(start))
+  gap = drawing.largest_gap(cubic, low, high, limit: tolerance)
+  rounding = rounding_bound(cubic, F64(end) - F64(start))
+  error = gap + rounding
+  prove if error <= tolerance {
+    0.0 <= gap <= error and drawing.is_within(error, cubic, low, high)
+  }
+
   if error <= tolerance { Piece { low, high, cubic, error } } else { none }
 }
 
@@ -238,6 +336,9 @@ inline fn pinned_cubic(outputs: Probes, low: F64, high: F64, is_middle_pinned: B
 // A term is rounded at most seven times, by half an epsilon each: once in its coefficient, three
 // times in t, and three times by Horner's rule. The bound is infinite if F32 can't hold the cubic.
 inline fn rounding_bound(cubic: Cubic, reach: F64) -> F64 {
+  proved require 0.0 <= reach <= 1.0
+  claim not result < 0.0
+
   (c0, c1, c2, c3) = (cubic.c0.abs(), cubic.c1.abs(), cubic.c2.abs(), cubic.c3.abs())
   if c0 + c1 + c2 + c3 > F64(F32.max_value()) / 2.0 { return F64.infinity() }
   terms = Cubic { origin: 0.0, c0, c1, c2, c3 }.at(reach)

@@ -11,3 +11,4 @@ import ./samples { Sample }
 
 pub type Point = drawing.Point
 pub type Refusal = drawing.Refusal
+pub type Tolerance = fit.Tolerance
