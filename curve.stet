@@ -37,40 +37,125 @@ fn depth_for(piece_count: Size) -> Depth {
 // Fits a curve through points that run from left to right. The default tolerance is one pixel on a
 // canvas of 400, since a tighter one spends its pieces on the jitter of the hand.
 pub fn Curve.fit(points: [Point], tolerance: Tolerance = 0.005) -> Curve fails Refusal {
-  claim if succeeds { result.piece_count <= 16 }
-
-  pieces = fit_pieces(Drawing(points), tolerance) else fail :beyond_tolerance
-
-  depth = depth_for(pieces.size)
-  var error = 0.0, columns = [[F32(0); max_pieces]; 5]
-  var splits = [[F32.infinity(); 8]; 4]
-  for i, piece in pieces {
-    error = max(error, piece.error)
-    slot = Int(u8(i).reverse_bits() >> (8 - depth))
-    cubic = piece.cubic
-    for column, number in [cubic.origin, cubic.c0, cubic.c1, cubic.c2, cubic.c3] {
-      columns[column][slot] = F32(number)
-    }
-
-    // The level that sets a slot's highest bit is the one that compares with its start.
-    if slot > 0 {
-      level = slot.bit_width() - 1
-      splits[level][slot - (1 << level)] = piece.low
-    }
+  claim never panics
+  claim terminates
+  claim (succeeds or fails :beyond_tolerance) == is_curve(points)
+  claim if succeeds {
+    1 <= result.piece_count <= 16 and 0.0 <= result.error <= tolerance
   }
 
-  Curve {
+  claim if succeeds {
+    drawing = Drawing(points)
+    fit_pieces(drawing, tolerance) is some(pieces)
+      and is_fit(pieces, drawing, tolerance)
+      and result.plays(pieces)
+  }
+
+  drawing = Drawing(points)
+  pieces = fit_pieces(drawing, tolerance) else fail :beyond_tolerance
+  Curve.of_pieces(pieces)
+}
+
+fn Curve.of_pieces(pieces: [Piece]) -> Curve {
+  require pieces.size <= max_pieces
+  proved require runs_between(pieces, -1.0, 1.0)
+  proved require pieces.all(piece => piece.low < piece.high and piece.error >= 0.0)
+  claim never panics
+  claim result.plays(pieces) and pieces.any(piece => piece.error == result.error)
+
+  depth = depth_for(pieces.size)
+  var error = 0.0, starts = [F32.infinity(); max_pieces]
+  var origin = empty_column, c0 = empty_column, c1 = empty_column
+  var c2 = empty_column, c3 = empty_column
+  for i, piece in pieces {
+    invariant every j in 0..i { pieces[j].error <= error }
+    invariant if i == 0 {
+      error == 0.0
+    } else {
+      any j in 0..i { pieces[j].error == error }
+    }
+
+    invariant every slot in 0..max_pieces {
+      j = index_in(slot, depth)
+      if j < i {
+        cubic = pieces[j].cubic
+        identical(starts[slot], pieces[j].low)
+          and identical(origin[slot], F32(cubic.origin))
+          and identical(c0[slot], F32(cubic.c0))
+          and identical(c1[slot], F32(cubic.c1))
+          and identical(c2[slot], F32(cubic.c2))
+          and identical(c3[slot], F32(cubic.c3))
+      } else {
+        starts[slot] > 1.0
+      }
+    }
+
+    error = max(error, piece.error)
+    slot = slot_for(i, depth)
+    cubic = piece.cubic
+    (starts[slot], origin[slot]) = (piece.low, F32(cubic.origin))
+    (c0[slot], c1[slot], c2[slot], c3[slot]) =
+      (F32(cubic.c0), F32(cubic.c1), F32(cubic.c2), F32(cubic.c3))
+  }
+
+  // The level that sets a slot's highest bit is the one that compares with its start.
+  var third_splits = [F32.infinity(); 8], fourth_splits = [F32.infinity(); 8]
+  third_splits[..4].copy_from(starts[4..8])
+  fourth_splits[..].copy_from(starts[8..])
+  curve = Curve {
     piece_count: pieces.size,
     error,
-    first_split: splits[0][0],
-    second_splits: [splits[1][0], splits[1][1]],
-    third_splits: splits[2],
-    fourth_splits: splits[3],
-    origin: columns[0],
-    c0: columns[1],
-    c1: columns[2],
-    c2: columns[3],
-    c3: columns[4],
+    first_split: starts[1],
+    second_splits: [starts[2], starts[3]],
+    third_splits,
+    fourth_splits,
+    origin,
+    c0,
+    c1,
+    c2,
+    c3,
+  }
+
+  proof pieces_are_in_order(pieces)
+  prove every i, piece in pieces {
+    every x: F32 {
+      if piece.holds(x) { curve.slot_of(x) == slot_for(i, depth) }
+    }
+  } by {
+    prove every slot in 1..max_pieces { (x >= starts[slot]) == (index_in(slot, depth) <= i) }
+    cases depth
+    cases i
+  }
+
+  curve
+}
+
+const empty_column: Column = [0.0; max_pieces]
+
+inline fn slot_for(index: Size, depth: Depth) -> Slot {
+  require index < 1 << depth
+  claim every slot in 0..max_pieces { (index_in(slot, depth) == index) == (slot == result) }
+
+  Int(u8(index).reverse_bits() >> (8 - depth))
+}
+
+// Which piece a slot is for. A slot that's too deep for the search gets an index past the last.
+spec fn index_in(slot: Int, depth: Depth) -> Int {
+  if slot >= 1 << depth { return max_pieces }
+  reversed = 8 * (slot % 2) + 4 * (slot / 2 % 2) + 2 * (slot / 4 % 2) + slot / 8
+  match depth {
+    2 => reversed / 4
+    3 => reversed / 2
+    else => reversed
+  }
+}
+
+// Whether every input gets the output of the piece that holds it.
+spec fn Curve.plays(self, pieces: [Piece]) -> Bool {
+  @piece_count == pieces.size and every piece in pieces {
+    piece.error <= @error and every x: F32 {
+      if piece.holds(x) { identical(@at(x), piece.at(x)) }
+    }
   }
 }
 

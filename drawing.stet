@@ -65,6 +65,7 @@ const lanes = 8
 pub fn Drawing.new(drawn: [Point]) -> Drawing fails Refusal {
   claim never panics
   claim succeeds == is_curve(drawn)
+  claim never fails :beyond_tolerance
 
   [first, .., last] = drawn else fail :too_few_points
   for i, point in drawn {

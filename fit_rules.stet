@@ -39,3 +39,24 @@ spec fn Piece.grows(self, direction: Direction, start: F32) -> Bool {
     :both => @low == -@high
   }
 }
+
+// An input where two pieces meet belongs to the one on its right.
+pub spec fn Piece.holds(self, x: F32) -> Bool {
+  -1.0 <= x <= 1.0 and @low <= x and (x < @high or @high == 1.0)
+}
+
+// A piece's output, as audio gets it.
+pub spec fn Piece.at(self, x: F32) -> F32 {
+  Cubic { origin, c0, c1, c2, c3 } = @cubic
+  t = x - F32(origin)
+  F32(c3).mul_add(t, F32(c2)).mul_add(t, F32(c1)).mul_add(t, F32(c0))
+}
+
+pub proof fn pieces_are_in_order(pieces: [Piece]) {
+  require runs_between(pieces, -1.0, 1.0), pieces.all(piece => piece.low < piece.high)
+  claim every j in 0..pieces.size {
+    every i in 0..j { pieces[i].high <= pieces[j].low }
+  }
+
+  claim pieces.all(piece => piece.high <= 1.0)
+}

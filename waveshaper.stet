@@ -5,8 +5,8 @@ pub module
 part curve, tone, shaper, model, note, overtones, loudness
 
 import math { tau }
-import ./drawing { Drawing }
-import ./fit { Piece, fit_pieces, max_pieces }
+import ./drawing { Drawing, is_curve }
+import ./fit { Piece, fit_pieces, is_fit, max_pieces, pieces_are_in_order, runs_between }
 import ./samples { Sample }
 
 pub type Point = drawing.Point
