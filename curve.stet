@@ -20,6 +20,9 @@ pub type Curve {
   c2: Column,
   c3: Column,
 }
+  claim every x: F32 {
+    if -1.0 <= x <= 1.0 { @in_slot(@slot_of(x), x).abs() <= output_limit }
+  }
   // The levels that the curve doesn't need send every input the same way.
   claim if @piece_count <= 4 { @third_splits.all(split => split > 1.0) }
   claim if @piece_count <= 8 { @fourth_splits.all(split => split > 1.0) }
@@ -59,7 +62,9 @@ pub fn Curve.fit(points: [Point], tolerance: Tolerance = 0.005) -> Curve fails R
 fn Curve.of_pieces(pieces: [Piece]) -> Curve {
   require pieces.size <= max_pieces
   proved require runs_between(pieces, -1.0, 1.0)
-  proved require pieces.all(piece => piece.low < piece.high and piece.error >= 0.0)
+  proved require pieces.all(
+    piece => piece.low < piece.high and piece.error >= 0.0 and piece.is_bounded()
+  )
   claim never panics
   claim result.plays(pieces) and pieces.any(piece => piece.error == result.error)
 
@@ -125,6 +130,16 @@ fn Curve.of_pieces(pieces: [Piece]) -> Curve {
     prove every slot in 1..max_pieces { (x >= starts[slot]) == (index_in(slot, depth) <= i) }
     cases depth
     cases i
+  }
+
+  prove every x: F32 {
+    if -1.0 <= x <= 1.0 { curve.in_slot(curve.slot_of(x), x).abs() <= output_limit }
+  } by {
+    some_piece_holds(pieces, x)
+    if pieces.find_where(piece => piece.holds(x)) is some(i) {
+      prove identical(curve.in_slot(curve.slot_of(x), x), pieces[i].at(x))
+      prove pieces[i].is_bounded() and pieces[i].low <= x <= pieces[i].high
+    }
   }
 
   curve

@@ -4,7 +4,7 @@
 // there keeps silence exact, and gives a symmetric drawing a symmetric fit, which adds no even
 // overtones. Each piece is pinned to the drawing at both ends, so the fit has no steps.
 
-part fit_rules
+part fit_rules, rounding
 
 import math { pi }
 import ./cubic { Cubic }
@@ -260,7 +260,12 @@ simd fn piece_between(
     0.0 <= gap <= error and drawing.is_within(error, cubic, low, high)
   }
 
-  if error <= tolerance { Piece { low, high, cubic, error } } else { none }
+  if not error <= tolerance { return none }
+
+  piece = Piece { low, high, cubic, error }
+  prove rounding <= 1.0
+  proof a_piece_is_bounded(piece, origin, start, end)
+  piece
 }
 
 // Chebyshev nodes between 0 and 1. Least squares on these comes close to the least worst error.
@@ -330,20 +335,3 @@ inline fn pinned_cubic(outputs: Probes, low: F64, high: F64, is_middle_pinned: B
     c3: -twist / radius.powi(3),
   }
 }
-
-// Bounds what evaluating a cubic in F32 can add to its error, up to `reach` from its origin.
-//
-// A term is rounded at most seven times, by half an epsilon each: once in its coefficient, three
-// times in t, and three times by Horner's rule. The bound is infinite if F32 can't hold the cubic.
-inline fn rounding_bound(cubic: Cubic, reach: F64) -> F64 {
-  proved require 0.0 <= reach <= 1.0
-  claim not result < 0.0
-
-  (c0, c1, c2, c3) = (cubic.c0.abs(), cubic.c1.abs(), cubic.c2.abs(), cubic.c3.abs())
-  if c0 + c1 + c2 + c3 > F64(F32.max_value()) / 2.0 { return F64.infinity() }
-  terms = Cubic { origin: 0.0, c0, c1, c2, c3 }.at(reach)
-  4.0 * F64(F32.epsilon()) * terms + least_error
-}
-
-// This covers the drawing's own rounding in F64, and underflow in F32.
-const least_error = 1e-13

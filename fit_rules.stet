@@ -18,6 +18,7 @@ pub spec fn Piece.follows(self, drawing: Drawing, tolerance: Tolerance) -> Bool 
   -1.0 <= @low < @high <= 1.0
     and 0.0 <= @error <= tolerance
     and drawing.is_within(@error, @cubic, @low, @high)
+    and @is_bounded()
 }
 
 spec fn runs_outward(pieces: [Piece], direction: Direction, start: F32, end: F32) -> Bool {
@@ -46,10 +47,15 @@ pub spec fn Piece.holds(self, x: F32) -> Bool {
 }
 
 // A piece's output, as audio gets it.
-pub spec fn Piece.at(self, x: F32) -> F32 {
-  Cubic { origin, c0, c1, c2, c3 } = @cubic
-  t = x - F32(origin)
-  F32(c3).mul_add(t, F32(c2)).mul_add(t, F32(c1)).mul_add(t, F32(c0))
+pub spec fn Piece.at(self, x: F32) -> F32 { horner(@cubic, x - F32(@cubic.origin)) }
+
+// No output is really much over 2. This is what's proved, and it's enough to keep every sum finite.
+pub const output_limit: F32 = 1e9
+
+pub spec fn Piece.is_bounded(self) -> Bool {
+  every x: F32 {
+    if @low <= x <= @high { @at(x).abs() <= output_limit }
+  }
 }
 
 pub proof fn pieces_are_in_order(pieces: [Piece]) {
@@ -59,4 +65,13 @@ pub proof fn pieces_are_in_order(pieces: [Piece]) {
   }
 
   claim pieces.all(piece => piece.high <= 1.0)
+}
+
+pub proof fn some_piece_holds(pieces: [Piece], x: F32) {
+  require runs_between(pieces, -1.0, 1.0), -1.0 <= x <= 1.0
+  claim any piece in pieces { piece.holds(x) }
+
+  prove every i in 0..pieces.size {
+    pieces[i].low <= x or any j in 0..i { pieces[j].holds(x) }
+  }
 }

@@ -6,7 +6,10 @@ part curve, tone, shaper, model, note, overtones, loudness
 
 import math { tau }
 import ./drawing { Drawing, is_curve }
-import ./fit { Piece, fit_pieces, is_fit, max_pieces, pieces_are_in_order, runs_between }
+import ./fit {
+  Piece, fit_pieces, is_fit, max_pieces, output_limit, pieces_are_in_order, runs_between,
+  some_piece_holds,
+}
 import ./samples { Sample }
 
 pub type Point = drawing.Point
