@@ -17,6 +17,8 @@ pub spec fn Tone.output<S: Sample + Plain>(self, sample: S) -> S {
 
 // The target's share of a fade's next sample.
 spec fn Fade.share(self) -> F32 {
+  claim 0.0 <= result <= 1.0
+
   share = F32(i32(@done)).mul_add((1.0 - @first_share) / F32(@length), @first_share)
   if share < last_share { share } else { last_share }
 }
@@ -25,11 +27,18 @@ spec fn Fade.signal(self, from: Tone, dry: F32) -> F32 {
   (@target.signal(dry) - from.signal(dry)).mul_add(@share(), from.signal(dry))
 }
 
+// The signal that a shaper's next sample is written from.
+pub spec fn Shaper.signal(self, dry: F32) -> F32 {
+  if @fade is some(fade) { fade.signal(@tone, dry) } else { @tone.signal(dry) }
+}
+
 // What a shaper makes of its next sample.
 pub spec fn Shaper.output<S: Sample + Plain>(self, sample: S) -> S {
-  fade = @fade else return @tone.output(sample)
-  if @tone.mix == 0.0 and fade.target.mix == 0.0 { return sample }
-  S.from_signal(fade.signal(@tone, sample.to_signal()))
+  if @is_passing_through() { sample } else { S.from_signal(@signal(sample.to_signal())) }
+}
+
+pub spec fn Shaper.is_passing_through(self) -> Bool {
+  @tone.mix == 0.0 and if @fade is some(fade) { fade.target.mix == 0.0 }
 }
 
 // A shaper, one sample later.

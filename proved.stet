@@ -1,6 +1,6 @@
 // This file is only here for its proofs, and the package's users can't import it.
 import ./samples { Sample }
-import ./waveshaper { FadeLength, Shaper, Tone, waits_add_up }
+import ./waveshaper { FadeLength, Shaper, Tone, a_shaper_is_safe, loudest_proved, waits_add_up }
 
 // A generic function is proved for the types that it's called with, so this calls both formats.
 pub fn mixed_to_zero(
@@ -77,4 +77,32 @@ pub fn every_change_ends(
 ) {
   play_a_change(edit shaper, target, over, edit floats)
   play_a_change(edit shaper, target, over, edit integers)
+}
+
+// A 16-bit sample only changes sides where a curve that's sounding says so, and a signal at or
+// beyond full scale is written as the limit on its own side.
+pub fn never_wraps(edit shaper: Shaper, edit block: [i16]) {
+  claim every i, sample in old block {
+    (now, dry) = ((old shaper).after(i), sample.to_signal())
+    now.signal(dry).is_finite()
+      and (if sample >= 0 and now.goes_up(dry) { block[i] >= 0 })
+      and (if sample <= 0 and now.goes_down(dry) { block[i] <= 0 })
+      and (if not now.is_passing_through() and now.signal(dry) >= 1.0 { block[i] == 32_767 })
+      and (if not now.is_passing_through() and now.signal(dry) <= -1.0 { block[i] == -32_768 })
+  } by {
+    a_shaper_is_safe((old shaper).after(i), sample.to_signal())
+  }
+
+  shaper.process(edit block)
+}
+
+// No float up to that level comes out as an infinity or a NaN.
+pub fn stays_finite(edit shaper: Shaper, edit block: [F32]) {
+  claim every i, sample in old block {
+    if sample.abs() <= loudest_proved { block[i].is_finite() }
+  } by {
+    a_shaper_is_safe((old shaper).after(i), sample.to_signal())
+  }
+
+  shaper.process(edit block)
 }

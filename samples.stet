@@ -4,8 +4,9 @@
 const faintest: F32 = 1e-30
 
 pub trait Sample {
-  // Always returns a finite number.
   to_signal(self) -> F32
+    claim result.is_finite()
+
   from_signal(signal: F32) -> Self
 }
 
@@ -20,13 +21,19 @@ pub F32 is Sample {
 }
 
 pub i16 is Sample {
-  inline fn to_signal(self) -> F32 { F32(self) / 32_768.0 }
+  inline fn to_signal(self) -> F32 {
+    claim -1.0 <= result <= 1.0 and (result > 0.0) == (self > 0) and (result < 0.0) == (self < 0)
+
+    F32(self) / 32_768.0
+  }
 
   // Rounds to the nearest step. A signal beyond full scale stops at the limit on its own side.
   inline fn from_signal(signal: F32) -> i16 {
     claim if signal >= 1.0 { result == 32_767 }
     claim if signal <= -1.0 { result == -32_768 }
-    claim if signal >= 0.0 { result >= 0 } else { result <= 0 }
+    claim if signal >= 0.0 { result >= 0 }
+    claim if not signal > 0.0 { result <= 0 }
+    claim if -1.0 <= signal <= 1.0 { (F64(result) - F64(signal) * 32_768.0).abs() <= 2.0 }
     tested claim if -1.0 <= signal <= 1.0 { (F64(result) - F64(signal) * 32_768.0).abs() <= 1.0 }
 
     i16((signal * 32_768.0).round_half_even().to_int_clamped(-32_768, 32_767))

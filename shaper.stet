@@ -18,7 +18,7 @@ data Change { target: Tone, length: FadeLength } where length > 0
 // The target's share of the output rises in a straight line, from first_share to 1.
 data Fade {
   target: Tone,
-  first_share: F32,
+  first_share: Mix,
   length: FadeLength,
   done: FadeLength,
   // Whether only the mix or the makeup is changing, so that one pass through the curve serves both.

@@ -2,7 +2,7 @@
 
 pub module
 
-part curve, tone, shaper, model, note, overtones, loudness
+part curve, tone, shaper, model, signals, note, overtones, loudness
 
 import math { tau }
 import ./drawing { Drawing, is_curve }
