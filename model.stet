@@ -17,7 +17,8 @@ pub spec fn Tone.output<S: Sample + Plain>(self, sample: S) -> S {
 
 // The target's share of a fade's next sample.
 spec fn Fade.share(self) -> F32 {
-  claim 0.0 <= result <= 1.0
+  claim 0.0 <= result <= last_share
+  claim if @done == 0 and @first_share <= last_share { result == @first_share }
 
   share = F32(i32(@done)).mul_add((1.0 - @first_share) / F32(@length), @first_share)
   if share < last_share { share } else { last_share }

@@ -57,6 +57,14 @@ pub fn Shaper.change_to(edit self, target: Tone, over: FadeLength = 960) {
   claim if target.mix == 0.0 and (over == 0 or (old self).is_dry()) { @is_dry() }
   claim identical(@destination(), target) and over <= @samples_left() <= 2 * over
 
+  // Unless it's told to switch at once, the sound carries on from just where it was.
+  claim every dry: F32 {
+    if over > 0 and dry.abs() <= loudest_proved { @signal(dry) == (old self).signal(dry) }
+  } by {
+    prove (old self).is_heard_as(self)
+    heard_alike(old self, self, dry)
+  }
+
   if over == 0 {
     self = Shaper(target)
   } else if edit @fade is some(fade) and fade.share_after(0) > 0.0 {

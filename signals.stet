@@ -79,3 +79,46 @@ proof fn a_blend_is_safe(before: F32, after: F32, share: Mix) {
     cases after - before >= 0.0
   }
 }
+
+// A fade has no step. Its share never moves by much more than one part in its length, and that
+// includes the last move, to the target alone.
+pub proof fn a_fade_is_gradual(shaper: Shaper) {
+  claim if shaper.fade is some(fade) { fade.next_step().abs() <= 1.0 / F64(fade.length) + 2e-6 }
+}
+
+spec fn Fade.next_step(self) -> F64 {
+  F64(if @done + 1 < @length { @after(1).share() } else { F32(1) }) - F64(@share())
+}
+
+// Whether two shapers have the same tones sounding, in the same shares.
+spec fn Shaper.is_heard_as(self, other: Shaper) -> Bool {
+  identical(@tone, other.tone) and match (@fade, other.fade) {
+    (some(a), some(b)) =>
+      a.share() == b.share() and (a.share() == 0.0 or identical(a.target, b.target))
+    (none, some(b)) => b.share() == 0.0
+    else => false
+  }
+}
+
+proof fn heard_alike(a: Shaper, b: Shaper, dry: F32) {
+  require a.is_heard_as(b), dry.abs() <= loudest_proved
+  claim a.signal(dry) == b.signal(dry)
+
+  a_tone_is_safe(a.tone, dry)
+  before = a.tone.signal(dry)
+  if b.fade is some(second) {
+    a_tone_is_safe(second.target, dry)
+    if a.fade is some(first) {
+      a_tone_is_safe(first.target, dry)
+      shares_decide(before, first.target.signal(dry), first.share(), second.share())
+    }
+
+    shares_decide(before, second.target.signal(dry), second.share(), second.share())
+  }
+}
+
+proof fn shares_decide(before: F32, after: F32, share: Mix, other: Mix) {
+  require before.abs() <= 2.0 * loudest_proved, after.abs() <= 2.0 * loudest_proved, share == other
+  claim (after - before).mul_add(share, before) == (after - before).mul_add(other, before)
+  claim if share == 0.0 { (after - before).mul_add(share, before) == before }
+}
