@@ -43,6 +43,10 @@ pub fn Curve.fit(points: [Point], tolerance: Tolerance = 0.005) -> Curve fails R
   claim never panics
   claim terminates
   claim (succeeds or fails :beyond_tolerance) == is_curve(points)
+  claim if is_curve(points) {
+    succeeds == (pieces_needed(Drawing(points), tolerance) <= 16)
+  }
+
   claim if succeeds {
     1 <= result.piece_count <= 16 and 0.0 <= result.error <= tolerance
   }

@@ -28,6 +28,10 @@ pub fn fit_pieces(drawing: Drawing, tolerance: Tolerance) -> List<Piece>? {
     pieces.size <= max_pieces and is_fit(pieces, drawing, tolerance)
   }
 
+  // Giving up early never loses a fit, or a shorter one.
+  claim (result?.size else too_many) == pieces_needed(drawing, tolerance)
+  claim if can_reach(drawing, :both, 0.0, 1.0, tolerance) { result?.size == 1 }
+
   // One piece across zero usually saves a piece, but costs one if the curve has a corner there.
   middle = longest_piece(drawing, :both, 0.0, tolerance)
   joined = if middle is none { none } else { fit_sides(drawing, middle, tolerance, max_pieces) }
@@ -47,6 +51,7 @@ fn fit_sides(drawing: Drawing, middle: Piece?, tolerance: Tolerance, limit: Int)
   }
 
   claim if result is some(pieces) { pieces.size <= limit and is_fit(pieces, drawing, tolerance) }
+  claim is_count_of(result, needed_around(drawing, middle, tolerance), limit)
 
   start = middle?.high else 0.0
   room = if middle is none { limit } else { limit - 1 }
@@ -68,18 +73,23 @@ fn fit_side(
   tolerance: Tolerance,
   limit: Int,
 ) -> List<Piece>? {
-  proved require direction != :both and 0.0 <= start <= 1.0 and 0 <= limit <= max_pieces
+  proved require direction != :both and 0 <= limit <= max_pieces
+  proved require identical(start, F32(0)) or 0.0 < start <= 1.0
   claim if result is some(pieces) {
     pieces.size <= limit
       and pieces.all(piece => piece.follows(drawing, tolerance))
       and runs_outward(pieces, direction, start, 1.0)
   }
 
+  claim is_count_of(result, needed_from(drawing, direction, start, tolerance, 0), limit)
+
   var pieces = List<Piece>(), covered = start
   while covered < 1.0 {
-    invariant pieces.size <= limit and start <= covered <= 1.0
+    invariant pieces.size <= limit and (identical(covered, start) or start < covered <= 1.0)
     invariant pieces.all(piece => piece.follows(drawing, tolerance))
     invariant runs_outward(pieces, direction, start, covered)
+    invariant needed_from(drawing, direction, covered, tolerance, pieces.size)
+      == needed_from(drawing, direction, start, tolerance, 0)
     decreases limit - pieces.size
 
     if pieces.size == limit { return none }
@@ -117,6 +127,9 @@ fn longest_piece(
     piece.follows(drawing, tolerance) and piece.grows(direction, start)
   }
 
+  claim (result is some(piece) and piece.distance(direction) == 1.0)
+    == can_reach(drawing, direction, start, 1.0, tolerance)
+
   var sampler = Sampler()
   if piece_between(drawing, edit sampler, direction, start, 1.0, tolerance) is some(whole) {
     return whole
@@ -127,7 +140,9 @@ fn longest_piece(
   while low < high {
     invariant sampler.is_for(drawing)
     invariant if best is some(piece) {
-      piece.follows(drawing, tolerance) and piece.grows(direction, start)
+      piece.follows(drawing, tolerance)
+        and piece.grows(direction, start)
+        and piece.distance(direction) < 1.0
     }
 
     at = (low + high) / 2
@@ -143,7 +158,9 @@ fn longest_piece(
     invariant start <= good and bad <= 1.0
     invariant sampler.is_for(drawing)
     invariant if best is some(piece) {
-      piece.follows(drawing, tolerance) and piece.grows(direction, start)
+      piece.follows(drawing, tolerance)
+        and piece.grows(direction, start)
+        and piece.distance(direction) < 1.0
     }
 
     end = (good + bad) / 2.0
@@ -237,13 +254,74 @@ simd fn piece_between(
       and piece.distance(direction) == end
   }
 
-  (low, high, origin) = match direction {
-    :left => (-end, -start, -start)
-    :right => (start, end, start)
-    :both => (-end, end, F32(0))
+  claim (result is not none) == can_reach(drawing, direction, start, end, tolerance)
+
+  Span { low, high, origin } = Span(direction, start, end)
+  outputs = sampler.read(drawing, probes_between(low, high))
+  prove identical(outputs, outputs_at(drawing, probes_between(low, high)))
+  cubic = cubic_for(outputs, direction, start, end)
+  reach = F64(end) - F64(start)
+  error = try error_of(drawing, cubic, low, high, reach, tolerance)
+  piece = Piece { low, high, cubic, error }
+  proof reach_is_the_distance(piece, direction, start, end)
+  proof a_piece_is_bounded(piece, origin, start, end)
+  piece
+}
+
+// Returns how far a cubic may be from the drawing, or none if that's beyond the tolerance.
+inline fn error_of(
+  drawing: Drawing,
+  cubic: Cubic,
+  low: F64,
+  high: F64,
+  reach: F64,
+  tolerance: Tolerance,
+) -> F64? {
+  proved require -1.0 <= low <= high <= 1.0 and 0.0 <= reach <= 1.0
+  claim never panics
+  claim (result is not none) == keeps_within(tolerance, drawing, cubic, low, high, reach)
+  claim if result is some(error) {
+    0.0 <= error <= tolerance
+      and keeps_within(error, drawing, cubic, low, high, reach)
+      and has_small_terms(cubic, reach)
   }
 
-  outputs = sampler.read(drawing, probes_between(low, high))
+  gap = drawing.largest_gap(cubic, low, high, limit: tolerance)
+  rounding = rounding_bound(cubic, reach)
+  error = gap + rounding
+  prove if error <= tolerance { gap <= tolerance and rounding <= 1.0 }
+  prove if error <= tolerance { drawing.is_within(gap, cubic, low, high) }
+  prove every bound: F64 {
+    if bound >= 0.0
+        and drawing.is_within(bound, cubic, low, high)
+        and bound + rounding <= tolerance {
+      error <= tolerance
+    }
+  } by {
+    a_sum_bounds_its_part(bound, rounding, tolerance)
+    prove gap <= bound
+  }
+
+  if error <= tolerance { error } else { none }
+}
+
+// A piece's inputs, and the one of them that's nearest to zero.
+data Span { low: F32, high: F32, origin: F32 }
+
+inline fn Span.new(direction: Direction, start: F32, end: F32) -> Span {
+  match direction {
+    :left => Span { low: -end, high: -start, origin: -start }
+    :right => Span { low: start, high: end, origin: start }
+    :both => Span { low: -end, high: end, origin: 0.0 }
+  }
+}
+
+// Returns the cubic to try for a piece, given the drawing's outputs at its probes.
+inline fn cubic_for(outputs: Probes, direction: Direction, start: F32, end: F32) -> Cubic {
+  claim never panics
+  claim identical(result.origin, F64(Span(direction, start, end).origin))
+
+  Span { low, high, origin } = Span(direction, start, end)
   var cubic = pinned_cubic(outputs, low, high, is_middle_pinned: direction is :both).about(origin)
 
   // This is true already, but only to within rounding.
@@ -253,19 +331,7 @@ simd fn piece_between(
     :both => outputs[middle_probe]
   }
 
-  gap = drawing.largest_gap(cubic, low, high, limit: tolerance)
-  rounding = rounding_bound(cubic, F64(end) - F64(start))
-  error = gap + rounding
-  prove if error <= tolerance {
-    0.0 <= gap <= error and drawing.is_within(error, cubic, low, high)
-  }
-
-  if not error <= tolerance { return none }
-
-  piece = Piece { low, high, cubic, error }
-  prove rounding <= 1.0
-  proof a_piece_is_bounded(piece, origin, start, end)
-  piece
+  cubic
 }
 
 // Chebyshev nodes between 0 and 1. Least squares on these comes close to the least worst error.

@@ -17,8 +17,31 @@ pub spec fn runs_between(pieces: [Piece], low: F32, high: F32) -> Bool {
 pub spec fn Piece.follows(self, drawing: Drawing, tolerance: Tolerance) -> Bool {
   -1.0 <= @low < @high <= 1.0
     and 0.0 <= @error <= tolerance
-    and drawing.is_within(@error, @cubic, @low, @high)
+    and keeps_within(@error, drawing, @cubic, @low, @high, @reach())
     and @is_bounded()
+}
+
+// Whether a cubic's gap from the drawing, plus the allowance for its rounding, is within a bound.
+spec fn keeps_within(
+  bound: F64,
+  drawing: Drawing,
+  cubic: Cubic,
+  low: F64,
+  high: F64,
+  reach: F64,
+) -> Bool {
+  opaque
+
+  any gap: F64 {
+    gap >= 0.0
+      and drawing.is_within(gap, cubic, low, high)
+      and gap + rounding_bound(cubic, reach) <= bound
+  }
+}
+
+// How far a piece's inputs get from the one that's nearest to zero.
+spec fn Piece.reach(self) -> F64 {
+  if @high <= 0.0 { F64(-@low) - F64(-@high) } else { F64(@high) - F64(max(@low, 0.0)) }
 }
 
 spec fn runs_outward(pieces: [Piece], direction: Direction, start: F32, end: F32) -> Bool {
@@ -30,7 +53,7 @@ spec fn runs_outward(pieces: [Piece], direction: Direction, start: F32, end: F32
 }
 
 spec fn can_grow(direction: Direction, start: F32, end: F32) -> Bool {
-  0.0 <= start < end <= 1.0 and (direction != :both or start == 0.0)
+  start < end <= 1.0 and (identical(start, F32(0)) or (start > 0.0 and direction != :both))
 }
 
 spec fn Piece.grows(self, direction: Direction, start: F32) -> Bool {
@@ -74,4 +97,81 @@ pub proof fn some_piece_holds(pieces: [Piece], x: F32) {
   prove every i in 0..pieces.size {
     pieces[i].low <= x or any j in 0..i { pieces[j].holds(x) }
   }
+}
+
+// Whether the cubic that's tried between two distances from zero is good enough. This has no cache,
+// grid or padding.
+spec fn can_reach(
+  drawing: Drawing,
+  direction: Direction,
+  start: F32,
+  end: F32,
+  tolerance: Tolerance,
+) -> Bool {
+  opaque
+
+  if not can_grow(direction, start, end) { return false }
+  Span { low, high, .. } = Span(direction, start, end)
+  cubic = cubic_for(outputs_at(drawing, probes_between(low, high)), direction, start, end)
+  keeps_within(tolerance, drawing, cubic, low, high, F64(end) - F64(start))
+}
+
+spec fn outputs_at(drawing: Drawing, inputs: Probes) -> Probes {
+  claim every k in 0..probe_count { identical(result[k], drawing.at(inputs[k])) }
+
+  var outputs = [0.0; probe_count]
+  for k in 0..probe_count { outputs[k] = drawing.at(inputs[k]) }
+  outputs
+}
+
+const too_many = max_pieces + 1
+
+// How many pieces a drawing takes if both ways of fitting it are carried through to the end.
+pub spec fn pieces_needed(drawing: Drawing, tolerance: Tolerance) -> Int {
+  split = min(needed_around(drawing, none, tolerance), too_many)
+  middle = longest_piece(drawing, :both, 0.0, tolerance) else return split
+  min(split, needed_around(drawing, middle, tolerance))
+}
+
+spec fn needed_around(drawing: Drawing, middle: Piece?, tolerance: Tolerance) -> Int {
+  start = middle?.high else 0.0
+  needed_from(drawing, :left, start, tolerance, 0)
+    + Int(middle is not none)
+    + needed_from(drawing, :right, start, tolerance, 0)
+}
+
+// How many pieces one side takes, if so many have brought it this far.
+spec fn needed_from(
+  drawing: Drawing,
+  direction: Direction,
+  start: F32,
+  tolerance: Tolerance,
+  used: Int,
+) -> Int {
+  require 0 <= used <= max_pieces
+  decreases max_pieces - used
+  claim if start < 1.0 { result > used } else { result == used }
+
+  if not start < 1.0 { return used }
+  if used == max_pieces or not can_grow(direction, start, 1.0) { return too_many }
+  piece = longest_piece(drawing, direction, start, tolerance) else return too_many
+  needed_from(drawing, direction, piece.distance(direction), tolerance, used + 1)
+}
+
+spec fn is_count_of(fitted: List<Piece>?, needed: Int, limit: Int) -> Bool {
+  if fitted is some(pieces) { pieces.size == needed } else { needed > limit }
+}
+
+proof fn reach_is_the_distance(piece: Piece, direction: Direction, start: F32, end: F32) {
+  require can_grow(direction, start, end)
+  require identical(piece.low, Span(direction, start, end).low)
+  require identical(piece.high, Span(direction, start, end).high)
+  claim identical(piece.reach(), F64(end) - F64(start)) by { cases direction }
+}
+
+proof fn a_sum_bounds_its_part(first: F64, rest: F64, bound: F64) {
+  require first >= 0.0, not rest < 0.0, first + rest <= bound
+  claim first <= bound
+
+  prove rest >= 0.0
 }

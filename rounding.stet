@@ -6,9 +6,8 @@ part of fit
 // A term is rounded at most seven times, by half an epsilon each: once in its coefficient, three
 // times in t, and three times by Horner's rule. The bound is infinite if F32 can't hold the cubic.
 inline fn rounding_bound(cubic: Cubic, reach: F64) -> F64 {
-  proved require 0.0 <= reach <= 1.0
-  claim not result < 0.0
-  claim if result <= 1.0 { has_small_terms(cubic, reach) }
+  claim if reach >= 0.0 { not result < 0.0 }
+  claim if 0.0 <= reach <= 1.0 and result <= 1.0 { has_small_terms(cubic, reach) }
 
   (c0, c1, c2, c3) = (cubic.c0.abs(), cubic.c1.abs(), cubic.c2.abs(), cubic.c3.abs())
   if c0 + c1 + c2 + c3 > F64(F32.max_value()) / 2.0 { return F64.infinity() }

@@ -7,8 +7,8 @@ part curve, tone, shaper, model, signals, note, overtones, loudness
 import math { tau }
 import ./drawing { Drawing, is_curve }
 import ./fit {
-  Piece, fit_pieces, is_fit, max_pieces, output_limit, pieces_are_in_order, runs_between,
-  some_piece_holds,
+  Piece, fit_pieces, is_fit, max_pieces, output_limit, pieces_are_in_order, pieces_needed,
+  runs_between, some_piece_holds,
 }
 import ./samples { Sample }
 
