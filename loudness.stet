@@ -43,6 +43,9 @@ pub fn Tone.suggest_makeup_for<S: Sample + Plain>(self, audio: [S]) -> Gain fail
   meter.makeup()
 }
 
+// A sample of the test note may stand for its mirror image too.
+type Repeats = Int where 1 <= it <= 2
+
 // Some audio's level, before and after a tone's curve.
 type Meter { tone: Tone, dry: Spread, wet: Spread, scratch: Batch }
 
@@ -73,7 +76,7 @@ fn Meter.makeup(self) -> Gain fails Unmatchable {
 }
 
 // Measures a batch of samples that each sound so many times.
-simd fn Meter.add<S: Sample + Plain>(edit self, samples: [S], times: Size) {
+simd fn Meter.add<S: Sample + Plain>(edit self, samples: [S], times: Repeats) {
   require 0 < samples.size <= batch_size
 
   edit signal = @scratch[..samples.size]
@@ -103,7 +106,7 @@ fn Spread.loudness(self) -> F64 {
 
 // Measures a batch about its own first sample, and merges it in by Chan's formula. About a sample
 // from long before, such as a click, a faint batch's variance would be lost in rounding.
-inline fn Spread.add(edit self, signal: [F32], times: Size) {
+inline fn Spread.add(edit self, signal: [F32], times: Repeats) {
   require signal.size > 0
 
   origin = F64(signal[0])

@@ -51,8 +51,17 @@ test "with the gain, the sound is as loud as before, and no mix is louder" (
   sketch: Sketch,
   drive: u8,
 ) {
+  expect_matched(sketch, 0.7 + F32(drive) / 16.0)
+}
+
+// Generated sketches are seldom refused a gain.
+test "a level or nearly level drawing is only refused a gain for good reason" {
+  expect_matched([Mark { input: 25_000, output: each(-20_000, -20_001), is_corner: false }], 3.9)
+}
+
+fn expect_matched(sketch: Sketch, drive: Gain) {
   curve = Curve.fit(points_of(sketch), 0.001) catch :beyond_tolerance { return }
-  tone = Tone { curve, drive: 0.7 + F32(drive) / 16.0 }
+  tone = Tone { curve, drive }
   audio = noise(40)
   makeup = tone.suggest_makeup_for(audio) catch reason {
     // That's only right if the drawing itself leaves next to nothing, or mostly an offset.

@@ -23,6 +23,8 @@ pub fn Spectrum.distortion(self) -> F64? {
 
 // Plays a test note through the tone, with its gains and mix, and measures what comes out.
 pub fn Tone.spectrum(self, level: Level = 0.5, count: OvertoneCount = 15) -> Spectrum {
+  claim result.overtones.size == count
+
   var landmarks = note_landmarks(level)
   @process(edit landmarks)
   (peak, trough) = (F64(landmarks[0]), F64(landmarks[1]))
@@ -85,6 +87,8 @@ data Sums {
 
 // Returns the signed amplitude at a multiple of the note's frequency.
 fn Sums.amplitude(self, multiple: Size, crossing_share: F64) -> F64 {
+  require 1 <= multiple <= 4 * @harmonics.size
+
   half_cycle = @harmonics[(multiple - 1) / 4][(multiple - 1) % 4].sum()
   2.0 * (2.0 * half_cycle + crossing_share) / F64(cycle)
 }
@@ -93,6 +97,7 @@ fn Sums.amplitude(self, multiple: Size, crossing_share: F64) -> F64 {
 // harmonics, and their difference has all of the odd ones.
 simd fn Sums.add(edit self, batch: Batch, cosines: [F64], trend: Trend) {
   require cosines.size == batch_pairs
+  claim @harmonics.size == old @harmonics.size
 
   var total = @total, squares = @squares
   for start in 0..batch_pairs by strands * wide_lanes {

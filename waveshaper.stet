@@ -2,6 +2,9 @@
 
 pub module
 
+// It takes whatever a user draws or plays, inside someone else's program.
+must not panic
+
 part curve, tone, shaper, model, signals, note, overtones, loudness
 
 import math { tau }
