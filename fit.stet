@@ -92,7 +92,7 @@ fn fit_side(
       == needed_from(drawing, direction, start, tolerance, 0)
     decreases limit - pieces.size
 
-    if pieces.size == limit { return none }
+    if pieces.size >= limit { return none }
     piece = try if pieces.size + 1 == limit {
       var sampler = Sampler()
       piece_between(drawing, edit sampler, direction, covered, 1.0, tolerance)
