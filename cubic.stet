@@ -24,6 +24,7 @@ pub inline fn Cubic.about(self, origin: F64) -> Cubic {
 // their difference turns, so unlike sampling, this can't miss a narrow spike.
 pub inline fn Cubic.largest_gap(self, other: Cubic, low: F64, high: F64) -> F64 {
   claim not result < 0.0
+  claim not result < (@at(low) - other.at(low)).abs()
 
   a = @about(low)
   b = other.about(low)

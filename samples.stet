@@ -14,6 +14,8 @@ pub F32 is Sample {
   // One NaN or infinity would spoil every filter downstream, so they count as silence. So does the
   // far end of a decaying tail, since subnormal numbers would take forty times as long.
   inline fn to_signal(self) -> F32 {
+    claim result == if @is_finite() and @abs() >= 1e-30 { self } else { 0.0 }
+
     if (@abs() >= faintest) & (@abs() <= F32.max_value()) { self } else { 0.0 }
   }
 
@@ -23,6 +25,7 @@ pub F32 is Sample {
 pub i16 is Sample {
   inline fn to_signal(self) -> F32 {
     claim -1.0 <= result <= 1.0 and (result > 0.0) == (self > 0) and (result < 0.0) == (self < 0)
+    claim (F64(result) * 32_768.0 - F64(self)).abs() <= 0.01
 
     F32(self) / 32_768.0
   }

@@ -202,6 +202,16 @@ test "a fade between curves of any two sizes gives the plain version's bits" {
   )
 }
 
+test "one pass through the curve serves a fade just when the curve and the drive stay the same" {
+  tone = Tone { curve: fitted(zigzag(16)), drive: 0.6 }
+  shares_curve = [
+    Tone { curve: fitted(zigzag(16)), drive: 0.6, makeup: 2.0, mix: 0.5 },
+    Tone { ..tone, drive: 0.7 },
+    Tone { ..tone, curve: fitted(zigzag(15)) },
+  ].map(target => Fade(tone, Change { target, length: 1 }).shares_curve)
+  expect shares_curve == [true, false, false]
+}
+
 test "a fade of any one knob gives the plain version's bits" {
   tone = Tone { curve: fitted(zigzag(each(3, 7, 16))), drive: 0.6, mix: 0.8 }
   expect_plain_fade(tone, Tone { ..tone, mix: each(0.0, 0.3) })
