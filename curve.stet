@@ -126,14 +126,14 @@ fn Curve.of_pieces(pieces: [Piece]) -> Curve {
   }
 
   proof pieces_are_in_order(pieces)
+
+  // Each comparison with a start tells whether the piece comes before it, so the search finds it.
   prove every i, piece in pieces {
     every x: F32 {
       if piece.holds(x) { curve.slot_of(x) == slot_for(i, depth) }
     }
   } by {
     prove every slot in 1..max_pieces { (x >= starts[slot]) == (index_in(slot, depth) <= i) }
-    cases depth
-    cases i
   }
 
   prove every x: F32 {
@@ -142,7 +142,6 @@ fn Curve.of_pieces(pieces: [Piece]) -> Curve {
     some_piece_holds(pieces, x)
     if pieces.find_where(piece => piece.holds(x)) is some(i) {
       prove identical(curve.in_slot(curve.slot_of(x), x), pieces[i].at(x))
-      prove pieces[i].is_bounded() and pieces[i].low <= x <= pieces[i].high
     }
   }
 

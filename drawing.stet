@@ -176,7 +176,6 @@ pub simd fn Drawing.largest_gap(
   spec first = at
   prove every i in 0..first { @gap_in(i, cubic, low, high) == 0.0 }
   while @origins[at] <= high {
-    invariant first <= at < @origins.size
     invariant every k in 0..lanes { largest[k] >= 0.0 }
     invariant every bound: F64 {
       if bound >= 0.0 {

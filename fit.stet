@@ -60,7 +60,6 @@ fn fit_sides(drawing: Drawing, middle: Piece?, tolerance: Tolerance, limit: Int)
   var pieces = try fit_side(drawing, :left, start, tolerance, max(0, room - 1))
   right = try fit_side(drawing, :right, start, tolerance, room - pieces.size)
   if middle is some(piece) { pieces.push(piece) }
-  prove runs_between(pieces, -1.0, start)
   pieces.append(right)
   pieces
 }
@@ -86,7 +85,6 @@ fn fit_side(
   var pieces = List<Piece>(), covered = start
   while covered < 1.0 {
     invariant pieces.size <= limit and (identical(covered, start) or start < covered <= 1.0)
-    invariant pieces.all(piece => piece.follows(drawing, tolerance))
     invariant runs_outward(pieces, direction, start, covered)
     invariant needed_from(drawing, direction, covered, tolerance, pieces.size)
       == needed_from(drawing, direction, start, tolerance, 0)
@@ -138,7 +136,6 @@ fn longest_piece(
   stops = stops_beyond(drawing, direction, start)
   var best: Piece? = none, low = 0, high = stops.size() - 1
   while low < high {
-    invariant sampler.is_for(drawing)
     invariant if best is some(piece) {
       piece.follows(drawing, tolerance)
         and piece.grows(direction, start)
@@ -156,12 +153,6 @@ fn longest_piece(
   var good = if low > 0 { stops.at(low - 1).distance } else { start }, bad = stops.at(low).distance
   for _ in 0..bisections {
     invariant start <= good and bad <= 1.0
-    invariant sampler.is_for(drawing)
-    invariant if best is some(piece) {
-      piece.follows(drawing, tolerance)
-        and piece.grows(direction, start)
-        and piece.distance(direction) < 1.0
-    }
 
     end = (good + bad) / 2.0
     if not good < end < bad { break }

@@ -166,12 +166,10 @@ proof fn reach_is_the_distance(piece: Piece, direction: Direction, start: F32, e
   require can_grow(direction, start, end)
   require identical(piece.low, Span(direction, start, end).low)
   require identical(piece.high, Span(direction, start, end).high)
-  claim identical(piece.reach(), F64(end) - F64(start)) by { cases direction }
+  claim identical(piece.reach(), F64(end) - F64(start))
 }
 
 proof fn a_sum_bounds_its_part(first: F64, rest: F64, bound: F64) {
   require first >= 0.0, not rest < 0.0, first + rest <= bound
   claim first <= bound
-
-  prove rest >= 0.0
 }

@@ -68,16 +68,6 @@ pub proof fn waits_add_up(shaper: Shaper, first: Int, second: Int) {
   claim identical(shaper.after(first).after(second), shaper.after(first + second))
 }
 
-proof fn a_fade_only_counts(shaper: Shaper, fade: Fade, samples: Int) {
-  require identical(shaper.fade, some(fade)), 0 <= samples < fade.length - fade.done
-  claim identical(shaper.after(samples), Shaper { ..shaper, fade: fade.after(samples) })
-}
-
-proof fn a_steady_tone_stays(shaper: Shaper, samples: Int) {
-  require shaper.fade is none
-  claim identical(shaper.after(samples), shaper)
-}
-
 // The tone that's left once every fade has ended.
 pub spec fn Shaper.destination(self) -> Tone {
   fade = @fade else return @tone
@@ -88,10 +78,4 @@ pub spec fn Shaper.destination(self) -> Tone {
 pub spec fn Shaper.samples_left(self) -> Int {
   fade = @fade else return 0
   fade.length - fade.done + (@waiting?.length else 0)
-}
-
-proof fn fades_run_out(shaper: Shaper, samples: Int) {
-  require samples >= 0
-  claim identical(shaper.after(samples).destination(), shaper.destination())
-  claim shaper.after(samples).samples_left() == max(0, shaper.samples_left() - samples)
 }

@@ -36,9 +36,6 @@ fn cut_anywhere<S: Sample + Plain>(shaper: Shaper, audio: [S], cut: Size) -> Pro
   halves_shaper.process(edit halves[cut..])
 
   proof waits_add_up(shaper, cut, audio.size - cut)
-  prove every i in 0..audio.size { identical(halves[i], whole[i]) } by {
-    if i >= cut { waits_add_up(shaper, cut, i - cut) }
-  }
 
   proof_only(identical(halves, whole) and identical(halves_shaper, whole_shaper))
 }

@@ -32,6 +32,8 @@ spec fn horner(cubic: Cubic, t: F32) -> F32 {
   F32(cubic.c3).mul_add(t, F32(cubic.c2)).mul_add(t, F32(cubic.c1)).mul_add(t, F32(cubic.c0))
 }
 
+// A long piece's coefficients are small. A short one's needn't be, so there each step of Horner's
+// rule is compared with the terms' sizes.
 proof fn a_piece_is_bounded(piece: Piece, origin: F32, start: F32, end: F32) {
   require 0.0 <= start < end <= 1.0, has_small_terms(piece.cubic, F64(end) - F64(start))
   require identical(piece.cubic.origin, F64(origin))
@@ -76,27 +78,18 @@ proof fn the_right_is_in_reach(t: F32, start: F32, end: F32) {
   require 0.0 <= start <= 1.0, 0.0 <= end <= 1.0, F64(end) - F64(start) >= 0.0
   require 0.0 <= t <= 1.0, t <= end - start
   claim F64(t).abs() <= 1.001 * (F64(end) - F64(start)) + 1e-44
-
-  prove F64(end - start) <= 1.001 * (F64(end) - F64(start)) + 1e-44
 }
 
 proof fn the_left_is_in_reach(t: F32, start: F32, end: F32) {
   require 0.0 <= start <= 1.0, 0.0 <= end <= 1.0, F64(end) - F64(start) >= 0.0
   require -1.0 <= t <= 0.0, start - end <= t
   claim F64(t).abs() <= 1.001 * (F64(end) - F64(start)) + 1e-44
-
-  prove -F64(start - end) <= 1.001 * (F64(end) - F64(start)) + 1e-44
 }
 
 proof fn a_long_piece_is_bounded(cubic: Cubic, t: F32, reach: F64) {
   require 0.25 <= reach <= 1.0, -1.0 <= t <= 1.0, has_small_terms(cubic, reach)
   claim horner(cubic, t).abs() <= output_limit
 
-  b2 = cubic.c3.abs() * reach + cubic.c2.abs()
-  b1 = b2 * reach + cubic.c1.abs()
-  prove b1 <= 1.3e7
-  prove b2 <= 5.3e7
-  prove cubic.c3.abs() <= 2.2e8
   prove cubic.c0.abs() <= 3e6 and cubic.c1.abs() <= 1.3e7 and cubic.c2.abs() <= 5.3e7
 }
 
@@ -104,8 +97,6 @@ proof fn a_short_piece_is_bounded(cubic: Cubic, t: F32, reach: F64) {
   require 0.0 <= reach <= 0.25, -1.0 <= t <= 1.0, has_small_terms(cubic, reach)
   require F64(t).abs() <= 1.001 * reach + 1e-44
   claim horner(cubic, t).abs() <= output_limit
-
-  prove -0.26 <= t <= 0.26
 
   b3 = cubic.c3.abs()
   b2 = b3 * reach + cubic.c2.abs()
@@ -132,5 +123,5 @@ proof fn a_step_is_bounded(sum: F32, terms: F64, c: F64, t: F32, reach: F64, ste
   require 0.0 <= terms <= 2.5e38, sum.abs() <= 2.6e38, c.abs() <= 1.71e38, 1 <= steps <= 3
   require 0.0 <= reach <= 0.25, -0.26 <= t <= 0.26, F64(t).abs() <= 1.001 * reach + 1e-44
   require is_near_terms(sum, terms, steps)
-  claim is_near_terms(sum.mul_add(t, F32(c)), terms * reach + c.abs(), steps + 1) by { cases steps }
+  claim is_near_terms(sum.mul_add(t, F32(c)), terms * reach + c.abs(), steps + 1)
 }

@@ -35,7 +35,6 @@ pub inline fn Sampler.read(edit self, drawing: Drawing, inputs: Probes) -> Probe
 
   var moved = @moved_probes(inputs)
   while moved != 0 {
-    invariant moved < 1 << probe_count and @is_for(drawing)
     invariant every k in 0..probe_count {
       has_bit(moved, k) or identical(@segment(k), drawing.segment(drawing.segment_index(inputs[k])))
     }
@@ -45,11 +44,7 @@ pub inline fn Sampler.read(edit self, drawing: Drawing, inputs: Probes) -> Probe
   }
 
   var outputs = [0.0; probe_count]
-  for k in 0..probe_count {
-    invariant every j in 0..k { identical(outputs[j], @segment(j).at(inputs[j])) }
-
-    outputs[k] = @segment(k).at(inputs[k])
-  }
+  for k in 0..probe_count { outputs[k] = @segment(k).at(inputs[k]) }
 
   outputs
 }
@@ -93,9 +88,6 @@ inline fn Sampler.look_up(edit self, k: Probe, drawing: Drawing, inputs: Probes)
   Cubic { origin, c0, c1, c2, c3 } = drawing.segment(i)
   (@origins[k], @ends[k]) = (origin, drawing.segment(i + 1).origin)
   (@c0[k], @c1[k], @c2[k], @c3[k]) = (c0, c1, c2, c3)
-  prove every x: F64 {
-    if @covers(k, x) { drawing.segment_index(x) == i }
-  }
 }
 
 inline fn Sampler.covers(self, k: Probe, x: F64) -> Bool { (@origins[k] <= x) & (x < @ends[k]) }

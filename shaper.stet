@@ -61,7 +61,6 @@ pub fn Shaper.change_to(edit self, target: Tone, over: FadeLength = 960) {
   claim every dry: F32 {
     if over > 0 and dry.abs() <= loudest_proved { @signal(dry) == (old self).signal(dry) }
   } by {
-    prove (old self).is_heard_as(self)
     heard_alike(old self, self, dry)
   }
 
@@ -108,13 +107,13 @@ pub fn Shaper.process<S: Sample + Plain>(edit self, edit block: [S]) {
   prove every i in 0..=block.size {
     identical(@after(i).destination(), @destination())
       and @after(i).samples_left() == max(0, @samples_left() - i)
-  } by {
-    fades_run_out(self, i)
   }
 
   var at: Size = 0
   while at < block.size {
     invariant at <= block.size and identical(self, (old self).after(at))
+
+    // What's done is what the model makes of it, and the rest hasn't been touched.
     invariant every i in 0..at {
       identical(block[i], (old self).after(i).output((old block)[i]))
     }
@@ -126,9 +125,6 @@ pub fn Shaper.process<S: Sample + Plain>(edit self, edit block: [S]) {
     count = min(fade.remaining(), block.size - at)
     prove every i in at..at + count {
       identical((old self).after(i), Shaper { ..now, fade: fade.after(i - at) })
-    } by {
-      waits_add_up(old self, at, i - at)
-      a_fade_only_counts(now, fade, i - at)
     }
 
     prove identical(
@@ -143,14 +139,7 @@ pub fn Shaper.process<S: Sample + Plain>(edit self, edit block: [S]) {
     if count < fade.remaining() { fade.done += count } else { @finish_fade(fade.target) }
   }
 
-  if at < block.size {
-    prove every i in at..=block.size { identical((old self).after(i), self) } by {
-      waits_add_up(old self, at, i - at)
-      a_steady_tone_stays(self, i - at)
-    }
-
-    @tone.process(edit block[at..])
-  }
+  if at < block.size { @tone.process(edit block[at..]) }
 }
 
 fn Shaper.finish_fade(edit self, target: Tone) {

@@ -35,7 +35,6 @@ pub proof fn a_tone_keeps_to_its_formula(tone: Tone, dry: F32) {
     <= 1e-6 * (F64(dry).abs() + wet_part.abs()) + 1e-30
 
   prove -1.0 <= (dry * tone.drive).clamp(-1.0, 1.0) <= 1.0
-  prove tone.wet(dry).abs() <= output_limit
   mixing_is_accurate(dry, tone.wet(dry), tone.mix, tone.makeup)
 }
 
@@ -69,15 +68,9 @@ proof fn a_blend_is_safe(before: F32, after: F32, share: Mix) {
 
   spec blend = (after - before).mul_add(share, before)
   claim blend.is_finite()
-  claim if before >= 0.0 and after >= 0.0 { blend >= 0.0 } by {
-    prove after - before >= -before
-    cases after - before >= 0.0
-  }
+  claim if before >= 0.0 and after >= 0.0 { blend >= 0.0 } by { prove after - before >= -before }
 
-  claim if before <= 0.0 and after <= 0.0 { blend <= 0.0 } by {
-    prove after - before <= -before
-    cases after - before >= 0.0
-  }
+  claim if before <= 0.0 and after <= 0.0 { blend <= 0.0 } by { prove after - before <= -before }
 }
 
 // A fade has no step. Its share never moves by much more than one part in its length, and that

@@ -86,7 +86,6 @@ inline fn map_rows<S: Sample + Plain, T: Plain>(
   spec var written = 0
   while at + lanes < block.size {
     invariant written % lanes == 0 and at == max(0, min(written, block.size - lanes))
-    invariant written == 0 or written < block.size
     invariant identical(dry, row_at(old block, at)) and identical(started, start(dry))
     invariant every i in written..block.size { identical(block[i], (old block)[i]) }
     invariant every i in 0..at {
