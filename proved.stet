@@ -103,3 +103,11 @@ pub fn stays_finite(edit shaper: Shaper, edit block: [F32]) {
 
   shaper.process(edit block)
 }
+
+// The package's `must not panic` only covers the formats that something measures.
+pub fn measures_both_formats(tone: Tone, floats: [F32], integers: [i16]) {
+  claim never panics
+
+  _ = tone.suggest_makeup_for(floats) catch _ { 0.0 }
+  _ = tone.suggest_makeup_for(integers) catch _ { 0.0 }
+}

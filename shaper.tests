@@ -101,6 +101,25 @@ test "the end of a long, hurried fade from a huge gain keeps its sign" {
   expect next_samples(edit shaper, 50).all(sample => sample >= 0.01)
 }
 
+test "no fade overshoots, however long, hurried or loud" (
+  first_share: Mix,
+  extra_length: u32,
+  makeups: [Gain; 2],
+  mixes: [Mix; 2],
+  sample: F32,
+) {
+  from = Tone { ..tones[0], makeup: makeups[0], mix: mixes[0] }
+  target = Tone { ..tones[2], makeup: makeups[1], mix: mixes[1] }
+  if from.mix == 0.0 and target.mix == 0.0 { return }
+
+  length = 16 + Int(extra_length >> 3)
+  fade = Fade { target, first_share, length, done: length - 16 }
+  var shaper = Shaper { tone: from, fade, waiting: none }, block = [sample; 16]
+  shaper.process(edit block)
+  (before, after) = (plain_signal(from, sample), plain_signal(target, sample))
+  expect block.all(y => min(before, after) <= y <= max(before, after))
+}
+
 // Each cue asks for a tone, and then plays some samples.
 type ToneIndex = Int where 0 <= it < tones.size
 data Cue { tone: ToneIndex, over: u8, samples: u8 }
