@@ -22,6 +22,7 @@
 - The driven signal is held between -1 and 1. F32 output isn't limited to full scale, since hosts have headroom.
 - Unless the mix is zero, a float that's NaN, infinite or below -600 dB counts as silence.
 - 16-bit output is rounded to the nearest step, halves to even, with no dither.
+- A fade never overshoots its target.
 - A change of mix fades like any other, so the output is exact once a fade to zero has ended.
 - A change during a fade hurries that fade to end within the new change's length, and then follows it. Only the latest change waits. A change over 0 samples takes effect at once, and may click.
 - A fundamental that's 132 dB or more below the rest of the output and the dry signal is only rounding. It's reported as zero, and `distortion()` gives none.

@@ -59,20 +59,36 @@ bench/session.stet, built the same way, times a studio session, and bench/main.s
 The whole session takes 1.5 MB of memory. With only AVX2, the mix takes two to three times as long. Time it there with `stet release`, since a plain build of your program can't choose this package's code by processor.
 
 ## How it's checked
-**Proved**
-- A tone whose mix is zero leaves a block exactly as it was. So does a Shaper that starts at a mix of zero, or is switched there at once, for as long as its changes keep the mix there. That a *fade* to zero ends up there is only tested.
-- Writing a 16-bit sample never flips its sign, and a signal at or beyond full scale becomes the limit on its own side. The arithmetic that makes that signal is only tested.
-- `process` and `change_to` never panic, loop forever, or allocate or free memory.
-- An accepted curve has at most sixteen pieces.
-- The one table lookup that's written differently for AVX-512 gives the same numbers on every processor.
-
-**Checked on every fit:** each piece's greatest distance from the drawing is worked out, with an allowance for F32 rounding, and has to be within the tolerance. That calculation is itself only tested.
-
-**Only tested**
+### Proved
+**Audio**, for F32 and 16-bit samples
+- The vector code gives every sample just the bits that a plain model does, one sample at a time (model.stet), with or without AVX-512.
 - Block sizes never change a sample, during fades too.
-- The audio follows the drawing.
-- Samples, fits and suggested gains agree with plain versions bit for bit. A spectrum agrees to a trillionth of the output's level, since its sums are taken in another order.
-- A fade is a straight blend, and no run of fades makes a jump.
-- A drawing of up to sixteen points, counting one at each edge and no closer than a 16-bit step, is accepted at a tolerance of 0.0001, and simple shapes take the fewest pieces possible. In general the fit is greedy, so another method might use fewer.
-- Overtones match the textbook's for known waves, and the suggested gain matches the loudness.
-- Fitting and measuring don't panic.
+- A tone whose mix is zero leaves a block exactly as it was. So does a Shaper, from the very sample where a fade to a mix of zero ends, for as long as its changes keep the mix there.
+- The latest change always wins, within twice its length.
+- Unless it's over 0 samples, a change starts from just the signal that was sounding. The new tone's share then moves by at most one part in the fade's length each sample, plus two millionths for rounding.
+- A loud 16-bit sample never wraps, at any gains or during a fade. The signal is finite, and it keeps the sample's sign unless a curve that's sounding turns it over. A signal at or beyond full scale is written as the limit on its own side, and any other to within two steps.
+- A tone's signal is the formula above, to within a millionth of the sample and of the distorted part, and is finite.
+- `process` and `change_to` never loop forever, or allocate or free memory.
+
+What's proved about the formula, and about a fade's start, sign and finiteness, stops at floats of 1e37. That's 740 dB over full scale.
+
+**Fits**
+- Points are refused for themselves just when there are fewer than two, or one is out of range or out of order.
+- An accepted curve has one to sixteen pieces, which cover -1 to 1 in order. Each input gets the output of the piece that holds it, and that's finite.
+- Each piece's measured gap from every segment that it meets, plus an allowance for F32 rounding, is within the curve's `error`, which is within the tolerance. The grid and the padding skip no segment.
+- A piece is turned down only if that sum is beyond the tolerance. A drawing is refused only if the search, carried through to its end, doesn't get by with sixteen pieces, so giving up early never loses a fit or costs a piece. The sampler's cache is never stale.
+- A fit always ends.
+
+The tolerance's proof stops at two calculations, which run on every fit and are only tested: that the gap between two cubics is measured at its greatest, and that the allowance covers F32's rounding.
+
+**Nothing in the package panics,** whatever is drawn or played, short of running out of memory.
+
+### Only tested
+- The line through the points passes through each, and never overshoots.
+- The audio follows that line, to within the curve's `error`.
+- The cubics that the search tries are good ones, and it finds how far each can reach. A drawing of up to sixteen points, counting one at each edge and no closer than a 16-bit step, is accepted at a tolerance of 0.0001, and simple shapes take the fewest pieces possible. In general the fit is greedy, so another method might use fewer.
+- Fits and suggested gains agree with plain versions bit for bit. A spectrum agrees to a trillionth of the output's level, since its sums are taken in another order.
+- 16-bit output is rounded to the nearest step. A fade never overshoots its target, even with the very largest floats.
+- Overtones match the textbook's for known waves, and there's no `distortion()` when only rounding is left of the note.
+- The suggested gain matches the loudness.
+- The built benchmark gives its old answers on real vector instructions (test/session.sh).
