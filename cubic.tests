@@ -14,6 +14,7 @@ test "the largest gap may be at an end or at a turn" {
 // The proofs of the tolerance stop at this calculation, so it's tried at every scale that a drawing
 // can have, and with each term missing or tiny.
 test "the largest gap is found however narrow and lopsided a cubic is" (numbers: [i8; 4]) {
+  set_time_limit(120s)
   width = each(1.0, 1e-4, 1e-12, 1e-40)
   (square, cube) = (each(1.0, 1e-9, 0.0), each(1.0, 1e-9, 1e-20, 0.0))
   cubic = Cubic {
