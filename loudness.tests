@@ -1,5 +1,5 @@
 import math { pi }
-import ./plain { plain_makeup, plain_note }
+import ./plain { loudness, plain_makeup, plain_note }
 import ./sketches {
   Mark, Sketch, corners, hard_clip, noise, points_of, rectifier, soft_clip, straight, through,
 }
@@ -132,4 +132,25 @@ test "a click or an offset doesn't hide a faint sound, and a long constant is si
   expect_plain(tone, [F32(1)] + faint)
   expect_plain(tone, faint.map(x => x + 0.001))
   expect tone.suggest_makeup_for(faint.map(_ => F32(0.1))) fails :silent_input
+}
+
+// Four plucks of a string, which peak just under full scale.
+fn plucks() -> List<i16> {
+  List.filled_by(2000, i => {
+    i16.from_signal(F32(0.9 * (-F64(i % 500) / 125.0).exp() * (F64(i) * 0.3).sin()))
+  })
+}
+
+// How loud the audio is once the tone has written it.
+fn loudness_after<S: Sample + Plain>(tone: Tone, audio: [S]) -> F64 {
+  var out = copy audio
+  tone.process(edit out)
+  loudness(out.map(sample => sample.to_signal()))
+}
+
+test "a gate's gain doesn't count on peaks that 16-bit audio can't hold" {
+  tone = Tone { curve: Curve.fit(through([(-1.0, -1.0), (-0.5, 0.0), (0.5, 0.0), (1.0, 1.0)])) }
+  makeup = tone.suggest_makeup_for(plucks()) catch _ { return }
+  before = loudness(plucks().map(sample => sample.to_signal()))
+  expect (loudness_after(Tone { ..tone, makeup }, plucks()) / before).is_near(1.0, 0.05)
 }

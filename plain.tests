@@ -58,7 +58,7 @@ pub fn plain_makeup<S: Sample + Plain>(tone: Tone, audio: [S]) -> Gain fails Unm
   gain
 }
 
-fn loudness(signal: [F32]) -> F64 {
+pub fn loudness(signal: [F32]) -> F64 {
   if signal.all(x => x == signal[0]) { return 0.0 }
 
   offset = mean(signal)
