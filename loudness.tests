@@ -154,3 +154,29 @@ test "a gate's gain doesn't count on peaks that 16-bit audio can't hold" {
   before = loudness(plucks().map(sample => sample.to_signal()))
   expect (loudness_after(Tone { ..tone, makeup }, plucks()) / before).is_near(1.0, 0.05)
 }
+
+test "16-bit audio is as loud with the gain, and is refused one only if the floats' won't do" (
+  sketch: Sketch,
+  drive: u8,
+  level: u8,
+  seed: u16,
+) {
+  curve = Curve.fit(points_of(sketch)) catch :beyond_tolerance { return }
+  tone = Tone { curve, drive: F32(drive) / 16.0 }
+  audio = noise(100, seed).map(x => i16.from_signal(x * F32(level) / 255.0))
+  floats = audio.map(sample => sample.to_signal())
+  for_floats = advice(() => tone.suggest_makeup_for(floats))
+  for_integers = advice(() => tone.suggest_makeup_for(audio))
+  :gain(makeup) = for_floats else {
+    expect for_integers == for_floats
+    return
+  }
+
+  (before, after) = (loudness(floats), loudness_after(Tone { ..tone, makeup }, audio))
+  half_step = 0.5 / 32_768.0
+  if for_integers == for_floats {
+    expect 0.95 * before - half_step <= after <= 1.001 * before + half_step
+  } else {
+    expect for_integers is :refused(_) and after < 0.95 * before + half_step
+  }
+}
