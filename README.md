@@ -37,7 +37,7 @@ fn main() {
 | `Shaper(tone)`, `process(edit block)` | The same, for a tone that changes as audio plays. Use one for each channel. |
 | `shaper.change_to(tone, over = 960)` | Crossfades over that many samples. `is_changing()` says whether it's still going. |
 | `tone.spectrum(level = 0.5, count = 15)` | Measures a test note's fundamental, overtones, offset and `distortion()`. |
-| `tone.suggest_makeup(level = 0.5)`, `suggest_makeup_for(audio)` | Returns the gain that matches the RMS level of a test note, or of your audio, or fails with an `Unmatchable`. |
+| `tone.suggest_makeup(level = 0.5)`, `suggest_makeup_for(audio)` | Returns the gain that matches the RMS level of a test note, or of your audio, or fails with an `Unmatchable`. Use the second for 16-bit audio, since it refuses a gain that clipping would undo. |
 
 Points run from left to right, between -1 and 1. They're joined by a smooth line that never overshoots them, and that stays level beyond the first and the last. Set `is_corner: true` for a sharp bend. The line between two corners is straight.
 
@@ -90,5 +90,5 @@ The tolerance's proof stops at two calculations, which run on every fit and are 
 - Fits and suggested gains agree with plain versions bit for bit. A spectrum agrees to a trillionth of the output's level, since its sums are taken in another order.
 - 16-bit output is rounded to the nearest step. A fade never overshoots its target, even with the very largest floats.
 - Overtones match the textbook's for known waves, and there's no `distortion()` when only rounding is left of the note.
-- The suggested gain matches the loudness.
+- The suggested gain matches the loudness, and for 16-bit audio it does so to within 5% and half a step.
 - The built benchmark gives its old answers on real vector instructions (test/session.sh).

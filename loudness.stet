@@ -2,7 +2,7 @@
 part of waveshaper
 
 // Why no gain can even out the loudness.
-pub type Unmatchable = silent_input | output_too_quiet | offset_too_large
+pub type Unmatchable = silent_input | output_too_quiet | offset_too_large | would_clip
 
 pub Unmatchable is Shown {
   fn text(self) -> Text {
@@ -10,12 +10,14 @@ pub Unmatchable is Shown {
       :silent_input => "the audio is silent, so it has no loudness to match"
       :output_too_quiet => "the curve leaves too little of the sound for any gain to restore"
       :offset_too_large => "the gain would push the curve's constant offset beyond full scale"
+      :would_clip => "the gain would clip too much of the 16-bit audio to restore its loudness"
     }
   }
 }
 
 // Suggests a makeup gain for a test note. How much a curve squashes a sound depends on its level,
-// so choose one that's like the music's, or use suggest_makeup_for.
+// so choose one that's like the music's, or use suggest_makeup_for. The note is played in floats,
+// so this doesn't allow for 16-bit audio's clipping.
 pub fn Tone.suggest_makeup(self, level: Level = 0.5) -> Gain fails Unmatchable {
   var meter = Meter.new(self), batch = [F32(0); batch_size]
   meter.add(note_landmarks(level), times: 1)
@@ -40,7 +42,31 @@ pub fn Tone.suggest_makeup(self, level: Level = 0.5) -> Gain fails Unmatchable {
 pub fn Tone.suggest_makeup_for<S: Sample + Plain>(self, audio: [S]) -> Gain fails Unmatchable {
   var meter = Meter.new(self)
   for samples in audio.chunks(batch_size) { meter.add(samples, times: 1) }
-  meter.makeup()
+  makeup = meter.makeup()
+  if S.has_headroom() { return makeup }
+
+  // More gain might make up for the lost peaks, but then a partial mix could be too loud.
+  clipped = clipped_loudness(Tone { ..meter.tone, makeup }, audio)
+  if clipped < least_after_clipping * meter.dry.loudness() { fail :would_clip }
+  makeup
+}
+
+// This is a loss of under half a decibel, which is hard to hear.
+const least_after_clipping = 0.95
+
+// Returns how loud a tone leaves some audio, if its peaks are cut off at full scale.
+simd fn clipped_loudness<S: Sample + Plain>(tone: Tone, audio: [S]) -> F64 {
+  highest = S.from_signal(1.0).to_signal()
+  var spread = Spread {}, batch = [F32(0); batch_size]
+  for samples in audio.chunks(batch_size) {
+    edit signal = batch[..samples.size]
+    for i, sample in samples { signal[i] = sample.to_signal() }
+    tone.process(edit signal)
+    for edit x in signal { x = min(max(x, -1.0), highest) }
+    spread.add(signal, times: 1)
+  }
+
+  spread.loudness()
 }
 
 // A sample of the test note may stand for its mirror image too.

@@ -69,7 +69,7 @@ fn expect_matched(sketch: Sketch, drive: Gain) {
     drawn = audio.map(x => F32(drawing.at((x * tone.drive).clamp(-1.0, 1.0))))
     offset = F64(drawn.sum()).abs() / 40.0
     expect match reason {
-      :silent_input => false
+      :silent_input | :would_clip => false
       :output_too_quiet => plain_rms(drawn) <= 2.0 * curve.error + 1e-6
       :offset_too_large =>
         (offset + curve.error) * plain_rms(audio) > plain_rms(drawn) - curve.error
@@ -148,11 +148,13 @@ fn loudness_after<S: Sample + Plain>(tone: Tone, audio: [S]) -> F64 {
   loudness(out.map(sample => sample.to_signal()))
 }
 
-test "a gate's gain doesn't count on peaks that 16-bit audio can't hold" {
+test "a gain that counts on peaks beyond full scale is given for floats, but not for 16 bits" {
   tone = Tone { curve: Curve.fit(through([(-1.0, -1.0), (-0.5, 0.0), (0.5, 0.0), (1.0, 1.0)])) }
-  makeup = tone.suggest_makeup_for(plucks()) catch _ { return }
-  before = loudness(plucks().map(sample => sample.to_signal()))
-  expect (loudness_after(Tone { ..tone, makeup }, plucks()) / before).is_near(1.0, 0.05)
+  expect tone.suggest_makeup_for(plucks()) fails :would_clip
+
+  floats = plucks().map(sample => sample.to_signal())
+  makeup = tone.suggest_makeup_for(floats)
+  expect loudness_after(Tone { ..tone, makeup }, floats).is_near(loudness(floats), 1e-6)
 }
 
 test "16-bit audio is as loud with the gain, and is refused one only if the floats' won't do" (
@@ -177,6 +179,6 @@ test "16-bit audio is as loud with the gain, and is refused one only if the floa
   if for_integers == for_floats {
     expect 0.95 * before - half_step <= after <= 1.001 * before + half_step
   } else {
-    expect for_integers is :refused(_) and after < 0.95 * before + half_step
+    expect for_integers == :refused(:would_clip) and after < 0.95 * before + half_step
   }
 }

@@ -8,6 +8,9 @@ pub trait Sample {
     claim result.is_finite()
 
   from_signal(signal: F32) -> Self
+
+  // Whether it can hold a signal that's beyond full scale.
+  has_headroom() -> Bool
 }
 
 pub F32 is Sample {
@@ -20,6 +23,8 @@ pub F32 is Sample {
   }
 
   inline fn from_signal(signal: F32) -> F32 { signal }
+
+  inline fn has_headroom() -> Bool { true }
 }
 
 pub i16 is Sample {
@@ -41,4 +46,6 @@ pub i16 is Sample {
 
     i16((signal * 32_768.0).round_half_even().to_int_clamped(-32_768, 32_767))
   }
+
+  inline fn has_headroom() -> Bool { false }
 }
