@@ -182,3 +182,9 @@ test "16-bit audio is as loud with the gain, and is refused one only if the floa
     expect for_integers == :refused(:would_clip) and after < 0.95 * before + half_step
   }
 }
+
+test "a fuzz gets the same gain for a hit, however much silence follows it" {
+  tone = Tone { curve: Curve.fit(soft_clip()), drive: 30.0 }
+  hit: List<F32> = [0.8, -0.8]
+  expect tone.suggest_makeup_for(hit + List.filled(100_000, F32(0))) == tone.suggest_makeup_for(hit)
+}
