@@ -2,6 +2,7 @@ import math { pi }
 import ./plain { loudness, plain_makeup, plain_note }
 import ./sketches {
   Mark, Sketch, corners, hard_clip, noise, points_of, rectifier, soft_clip, straight, through,
+  traced,
 }
 
 // The mean square difference between all pairs of samples is twice the variance.
@@ -187,4 +188,23 @@ test "a fuzz gets the same gain for a hit, however much silence follows it" {
   tone = Tone { curve: Curve.fit(soft_clip()), drive: 30.0 }
   hit: List<F32> = [0.8, -0.8]
   expect tone.suggest_makeup_for(hit + List.filled(100_000, F32(0))) == tone.suggest_makeup_for(hit)
+}
+
+// These curves keep at least a quarter of whatever they're driven with, up to full scale.
+test "a saturating curve is never refused a gain, at any drive, tolerance or length of pause" (
+  steepness: u8,
+  ceiling: u8,
+  looseness: u8,
+  decibels: u8,
+  pause: u16,
+) {
+  (slope, top) = (1.0 + F64(steepness) / 16.0, 0.4 + 0.6 * F64(ceiling) / 255.0)
+  points = traced(41, x => top * (slope * x).tanh())
+  curve = Curve.fit(points, 0.005 + F64(looseness) / 1000.0)
+  tone = Tone { curve, drive: F32((10.0).pow(F64(decibels % 120) / 20.0)) }
+  expect tone.suggest_makeup() succeeds
+
+  audio = noise(4) + List.filled(pause, F32(0))
+  makeup = tone.suggest_makeup_for(audio)
+  expect (loudness_after(Tone { ..tone, makeup }, audio) / loudness(audio)).is_near(1.0, 1e-5)
 }
