@@ -27,5 +27,5 @@
 - A change during a fade hurries that fade to end within the new change's length, and then follows it. Only the latest change waits. A change over 0 samples takes effect at once, and may click.
 - A fundamental that's 132 dB or more below the rest of the output and the dry signal is only rounding. It's reported as zero, and `distortion()` gives none.
 - The suggested gain ignores the tone's mix. A partial mix may be quieter than the original, but never louder.
-- No gain is suggested for silent audio, if it would be over a million, if it would push the output's constant offset beyond full scale, or if the curve turns the sound down tenfold to no more than the fit's error.
+- No gain is suggested for silent audio, if it would be over a million, if it would push the output's constant offset beyond full scale, or if the curve turns the driven signal down tenfold to no more than the fit's error.
 - Nor is one suggested for 16-bit audio if clipping would take more than 5% off its level. Rounding to 16 bits may move the level by half a step more. The test note is played in floats, so its gain doesn't allow for clipping.

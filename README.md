@@ -54,7 +54,7 @@ bench/session.stet, built the same way, times a studio session, and bench/main.s
 | A sample, in blocks of 512 | 0.4 to 0.6 ns, and up to twice that during a fade |
 | Fitting a drawing of 5 to 300 points | 50 µs on average |
 | Measuring 15 overtones | 20 µs |
-| Suggesting a gain | 15 µs for the test note, and 0.2 ms for five seconds of audio |
+| Suggesting a gain | 20 µs for the test note, and 0.3 ms for five seconds of floats |
 
 The whole session takes 1.5 MB of memory. With only AVX2, the mix takes two to three times as long. Time it there with `stet release`, since a plain build of your program can't choose this package's code by processor.
 

@@ -72,15 +72,17 @@ simd fn clipped_loudness<S: Sample + Plain>(tone: Tone, audio: [S]) -> F64 {
 // A sample of the test note may stand for its mirror image too.
 type Repeats = Int where 1 <= it <= 2
 
-// Some audio's level, before and after a tone's curve.
-type Meter { tone: Tone, dry: Spread, wet: Spread, scratch: Batch }
+// Some audio's level as it comes in, once it's driven and held to full scale, and after the curve.
+type Meter { tone: Tone, dry: Spread, driven: Spread, wet: Spread, signal: Batch, held: Batch }
 
 inline fn Meter.new(tone: Tone) -> Meter {
   Meter {
     tone: Tone { curve: tone.curve, drive: tone.drive },
     dry: Spread {},
+    driven: Spread {},
     wet: Spread {},
-    scratch: [0.0; batch_size],
+    signal: [0.0; batch_size],
+    held: [0.0; batch_size],
   }
 }
 
@@ -90,9 +92,7 @@ fn Meter.makeup(self) -> Gain fails Unmatchable {
 
   // Where a drawing is level, as in a gate, its fit may still ripple. A gain that raised the ripple
   // to full loudness would be huge. Audio that's faint only because it came in faint is fine.
-  if after <= @tone.curve.error and after < before * F64(@tone.drive) / 10.0 {
-    fail :output_too_quiet
-  }
+  if after <= @tone.curve.error and after < @driven.loudness() / 10.0 { fail :output_too_quiet }
 
   gain = Gain.of(F32(before / after)) else fail :output_too_quiet
 
@@ -105,9 +105,15 @@ fn Meter.makeup(self) -> Gain fails Unmatchable {
 simd fn Meter.add<S: Sample + Plain>(edit self, samples: [S], times: Repeats) {
   require 0 < samples.size <= batch_size
 
-  edit signal = @scratch[..samples.size]
+  edit signal = @signal[..samples.size]
   for i, sample in samples { signal[i] = sample.to_signal() }
   @dry.add(signal, times)
+
+  edit held = @held[..samples.size]
+  drive = @tone.drive
+  for i, x in signal { held[i] = (x * drive).clamp(-1.0, 1.0) }
+  @driven.add(held, times)
+
   @tone.process(edit signal)
   @wet.add(signal, times)
 }

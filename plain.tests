@@ -47,11 +47,10 @@ pub fn plain_makeup<S: Sample + Plain>(tone: Tone, audio: [S]) -> Gain fails Unm
   before = loudness(signal)
   if before == 0.0 { fail :silent_input }
 
+  driven = loudness(signal.map(x => (x * tone.drive).clamp(-1.0, 1.0)))
   Tone { curve: tone.curve, drive: tone.drive }.process(edit signal)
   after = loudness(signal)
-  if after <= tone.curve.error and after < before * F64(tone.drive) / 10.0 {
-    fail :output_too_quiet
-  }
+  if after <= tone.curve.error and after < driven / 10.0 { fail :output_too_quiet }
 
   gain = Gain.of(F32(before / after)) else fail :output_too_quiet
   if mean(signal).abs() * F64(gain) > 1.0 { fail :offset_too_large }
