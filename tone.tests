@@ -120,3 +120,8 @@ test "any tone gives the plain version's bits" (
   expected = if mix == 0.0 { audio } else { audio.map(x => plain_signal(tone, x)) }
   expect shaped(tone, audio).map(x => x.bits()) == expected.map(x => x.bits())
 }
+
+test "a hard clip that's drawn with two points keeps silence silent" {
+  points = [Point { input: -0.3, output: -0.75 }, Point { input: 0.3, output: 0.75 }]
+  expect shaped<F32>(Tone { curve: Curve.fit(points) }, [0.0]) == [0.0]
+}
