@@ -125,3 +125,14 @@ test "a hard clip that's drawn with two points keeps silence silent" {
   points = [Point { input: -0.3, output: -0.75 }, Point { input: 0.3, output: 0.75 }]
   expect shaped<F32>(Tone { curve: Curve.fit(points) }, [0.0]) == [0.0]
 }
+
+test "any drawing that's symmetric, or has a point at zero, keeps silence silent" (sketch: Sketch) {
+  (left, right) = (
+    points_of(sketch).filter(point => point.input < 0.0),
+    points_of(sketch).filter(point => point.input > 0.0),
+  )
+  mirrored = right.reversed().map(p => Point { ..p, input: -p.input, output: -p.output })
+  points = each(mirrored + right, left + [Point { input: 0.0, output: 0.0 }] + right)
+  curve = Curve.fit(points, each(0.0001, 0.005, 0.3)) catch :beyond_tolerance { return }
+  expect shaped<F32>(Tone { curve, makeup: 1e6 }, [0.0, -0.0]) == [0.0, 0.0]
+}
