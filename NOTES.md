@@ -16,7 +16,7 @@
 7. Processing audio never crashes, hangs or allocates memory.
 
 ## Other rules
-- A curve that's drawn through (0, 0) turns silence into exact silence, and a symmetric drawing gets no even overtones from its fit.
+- A drawing that's symmetric about (0, 0), or has a point there, turns silence into exact silence. A symmetric one gets no even overtones from its fit.
 - Two points can't share an input. Draw a step as a steep line.
 - A tolerance that F32 can't meet, at around a millionth, is refused like any other.
 - The driven signal is held between -1 and 1. F32 output isn't limited to full scale, since hosts have headroom.

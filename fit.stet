@@ -322,6 +322,9 @@ inline fn cubic_for(outputs: Probes, direction: Direction, start: F32, end: F32)
     :both => outputs[middle_probe]
   }
 
+  // A line that crosses (0, 0) between two points may miss it by rounding, and silence would then
+  // come out as a constant.
+  if start == 0.0 and cubic.c0.abs() < least_error { cubic.c0 = 0.0 }
   cubic
 }
 

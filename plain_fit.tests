@@ -97,6 +97,7 @@ fn piece_between(drawing: Drawing, direction: Direction, start: F32, end: F32) -
 
   var cubic = pinned_cubic(drawing, low, high, is_middle_pinned: direction is :both).about(origin)
   cubic.c0 = drawing.at(origin)  // This is true already, but only to within rounding.
+  if origin == 0.0 and cubic.c0.abs() < least_error { cubic.c0 = 0.0 }
   error = plain_gap(drawing, cubic, low, high) + rounding_bound(cubic, F64(end) - F64(start))
   Piece { low, high, cubic, error }
 }
