@@ -65,7 +65,7 @@ The whole session takes 1.5 MB of memory. With only AVX2, the mix takes two to t
 - Block sizes never change a sample, during fades too.
 - A tone whose mix is zero leaves a block exactly as it was. So does a Shaper, from the very sample where a fade to a mix of zero ends, for as long as its changes keep the mix there.
 - The latest change always wins, within twice its length.
-- Unless it's over 0 samples, a change starts from just the signal that was sounding. The new tone's share then moves by at most one part in the fade's length each sample, plus two millionths for rounding.
+- Unless it's over 0 samples, a change starts from just the signal that was sounding. The new tone's share then moves by at most one part in the fade's length each sample, plus two millionths for rounding. No fade, even a hurried one, is shorter than the shortest change that was asked for.
 - A loud 16-bit sample never wraps, at any gains or during a fade. The signal is finite, and it keeps the sample's sign unless a curve that's sounding turns it over. A signal at or beyond full scale is written as the limit on its own side, and any other to within two steps.
 - A tone's signal is the formula above, to within a millionth of the sample and of the distorted part, and is finite.
 - `process` and `change_to` never loop forever, or allocate or free memory.

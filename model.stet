@@ -79,3 +79,9 @@ pub spec fn Shaper.samples_left(self) -> Int {
   fade = @fade else return 0
   fade.length - fade.done + (@waiting?.length else 0)
 }
+
+// Whether the fade that's under way, and the one that's waiting, are each at least so long.
+pub spec fn Shaper.fades_last(self, length: Int) -> Bool {
+  (if @fade is some(fade) { fade.length >= length } else { true })
+    and (if @waiting is some(change) { change.length >= length } else { true })
+}

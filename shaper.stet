@@ -57,6 +57,11 @@ pub fn Shaper.change_to(edit self, target: Tone, over: FadeLength = 960) {
   claim if target.mix == 0.0 and (over == 0 or (old self).is_dry()) { @is_dry() }
   claim identical(@destination(), target) and over <= @samples_left() <= 2 * over
 
+  // No fade is ever made shorter than some change asked for.
+  claim every length in 1..=over {
+    if (old self).fades_last(length) { @fades_last(length) }
+  }
+
   // Unless it's told to switch at once, the sound carries on from just where it was.
   claim every dry: F32 {
     if over > 0 and dry.abs() <= loudest_proved { @signal(dry) == (old self).signal(dry) }
@@ -96,6 +101,9 @@ pub fn Shaper.process<S: Sample + Plain>(edit self, edit block: [S]) {
   }
 
   claim identical(self, (old self).after(block.size))
+  claim every length: Int {
+    if (old self).fades_last(length) { @fades_last(length) }
+  }
 
   // Every change is over on time, and then the output is the last tone's alone.
   claim identical(@destination(), (old self).destination())
