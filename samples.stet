@@ -42,7 +42,9 @@ pub i16 is Sample {
     claim if signal >= 0.0 { result >= 0 }
     claim if not signal > 0.0 { result <= 0 }
     claim if -1.0 <= signal <= 1.0 { (F64(result) - F64(signal) * 32_768.0).abs() <= 2.0 }
-    tested claim if -1.0 <= signal <= 1.0 { (F64(result) - F64(signal) * 32_768.0).abs() <= 1.0 }
+    tested claim if not signal.is_nan() {
+      (F64(result) - (F64(signal) * 32_768.0).clamp(-32_768.0, 32_767.0)).abs() <= 0.5
+    }
 
     i16((signal * 32_768.0).round_half_even().to_int_clamped(-32_768, 32_767))
   }
