@@ -5,6 +5,11 @@
 - **Which samples?** The spec names no format. Music software uses floats, and only integers can wrap around, so both F32 and i16 are taken.
 - **What is loudness?** It's taken to be RMS level, leaving out any constant offset. It isn't weighted for the ear, which would need a sample rate.
 - **Where does the suggested gain go?** On the distorted signal only, before the mix. On the whole output it would break the rule about a mix of zero.
+- **What if 16-bit audio can't hold the matched sound?** A gate, an expander or a rectifier may need peaks beyond full scale. The gain is then refused. A larger one could sometimes make up the loss, with more clipping, but a partial mix might then be louder than the original.
+- **Should pauses count toward a refusal?** Levels are averaged over all the audio. So a curve that turns its signal down tenfold may get a gain for one hit, and none for the same hit in a long silence. Judging by peaks would give one, but would also raise the ripple of a gate that barely opens.
+- **Should an abandoned change be heard?** A fade that has begun is hurried to its end. So calling off a slow fade to a fuzz gives a 40 ms burst of the whole fuzz. It could turn back instead, if it's under halfway.
+- **Is it enough to refuse what this method can't fit?** Pieces grow outward from zero, so a lopsided clip takes four where three would do, and sixteen straight strokes may be refused if no point is at zero. Trying a fit from left to right too would save that piece, but it would need another way to keep silence exact.
+- **Should the tolerance be tighter for quiet sounds?** It's the same at every level, so by default a dead zone of 0.004 is fitted away, and notes below -46 dB may not be shaped as drawn. It could shrink toward zero, which would cost pieces.
 
 ## Rules that must always hold
 1. With the effect mixed to zero, I get back exactly the samples that I put in.
@@ -17,7 +22,7 @@
 
 ## Other rules
 - A drawing that's symmetric about (0, 0), or has a point there, turns silence into exact silence. A symmetric one gets no even overtones from its fit.
-- Two points can't share an input. Draw a step as a steep line.
+- Two points can't share an input. Draw a step as a steep line. One that's narrower than about 1e-12 may be refused.
 - A tolerance that F32 can't meet, at around a millionth, is refused like any other.
 - The driven signal is held between -1 and 1. F32 output isn't limited to full scale, since hosts have headroom.
 - Unless the mix is zero, a float that's NaN, infinite or below -600 dB counts as silence.

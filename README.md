@@ -74,7 +74,7 @@ What's proved about the formula, and about a fade's start, sign and finiteness, 
 
 **Fits**
 - Points are refused for themselves just when there are fewer than two, or one is out of range or out of order.
-- An accepted curve has one to sixteen pieces, which cover -1 to 1 in order. Each input gets the output of the piece that holds it, and that's finite.
+- An accepted curve has one to sixteen pieces, which cover -1 to 1 in order. Each input but a NaN gets the output of the piece that holds it, and that's finite.
 - Each piece's measured gap from every segment that it meets, plus an allowance for F32 rounding, is within the curve's `error`, which is within the tolerance. The grid and the padding skip no segment.
 - A piece is turned down only if that sum is beyond the tolerance. A drawing is refused only if the search, carried through to its end, doesn't get by with sixteen pieces, so giving up early never loses a fit or costs a piece. The sampler's cache is never stale.
 - A fit always ends.
@@ -86,9 +86,10 @@ The tolerance's proof stops at two calculations, which run on every fit and are 
 ### Only tested
 - The line through the points passes through each, and never overshoots.
 - The audio follows that line, to within the curve's `error`.
-- The cubics that the search tries are good ones, and it finds how far each can reach. A drawing of up to sixteen points, counting one at each edge and no closer than a 16-bit step, is accepted at a tolerance of 0.0001, and simple shapes take the fewest pieces possible. In general the fit is greedy, so another method might use fewer.
+- The cubics that the search tries are good ones, and it finds how far each can reach. A drawing of up to sixteen points, counting one at each edge and no closer than a 16-bit step, is accepted at a tolerance of 0.0001, and a line, a cubic, a rectifier and a symmetric hard clip take the fewest pieces possible. In general the fit is greedy and starts from zero, so another method might use fewer, even for a lopsided clip.
+- A drawing that's symmetric about (0, 0), or has a point there, keeps silence exact.
 - Fits and suggested gains agree with plain versions bit for bit. A spectrum agrees to a trillionth of the output's level, since its sums are taken in another order.
 - 16-bit output is rounded to the nearest step. A fade never overshoots its target, even with the very largest floats.
 - Overtones match the textbook's for known waves, and there's no `distortion()` when only rounding is left of the note.
-- The suggested gain matches the loudness, and for 16-bit audio it does so to within 5% and half a step.
+- The suggested gain matches the loudness, and for 16-bit audio it does so to within 5% and half a step. An ordinary soft clip gets one even at the highest drives, and with long pauses.
 - The built benchmark gives its old answers on real vector instructions (test/session.sh).
