@@ -36,6 +36,9 @@ fn cut_anywhere<S: Sample + Plain>(shaper: Shaper, audio: [S], cut: Size) -> Pro
   halves_shaper.process(edit halves[cut..])
 
   proof waits_add_up(shaper, cut, audio.size - cut)
+  prove every i in cut..audio.size { identical(halves[i], whole[i]) } by {
+    waits_add_up(shaper, cut, i - cut)
+  }
 
   proof_only(identical(halves, whole) and identical(halves_shaper, whole_shaper))
 }
