@@ -43,6 +43,19 @@ Points run from left to right, between -1 and 1. They're joined by a smooth line
 
 Fitting and measuring take time and may allocate memory, so do them off the audio thread. There's no oversampling or DC filter: a harsh curve aliases on high notes, and a lopsided one adds an offset.
 
+## Changing during a fade
+A fade can turn back. It then runs in a straight line from the blend that's sounding to the tone that it was leaving, over exactly the new change's length. From then on it's a fade like any other, so it can be hurried or turned again.
+
+When a change comes during a fade that has begun, the first of these that fits applies:
+
+1. The new tone is the one that the fade is leaving. The fade turns back, however far it has got. Nothing follows it, and any change that was waiting is dropped.
+2. The fade has more samples left than the new change's length, and its target has less than half of the blend and isn't the new tone. The fade turns back, and the new change waits and follows it.
+3. Otherwise the fade goes on, hurried if need be to end within the new change's length, and the new change waits and follows it. So a knob that sends many changes of one length is still heard while it moves.
+
+Only the latest change waits. Two tones are the same if their fitted curves, drives, makeups and mixes are equal, or if both are mixed to zero. A change over 0 samples takes effect at once, and may click.
+
+These rules have a limit: a slow fade that's followed by an equally slow change to a third tone is still heard to its end.
+
 ## Demo and speed
 `stet build demo/main.stet -o tmp/demo && tmp/demo tmp/riff.wav` plots three curves with their overtones, and writes a riff that fades through them.
 
@@ -64,7 +77,7 @@ The whole session takes 1.5 MB of memory. With only AVX2, the mix takes two to t
 - The vector code gives every sample just the bits that a plain model does, one sample at a time (model.stet), with or without AVX-512.
 - Block sizes never change a sample, during fades too.
 - A tone whose mix is zero leaves a block exactly as it was. So does a Shaper, from the very sample where a fade to a mix of zero ends, for as long as its changes keep the mix there.
-- The latest change always wins, within twice its length.
+- The latest change always wins, within twice its length. If it turns a fade back by rule 1, that ends on the tone that was being left, which counts as the same.
 - Unless it's over 0 samples, a change starts from just the signal that was sounding. The new tone's share then moves by at most one part in the fade's length each sample, plus two millionths for rounding. No fade, even a hurried one, is shorter than the shortest change that was asked for.
 - A loud 16-bit sample never wraps, at any gains or during a fade. The signal is finite, and it keeps the sample's sign unless a curve that's sounding turns it over. A signal at or beyond full scale is written as the limit on its own side, and any other to within two steps.
 - A tone's signal is the formula above, to within a millionth of the sample and of the distorted part, and is finite.

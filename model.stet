@@ -15,17 +15,27 @@ pub spec fn Tone.output<S: Sample + Plain>(self, sample: S) -> S {
   if @mix == 0.0 { sample } else { S.from_signal(@signal(sample.to_signal())) }
 }
 
-// The target's share of a fade's next sample.
+// The target's share of a fade's next sample, or the other tone's if the fade is turned.
 spec fn Fade.share(self) -> F32 {
   claim 0.0 <= result <= last_share
   claim if @done == 0 and @first_share <= last_share { result == @first_share }
 
-  share = F32(i32(@done)).mul_add((1.0 - @first_share) / F32(@length), @first_share)
+  position = F32(i32(@done))
+  if @is_turned {
+    return position.mul_add(-@first_share / F32(@length), @first_share).clamp(0.0, last_share)
+  }
+
+  share = position.mul_add((1.0 - @first_share) / F32(@length), @first_share)
   if share < last_share { share } else { last_share }
 }
 
 spec fn Fade.signal(self, from: Tone, dry: F32) -> F32 {
-  (@target.signal(dry) - from.signal(dry)).mul_add(@share(), from.signal(dry))
+  (before, after) = (from.signal(dry), @target.signal(dry))
+  if @is_turned {
+    (before - after).mul_add(@share(), after)
+  } else {
+    (after - before).mul_add(@share(), before)
+  }
 }
 
 // The signal that a shaper's next sample is written from.
@@ -66,6 +76,17 @@ pub spec fn Shaper.after(self, samples: Int) -> Shaper {
 pub proof fn waits_add_up(shaper: Shaper, first: Int, second: Int) {
   require first >= 0, second >= 0
   claim identical(shaper.after(first).after(second), shaper.after(first + second))
+}
+
+// Whether a change to either tone counts as a change to the other.
+pub spec fn are_the_same(a: Tone, b: Tone) -> Bool {
+  (a.curve == b.curve and a.drive == b.drive and a.makeup == b.makeup and a.mix == b.mix)
+    or (a.mix == 0.0 and b.mix == 0.0)
+}
+
+// Whether a fade is being heard, which is away from the same tone as this.
+pub spec fn Shaper.is_leaving(self, tone: Tone) -> Bool {
+  @fade is some(fade) and (fade.is_turned or fade.share() > 0.0) and are_the_same(tone, @tone)
 }
 
 // The tone that's left once every fade has ended.

@@ -1,6 +1,8 @@
 // This file is only here for its proofs, and the package's users can't import it.
 import ./samples { Sample }
-import ./waveshaper { FadeLength, Shaper, Tone, a_shaper_is_safe, loudest_proved, waits_add_up }
+import ./waveshaper {
+  FadeLength, Shaper, Tone, a_shaper_is_safe, are_the_same, loudest_proved, waits_add_up,
+}
 
 // A generic function is proved for the types that it's called with, so this calls both formats.
 pub fn mixed_to_zero(
@@ -49,14 +51,20 @@ pub fn block_sizes_never_matter(shaper: Shaper, floats: [F32], integers: [i16], 
 }
 
 // Whatever a shaper was doing, a change ends within twice its length. From that very sample on, the
-// output is the new tone's, and at a mix of zero that's exactly the input.
+// output is the new tone's, and at a mix of zero that's exactly the input. A fade that was called
+// off ends on the tone that it was leaving, which counts as the same.
 fn play_a_change<S: Sample + Plain>(
   edit shaper: Shaper,
   target: Tone,
   over: FadeLength,
   edit block: [S],
 ) {
-  claim every i in 2 * over..block.size { identical(block[i], target.output((old block)[i])) }
+  claim identical(shaper.destination(), target)
+    or ((old shaper).is_leaving(target) and are_the_same(target, shaper.destination()))
+  claim every i in 2 * over..block.size {
+    identical(block[i], shaper.destination().output((old block)[i]))
+  }
+
   claim if target.mix == 0.0 {
     every i in 2 * over..block.size { identical(block[i], (old block)[i]) }
   }

@@ -15,10 +15,13 @@ pub type Shaper {
 
 data Change { target: Tone, length: FadeLength } where length > 0
 
-// The target's share of the output rises in a straight line, from first_share to 1.
+// The fade's share is the target's, which rises in a straight line from first_share to 1.
 data Fade {
   target: Tone,
   first_share: Mix,
+  // After a turn, the share stays with the same tone, which is now being left, and falls to 0.
+  // Taking it from 1 instead would round a tiny share up, and that's a click if the tone is loud.
+  is_turned: Bool = false,
   length: FadeLength,
   done: FadeLength,
   // Whether only the mix or the makeup is changing, so that one pass through the curve serves both.
@@ -47,7 +50,10 @@ pub fn Shaper.new(tone: Tone) -> Shaper {
 // Fades to another tone over a number of samples, by default 20 ms at 48 kHz. Zero switches at
 // once.
 //
-// If a fade is under way, it's hurried to end within that many samples, and the new one follows it.
+// If a fade is under way and this is the tone that it's leaving, it just turns back. Otherwise it's
+// hurried to end within that many samples, and the new one follows it. But it turns back instead of
+// hurrying to an unwanted tone that has less than half of the blend.
+//
 // Only the latest change waits, so it's fine to call this for each movement of a knob.
 pub fn Shaper.change_to(edit self, target: Tone, over: FadeLength = 960) {
   claim never panics
@@ -55,7 +61,11 @@ pub fn Shaper.change_to(edit self, target: Tone, over: FadeLength = 960) {
   claim never frees
   claim terminates
   claim if target.mix == 0.0 and (over == 0 or (old self).is_dry()) { @is_dry() }
-  claim identical(@destination(), target) and over <= @samples_left() <= 2 * over
+  claim over <= @samples_left() <= 2 * over
+  claim identical(
+    @destination(),
+    if over > 0 and (old self).is_leaving(target) { old @tone } else { target },
+  )
 
   // No fade is ever made shorter than some change asked for.
   claim every length in 1..=over {
@@ -71,12 +81,18 @@ pub fn Shaper.change_to(edit self, target: Tone, over: FadeLength = 960) {
 
   if over == 0 {
     self = Shaper(target)
-  } else if edit @fade is some(fade) and fade.share_after(0) > 0.0 {
-    if fade.remaining() > over {
-      fade = Fade { ..fade, first_share: fade.share_after(0), length: over, done: 0 }
+  } else if edit @fade is some(fade) and fade.has_begun() {
+    is_called_off = target.is_same_as(@tone)
+    must_hurry = fade.remaining() > over
+    if is_called_off
+        or (must_hurry and fade.is_under_half() and not target.is_same_as(fade.target)) {
+      swap(edit @tone, edit fade.target)
+      fade = Fade { ..fade.restarted(over), is_turned: not fade.is_turned }
+    } else if must_hurry {
+      fade = fade.restarted(over)
     }
 
-    @waiting = Change { target, length: over }
+    @waiting = if is_called_off { none } else { Change { target, length: over } }
   } else {
     (@fade, @waiting) = (Fade(@tone, Change { target, length: over }), none)
   }
@@ -157,11 +173,36 @@ fn Shaper.finish_fade(edit self, target: Tone) {
 
 fn Fade.remaining(self) -> FadeLength { @length - @done }
 
-// Returns the target's share so many samples from now. It's worked out from the position, since a
+fn Fade.has_begun(self) -> Bool { @is_turned or @share_after(0) > 0.0 }
+
+// Whether the target has less than half of the blend. Rounding mustn't tip a fade that's exactly
+// halfway, such as one 41 samples into 82, whose share comes out as 0.49999997.
+fn Fade.is_under_half(self) -> Bool {
+  if @is_turned { return @share_after(0) > 0.5 + share_rounding }
+  if @first_share == 0.0 { 2 * @done < @length } else { @share_after(0) < 0.5 - share_rounding }
+}
+
+// How far a share may stray once its fade has been hurried or turned.
+const share_rounding: F32 = 2e-7
+
+// Returns a fade that starts from the blend that's sounding, and has a new length.
+fn Fade.restarted(self, length: FadeLength) -> Fade {
+  require length > 0
+
+  Fade { ..self, first_share: @share_after(0), length, done: 0 }
+}
+
+// Returns the fade's share so many samples from now. It's worked out from the position, since a
 // running sum would round differently in blocks of different sizes. Only a lane that's past the end
 // of the fade, and so is never written, could wrap.
 inline fn Fade.share_after(self, samples: i32) -> F32 {
-  share = F32(i32(@done) +% samples).mul_add((1.0 - @first_share) / F32(@length), @first_share)
+  position = F32(i32(@done) +% samples)
+  if @is_turned {
+    share = position.mul_add(-@first_share / F32(@length), @first_share)
+    return share.clamp(0.0, last_share)
+  }
+
+  share = position.mul_add((1.0 - @first_share) / F32(@length), @first_share)
   if share < last_share { share } else { last_share }
 }
 
@@ -175,6 +216,12 @@ simd fn crossfade<S: Sample + Plain>(from: Tone, fade: Fade, edit block: [S]) {
     every i in 0..block.size {
       identical(block[i], S.from_signal(fade.after(i).signal(from, (old block)[i].to_signal())))
     }
+  }
+
+  // Turned fades are rare, and share one loop so that the other loops needn't allow for them.
+  if fade.is_turned {
+    fade_rows(from, fade, edit block, 4)
+    return
   }
 
   match depth_for(max(from.curve.piece_count, fade.target.curve.piece_count)) {
@@ -194,22 +241,25 @@ inline fn fade_rows<S: Sample + Plain>(from: Tone, fade: Fade, edit block: [S], 
     }
   }
 
+  // The share is the second tone's.
+  first = if fade.is_turned { fade.target } else { from }
+  second = if fade.is_turned { from } else { fade.target }
   if fade.shares_curve {
     map_rows(
       edit block,
       dry => from.locate(dry, depth),
       (at, dry, located) => {
         wet = from.curve.evaluate(located, depth)
-        fade.between(at, from.blend(dry, wet), fade.target.blend(dry, wet))
+        fade.between(at, first.blend(dry, wet), second.blend(dry, wet))
       },
     )
   } else {
     map_rows(
       edit block,
-      dry => (from.locate(dry, depth), fade.target.locate(dry, depth)),
+      dry => (first.locate(dry, depth), second.locate(dry, depth)),
       (at, dry, located) => {
-        before = from.blend(dry, from.curve.evaluate(located.0, depth))
-        after = fade.target.blend(dry, fade.target.curve.evaluate(located.1, depth))
+        before = first.blend(dry, first.curve.evaluate(located.0, depth))
+        after = second.blend(dry, second.curve.evaluate(located.1, depth))
         fade.between(at, before, after)
       },
     )

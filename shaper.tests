@@ -101,8 +101,9 @@ test "the end of a long, hurried fade from a huge gain keeps its sign" {
   expect next_samples(edit shaper, 50).all(sample => sample >= 0.01)
 }
 
-test "no fade overshoots, however long, hurried or loud" (
+test "no fade overshoots, however long, hurried, turned or loud" (
   first_share: Mix,
+  is_turned: Bool,
   extra_length: u32,
   makeups: [Gain; 2],
   mixes: [Mix; 2],
@@ -113,7 +114,7 @@ test "no fade overshoots, however long, hurried or loud" (
   if from.mix == 0.0 and target.mix == 0.0 { return }
 
   length = 16 + Int(extra_length >> 3)
-  fade = Fade { target, first_share, length, done: length - 16 }
+  fade = Fade { target, first_share, is_turned, length, done: length - 16 }
   var shaper = Shaper { tone: from, fade, waiting: none }, block = [sample; 16]
   shaper.process(edit block)
   (before, after) = (plain_signal(from, sample), plain_signal(target, sample))

@@ -60,6 +60,7 @@ pub proof fn a_shaper_is_safe(shaper: Shaper, dry: F32) {
   if shaper.fade is some(fade) {
     a_tone_is_safe(fade.target, dry)
     a_blend_is_safe(shaper.tone.signal(dry), fade.target.signal(dry), fade.share())
+    a_blend_is_safe(fade.target.signal(dry), shaper.tone.signal(dry), fade.share())
   }
 }
 
@@ -77,37 +78,58 @@ proof fn a_blend_is_safe(before: F32, after: F32, share: Mix) {
 // includes the last move, to the target alone.
 pub proof fn a_fade_is_gradual(shaper: Shaper) {
   claim if shaper.fade is some(fade) { fade.next_step().abs() <= 1.0 / F64(fade.length) + 2e-6 }
+
+  if shaper.fade is some(fade) {
+    if fade.is_turned { a_fall_is_gradual(fade) } else { a_rise_is_gradual(fade) }
+  }
+}
+
+proof fn a_rise_is_gradual(fade: Fade) {
+  require not fade.is_turned
+  claim fade.next_step().abs() <= 1.0 / F64(fade.length) + 2e-6
+}
+
+proof fn a_fall_is_gradual(fade: Fade) {
+  require fade.is_turned
+  claim fade.next_step().abs() <= 1.0 / F64(fade.length) + 2e-6 by {
+    cases fade.done + 1 < fade.length
+  }
 }
 
 spec fn Fade.next_step(self) -> F64 {
-  F64(if @done + 1 < @length { @after(1).share() } else { F32(1) }) - F64(@share())
+  end: F32 = if @is_turned { 0.0 } else { 1.0 }
+  F64(if @done + 1 < @length { @after(1).share() } else { end }) - F64(@share())
 }
 
-// Whether two shapers have the same tones sounding, in the same shares.
-spec fn Shaper.is_heard_as(self, other: Shaper) -> Bool {
-  identical(@tone, other.tone) and match (@fade, other.fade) {
-    (some(a), some(b)) =>
-      a.share() == b.share() and (a.share() == 0.0 or identical(a.target, b.target))
-    (none, some(b)) => b.share() == 0.0
-    else => false
+// What's sounding. The second tone has the share, and the first has the rest.
+spec data Blend { first: Tone, second: Tone, share: F32 }
+
+spec fn Shaper.blend(self) -> Blend {
+  fade = @fade else return Blend { first: @tone, second: @tone, share: 0.0 }
+  if fade.is_turned {
+    Blend { first: fade.target, second: @tone, share: fade.share() }
+  } else {
+    Blend { first: @tone, second: fade.target, share: fade.share() }
   }
+}
+
+// Whether two blends have the same tones sounding, in the same shares.
+spec fn Blend.is_heard_as(self, other: Blend) -> Bool {
+  @share == other.share
+    and identical(@first, other.first)
+    and (@share == 0.0 or identical(@second, other.second))
 }
 
 proof fn heard_alike(a: Shaper, b: Shaper, dry: F32) {
-  require a.is_heard_as(b), dry.abs() <= loudest_proved
+  require a.blend().is_heard_as(b.blend()), dry.abs() <= loudest_proved
   claim a.signal(dry) == b.signal(dry)
 
-  a_tone_is_safe(a.tone, dry)
-  before = a.tone.signal(dry)
-  if b.fade is some(second) {
-    a_tone_is_safe(second.target, dry)
-    if a.fade is some(first) {
-      a_tone_is_safe(first.target, dry)
-      shares_decide(before, first.target.signal(dry), first.share(), second.share())
-    }
-
-    shares_decide(before, second.target.signal(dry), second.share(), second.share())
-  }
+  (x, y) = (a.blend(), b.blend())
+  a_tone_is_safe(x.first, dry)
+  a_tone_is_safe(x.second, dry)
+  a_tone_is_safe(y.second, dry)
+  shares_decide(x.first.signal(dry), x.second.signal(dry), x.share, y.share)
+  shares_decide(x.first.signal(dry), y.second.signal(dry), y.share, y.share)
 }
 
 proof fn shares_decide(before: F32, after: F32, share: Mix, other: Mix) {

@@ -10,6 +10,12 @@ pub type Mix = F32 where 0.0 <= it <= 1.0
 // Turns a sample x into (1 - mix) x + mix * makeup * curve(drive * x).
 pub data Tone { curve: Curve, drive: Gain = 1.0, makeup: Gain = 1.0, mix: Mix = 1.0 }
 
+fn Tone.is_same_as(self, other: Tone) -> Bool {
+  claim result == are_the_same(self, other)
+
+  self == other or (@mix == 0.0 and other.mix == 0.0)
+}
+
 // Distorts a block of F32 or i16 samples in place. To change tones as audio plays, use a Shaper.
 pub fn Tone.process<S: Sample + Plain>(self, edit block: [S]) {
   claim never panics

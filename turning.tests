@@ -6,9 +6,10 @@ fn fitted(pairs: [(F32, F32)]) -> Curve {
   Curve.fit(through(pairs)) catch _ { panic("it fits") }
 }
 
-// These turn the quiet note, which is 0.1, into 0.9 and 0.1.
+// These turn the quiet note, which is 0.1, into 0.9, 0.1 and 0.2.
 const fuzz = Tone { curve: fitted([(-0.3, -0.9), (0.3, 0.9)]), drive: 10.0 }
 const clean = Tone { ..fuzz, mix: 0.0 }
+const boost = Tone { curve: fitted([(-1.0, -1.0), (1.0, 1.0)]), makeup: 2.0 }
 const note: F32 = 0.1
 
 fn play(edit shaper: Shaper, count: Size) -> List<F32> {
@@ -35,6 +36,94 @@ test "calling off a slow fade to a fuzz sinks straight back to clean" {
   expect out.max() == out[0]
   expect_samples(out, [(0, 0.108), (480, 0.104)])
   expect not shaper.is_changing() and play(edit shaper, 40).all(sample => sample == note)
+}
+
+test "any tone that's mixed to zero turns a fade back to clean, however far it has got" {
+  var shaper = fading_to_fuzz(over: 1024, played: 768)
+  shaper.change_to(Tone { ..boost, mix: 0.0 }, over: 2048)
+  expect_samples(play(edit shaper, 2048), [(0, 0.7), (1024, 0.4)])
+  expect not shaper.is_changing() and play(edit shaper, 40).all(sample => sample == note)
+}
+
+test "a fade that's under halfway turns back before a quicker change to a third tone" {
+  var shaper = fading_to_fuzz(over: 1024, played: 256)
+  shaper.change_to(boost, over: 64)
+  expect_samples(play(edit shaper, 129), [(0, 0.3), (32, 0.2), (64, 0.1), (96, 0.15), (128, 0.2)])
+}
+
+test "a fade that's exactly halfway is hurried on" {
+  half = each(512, 41, 110, 480, 2205)
+  var shaper = fading_to_fuzz(over: 2 * half, played: half)
+  over = if half > 64 { 64 } else { 32 }
+  shaper.change_to(boost, over)
+  out = play(edit shaper, 2 * over + 1)
+  for i, sample in [F32(0.5), 0.7, 0.9, 0.55, 0.2] { expect_samples(out, [(i * over / 2, sample)]) }
+}
+
+test "a fade is hurried on by a quicker change to its own target" {
+  var shaper = fading_to_fuzz(over: 1024, played: 256)
+  shaper.change_to(fuzz, over: 64)
+  expect_samples(play(edit shaper, 129), [(0, 0.3), (32, 0.6), (64, 0.9), (96, 0.9), (128, 0.9)])
+}
+
+test "a fade that needn't be hurried is heard to its end" {
+  var shaper = fading_to_fuzz(over: 1024, played: 64)
+  shaper.change_to(boost, over: 1024)
+  expect_samples(play(edit shaper, 1985), [(0, 0.15), (960, 0.9), (1472, 0.55), (1984, 0.2)])
+}
+
+test "a fade can turn again, which drops the change that was waiting" {
+  var shaper = fading_to_fuzz(over: 1024, played: 256)
+  shaper.change_to(boost, over: 64)
+  _ = play(edit shaper, 32)
+  shaper.change_to(fuzz, over: 100)
+  expect_samples(play(edit shaper, 100), [(0, 0.2), (50, 0.55)])
+  expect not shaper.is_changing() and play(edit shaper, 200).all(x => x.is_near(0.9, 1e-5))
+}
+
+test "a fade turns back in 16 bits, in blocks of any size" {
+  var shaper = Shaper(clean), lead_in = List.filled(2400, i16(3277))
+  shaper.change_to(fuzz, over: 240_000)
+  shaper.process(edit lead_in)
+  shaper.change_to(clean, over: 960)
+
+  var other = copy shaper, whole = List.filled(1110, i16(3277)), cut = copy whole
+  shaper.process(edit whole)
+  for at in 0..cut.size by 37 { other.process(edit cut[at..at + 37]) }
+  expect whole[0] == 3539 and whole[480] == 3408 and whole[960..].all(sample => sample == 3277)
+  expect cut == whole
+}
+
+test "calling off the slowest fade to the loudest tone doesn't round its share up" {
+  var shaper = Shaper(clean)
+  shaper.change_to(Tone { ..fuzz, makeup: 1e6 }, over: 1 << 30)
+  _ = play(edit shaper, 1)
+  var undisturbed = copy shaper
+  shaper.change_to(clean)
+  out = play(edit shaper, 1000)
+  expect out[0] == play(edit undisturbed, 1)[0] and out.reversed().is_sorted()
+}
+
+test "a tone is the same if it's equal, and not if any one knob differs" {
+  tones = [
+    Tone { curve: fitted([(-1.0, -1.0), (1.0, 1.0)]), drive: 0.0, makeup: 2.0 },
+    Tone { ..boost, drive: -0.0 },
+    Tone { ..fuzz, drive: 0.0, makeup: 2.0 },
+    Tone { ..boost, drive: 0.1 },
+    Tone { ..boost, drive: 0.0, makeup: 2.1 },
+    Tone { ..boost, drive: 0.0, mix: 0.9 },
+  ]
+
+  turns_back = tones.map(tone => {
+    var shaper = Shaper(Tone { ..boost, drive: 0.0 })
+    shaper.change_to(fuzz, over: 8)
+    _ = play(edit shaper, 6)
+    shaper.change_to(tone, over: 8)
+    _ = play(edit shaper, 8)
+    not shaper.is_changing()
+  })
+
+  expect turns_back == [true, true, false, false, false, false]
 }
 
 // Each cue asks for one of three tones, and then plays some samples.
