@@ -54,6 +54,15 @@ test "the longest fade ends on its target" {
   expect not shaper.is_changing()
 }
 
+test "the longest fade turns back until the very sample where it's halfway" {
+  for (done, ends_on) in [((1 << 29) - 1, F32(0)), (1 << 29, F32(1))] {
+    fade = Fade { target: constant(1.0), first_share: 0.0, length: 1 << 30, done }
+    var shaper = Shaper { tone: constant(0.0), fade, waiting: none }
+    shaper.change_to(constant(-1.0), over: 1)
+    expect next_samples(edit shaper, 3) == [0.5, ends_on, -1.0]
+  }
+}
+
 test "audio is untouched after a fade to a mix of zero, even as the curve changes" {
   var shaper = Shaper(Tone { curve: Curve.fit(hard_clip()) })
   shaper.change_to(Tone { curve: Curve.fit(hard_clip()), mix: 0.0 }, over: 10)

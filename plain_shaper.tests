@@ -1,0 +1,106 @@
+// A slow and obvious Shaper, written from the README's rules, which the real one is compared with.
+import ./plain { plain_signal }
+import ./sketches { hard_clip, noise, soft_clip, zigzag }
+import ./waveshaper { Curve, Point, Shaper, Tone }
+
+const tones: List<Tone> = [
+  Tone { curve: fitted(soft_clip()), drive: 1.3 },
+  Tone { curve: fitted(soft_clip()), drive: 1.3, makeup: 0.5 },
+  Tone { curve: fitted(zigzag(16)), drive: 0.6, mix: 0.8 },
+  Tone { curve: fitted(soft_clip()), mix: 0.0 },
+  Tone { curve: fitted(hard_clip()), mix: 0.0 },
+]
+
+fn fitted(points: [Point]) -> Curve {
+  Curve.fit(points) catch _ { panic("it fits") }
+}
+
+type ToneIndex = Int where 0 <= it < tones.size
+
+fn are_same(a: ToneIndex, b: ToneIndex) -> Bool {
+  a == b or (tones[a].mix == 0.0 and tones[b].mix == 0.0)
+}
+
+// It's fading while it has samples left, and the share is always the target's.
+type PlainShaper {
+  tone: ToneIndex = 0,
+  target: ToneIndex = 0,
+  share: F64 = 0.0,
+  left: Size = 0,
+  has_begun: Bool = false,
+  waiting: (ToneIndex, Size)? = none,
+}
+
+fn PlainShaper.change_to(edit self, tone: ToneIndex, over: Size) {
+  if over == 0 {
+    self = PlainShaper { tone }
+  } else if not @has_begun {
+    self = PlainShaper { tone: @tone, target: tone, left: over }
+  } else if are_same(tone, @tone) {
+    @turn_back(over)
+    @waiting = none
+  } else if @left > over and @share < 0.5 - 1e-12 and not are_same(tone, @target) {
+    @turn_back(over)
+    @waiting = (tone, over)
+  } else {
+    @left = min(@left, over)
+    @waiting = (tone, over)
+  }
+}
+
+fn PlainShaper.turn_back(edit self, over: Size) {
+  (@tone, @target, @share, @left) = (@target, @tone, 1.0 - @share, over)
+}
+
+fn PlainShaper.next(edit self, sample: F32) -> F64 {
+  before = F64(plain_signal(tones[@tone], sample))
+  if @left == 0 { return before }
+
+  out = (1.0 - @share) * before + @share * F64(plain_signal(tones[@target], sample))
+  @share += (1.0 - @share) / F64(@left)
+  @left -= 1
+  @has_begun = true
+  if @left == 0 {
+    (target, left) = @waiting else (@target, 0)
+    self = PlainShaper { tone: @target, target, left }
+  }
+
+  out
+}
+
+// Each cue asks for a tone, and then plays some samples.
+data Cue { tone: ToneIndex, over: Size, samples: Size }
+
+fn expect_plain_samples(cues: [Cue]) {
+  var shaper = Shaper(tones[0]), plain = PlainShaper {}
+  for i, cue in cues {
+    shaper.change_to(tones[cue.tone], cue.over)
+    plain.change_to(cue.tone, cue.over)
+
+    audio = noise(if i == cues.size - 1 { 100 } else { cue.samples }, seed: i)
+    var block = copy audio
+    shaper.process(edit block)
+    for k, sample in audio { expect F64(block[k]).is_near(plain.next(sample), 2e-6) }
+    expect shaper.is_changing() == (plain.left > 0)
+  }
+}
+
+// The blocks are short, so that most changes come during a fade.
+test "any run of changes gives the plain version's samples" (cues: List<(ToneIndex, u8, u8)>) {
+  expect_plain_samples(cues.map(((tone, over, samples)) => Cue {
+    tone,
+    over: over % 49,
+    samples: samples % 21,
+  }))
+}
+
+// Hurried at a quarter, or turned at three quarters, a fade is halfway after a third of its length.
+test "rounding doesn't tip a hurried or turned fade that's halfway" {
+  (played, second) = each((7, 1), (21, 0))
+  third = each(1..=40)
+  expect_plain_samples([
+    Cue { tone: 1, over: 28 * third, samples: played * third },
+    Cue { tone: second, over: 3 * third, samples: third + each(-1, 0, 1) },
+    Cue { tone: 2, over: 1, samples: 0 },
+  ])
+}
