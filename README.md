@@ -78,7 +78,9 @@ The whole session takes 1.5 MB of memory. With only AVX2, the mix takes two to t
 - Block sizes never change a sample, during fades too.
 - A tone whose mix is zero leaves a block exactly as it was. So does a Shaper, from the very sample where a fade to a mix of zero ends, for as long as its changes keep the mix there.
 - The latest change always wins, within twice its length. If it turns a fade back by rule 1, that ends on the tone that was being left, which counts as the same.
-- Unless it's over 0 samples, a change starts from just the signal that was sounding. The new tone's share then moves by at most one part in the fade's length each sample, plus two millionths for rounding. No fade, even a hurried one, is shorter than the shortest change that was asked for.
+- Unless it's over 0 samples, a change starts from just the signal that was sounding. The new tone's share then moves by at most one part in the fade's length each sample, plus two millionths for rounding. No fade, even a hurried or turned one, is shorter than the shortest change that was asked for.
+- A change back to the tone that a fade is leaving is over in exactly its own length. From then until the next change, no other tone ever has more of the blend than it had.
+- A change either leaves the fade as it was, or never more than doubles the share of any tone but the new one, plus two millionths for rounding.
 - A loud 16-bit sample never wraps, at any gains or during a fade. The signal is finite, and it keeps the sample's sign unless a curve that's sounding turns it over. A signal at or beyond full scale is written as the limit on its own side, and any other to within two steps.
 - A tone's signal is the formula above, to within a millionth of the sample and of the distorted part, and is finite.
 - `process` and `change_to` never loop forever, or allocate or free memory.
@@ -103,6 +105,7 @@ The tolerance's proof stops at two calculations, which run on every fit and are 
 - A drawing that's symmetric about (0, 0), or has a point there, keeps silence exact.
 - Fits and suggested gains agree with plain versions bit for bit. A spectrum agrees to a trillionth of the output's level, since its sums are taken in another order.
 - 16-bit output is rounded to the nearest step. A fade never overshoots its target, even with the very largest floats.
+- Any run of changes sounds like a plain version of the three rules, to within two millionths. That covers the choice between rules 2 and 3, and that a turned fade is a straight line.
 - Overtones match the textbook's for known waves, and there's no `distortion()` when only rounding is left of the note.
 - The suggested gain matches the loudness, and for 16-bit audio it does so to within 5% and half a step. An ordinary soft clip gets one even at the highest drives, and with long pauses.
 - The built benchmark gives its old answers on real vector instructions (test/session.sh).

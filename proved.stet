@@ -1,7 +1,8 @@
 // This file is only here for its proofs, and the package's users can't import it.
 import ./samples { Sample }
 import ./waveshaper {
-  FadeLength, Shaper, Tone, a_shaper_is_safe, are_the_same, loudest_proved, waits_add_up,
+  FadeLength, Shaper, Tone, a_shaper_is_safe, are_different, are_the_same, at_most_doubled,
+  loudest_proved, shares_keep_to_their_limit, waits_add_up,
 }
 
 // A generic function is proved for the types that it's called with, so this calls both formats.
@@ -85,6 +86,30 @@ pub fn every_change_ends(
 ) {
   play_a_change(edit shaper, target, over, edit floats)
   play_a_change(edit shaper, target, over, edit integers)
+}
+
+// However long it then plays, a change back never brings up any other tone. And a change either
+// leaves the fade as it was, or at most doubles any other tone's share.
+pub fn unwanted_tones_stay_down(
+  edit shaper: Shaper,
+  target: Tone,
+  over: FadeLength,
+  other: Tone,
+  later: Size,
+) {
+  spec now = (old shaper).share_of(other)
+  claim if are_different(target, other) and (old shaper).is_leaving(target) {
+    shaper.after(later).share_of(other) <= now
+  }
+
+  claim if are_different(target, other) and not shaper.has_fade_of(old shaper) {
+    shaper.after(later).share_of(other) <= 2.0 * now + 2e-6
+  } by {
+    at_most_doubled(shaper.after(later).share_of(other), now)
+  }
+
+  shaper.change_to(target, over)
+  proof shares_keep_to_their_limit(shaper, other)
 }
 
 // A 16-bit sample only changes sides where a curve that's sounding says so, and a signal at or

@@ -79,6 +79,29 @@ pub fn Shaper.change_to(edit self, target: Tone, over: FadeLength = 960) {
     heard_alike(old self, self, dry)
   }
 
+  // Calling off a fade takes just the one change, and never brings up an unwanted tone.
+  claim if (old self).is_leaving(target) { @samples_left() == over }
+  claim every other: Tone {
+    if (old self).is_leaving(target) and are_different(target, other) {
+      @limit_of(other) <= (old self).share_of(other)
+    }
+  } by {
+    shares_are_alike(old self, self, other)
+    prove not identical(other, old @tone)
+    prove @limit_of(other) == @share_of(other)
+  }
+
+  // Any other change that disturbs a fade only brings up one that already has half of the blend.
+  claim every other: Tone {
+    if not @has_fade_of(old self) and are_different(target, other) {
+      @limit_of(other) <= (old self).share_of(other) or (old self).share_of(other) >= 0.499_999_3
+    }
+  } by {
+    shares_are_alike(old self, self, other)
+    prove @limit_of(other) == @share_of(other)
+      or (@fade is some(now) and identical(now.target, other))
+  }
+
   if over == 0 {
     self = Shaper(target)
   } else if edit @fade is some(fade) and fade.has_begun() {
@@ -178,6 +201,8 @@ fn Fade.has_begun(self) -> Bool { @is_turned or @share_after(0) > 0.0 }
 // Whether the target has less than half of the blend. Rounding mustn't tip a fade that's exactly
 // halfway, such as one 41 samples into 82, whose share comes out as 0.49999997.
 fn Fade.is_under_half(self) -> Bool {
+  claim (if result == @is_turned { F64(@share()) } else { 1.0 - F64(@share()) }) >= 0.499_999_3
+
   if @is_turned { return @share_after(0) > 0.5 + share_rounding }
   if @first_share == 0.0 { 2 * @done < @length } else { @share_after(0) < 0.5 - share_rounding }
 }
@@ -188,6 +213,8 @@ const share_rounding: F32 = 2e-7
 // Returns a fade that starts from the blend that's sounding, and has a new length.
 fn Fade.restarted(self, length: FadeLength) -> Fade {
   require length > 0
+  claim result.share() == @share()
+    and Fade { ..result, is_turned: not @is_turned }.share() == @share()
 
   Fade { ..self, first_share: @share_after(0), length, done: 0 }
 }

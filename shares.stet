@@ -1,0 +1,110 @@
+// How much of each tone is heard, now and from now on.
+part of waveshaper
+
+// A tone's share of the next sample.
+pub spec fn Shaper.share_of(self, tone: Tone) -> F64 {
+  claim 0.0 <= result <= 1.0
+
+  blend = @blend()
+  part_of(blend.share, identical(blend.first, tone), identical(blend.second, tone))
+}
+
+spec fn part_of(share: F32, is_first: Bool, is_second: Bool) -> F64 {
+  claim if 0.0 <= share <= 1.0 { 0.0 <= result <= 1.0 }
+
+  match (is_first, is_second) {
+    (true, true) => 1.0
+    (true, false) => 1.0 - F64(share)
+    (false, true) => F64(share)
+    (false, false) => 0.0
+  }
+}
+
+// These are the shares that the audio is really written from.
+pub proof fn a_fade_plays_its_blend(shaper: Shaper, dry: F32) {
+  spec blend = shaper.blend()
+  spec first = blend.first.signal(dry)
+  claim if shaper.fade is not none {
+    identical(shaper.signal(dry), (blend.second.signal(dry) - first).mul_add(blend.share, first))
+  }
+}
+
+// A curve that held a NaN wouldn't be equal to itself, and no claim says that none does.
+pub spec fn are_different(a: Tone, b: Tone) -> Bool {
+  not are_the_same(a, b) and not identical(a, b)
+}
+
+// Whether two shapers are at the same point of the same fade, whatever is waiting.
+pub spec fn Shaper.has_fade_of(self, other: Shaper) -> Bool {
+  identical(@tone, other.tone) and identical(@fade, other.fade)
+}
+
+// A tone that's still to come gets the whole blend. Any other had the most when the fade started.
+pub spec fn Shaper.limit_of(self, tone: Tone) -> F64 {
+  claim result <= 1.0
+
+  fade = @fade else return @share_of(tone)
+  if identical(fade.target, tone) or identical(@destination(), tone) { return 1.0 }
+
+  Shaper { ..self, fade: Fade { ..fade, done: 0 } }.share_of(tone)
+}
+
+pub proof fn shares_keep_to_their_limit(shaper: Shaper, tone: Tone) {
+  claim every n: Int { shaper.after(n).share_of(tone) <= shaper.limit_of(tone) } by {
+    a_limit_never_rises(shaper, tone, n)
+    a_share_is_within_its_limit(shaper.after(n), tone)
+  }
+}
+
+pub proof fn at_most_doubled(later: F64, now: F64) {
+  require 0.0 <= now <= 1.0, later <= 1.0, later <= now or now >= 0.499_999_3
+  claim later <= 2.0 * now + 2e-6
+}
+
+proof fn a_limit_never_rises(shaper: Shaper, tone: Tone, n: Int) {
+  decreases n
+  claim shaper.after(n).limit_of(tone) <= shaper.limit_of(tone)
+
+  if n > 0 { a_limit_never_rises(shaper, tone, n - 1) }
+}
+
+proof fn a_share_is_within_its_limit(shaper: Shaper, tone: Tone) {
+  claim shaper.share_of(tone) <= shaper.limit_of(tone)
+
+  if shaper.fade is some(fade) {
+    a_fade_goes_one_way(fade)
+    prove shaper.share_of(tone) <= 1.0
+  }
+}
+
+proof fn a_fade_goes_one_way(fade: Fade) {
+  spec first = Fade { ..fade, done: 0 }.share()
+  claim if fade.is_turned {
+    F64(fade.share()) <= F64(first)
+  } else {
+    1.0 - F64(fade.share()) <= 1.0 - F64(first)
+  }
+
+  prove if fade.is_turned { fade.share() <= first } else { fade.share() >= first }
+}
+
+proof fn shares_are_alike(a: Shaper, b: Shaper, tone: Tone) {
+  claim if a.blend().is_heard_as(b.blend()) { a.share_of(tone) == b.share_of(tone) }
+
+  (x, y) = (a.blend(), b.blend())
+  prove 0.0 <= x.share <= 1.0
+  parts_are_alike(
+    x.share,
+    y.share,
+    identical(x.first, tone),
+    identical(x.second, tone),
+    identical(y.second, tone),
+  )
+}
+
+proof fn parts_are_alike(x: F32, y: F32, is_first: Bool, is_in_x: Bool, is_in_y: Bool) {
+  require 0.0 <= x <= 1.0
+  claim if x == y and (x == 0.0 or is_in_x == is_in_y) {
+    part_of(x, is_first, is_in_x) == part_of(y, is_first, is_in_y)
+  }
+}
