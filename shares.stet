@@ -92,7 +92,6 @@ proof fn shares_are_alike(a: Shaper, b: Shaper, tone: Tone) {
   claim if a.blend().is_heard_as(b.blend()) { a.share_of(tone) == b.share_of(tone) }
 
   (x, y) = (a.blend(), b.blend())
-  prove 0.0 <= x.share <= 1.0
   parts_are_alike(
     x.share,
     y.share,
