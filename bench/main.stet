@@ -41,7 +41,17 @@ fn main() {
       (edit block) => shaper.process(edit block),
     )
     time_blocks("F32, in blocks of 37", floats[..37], (edit block) => shaper.process(edit block))
+
+    // A knob never comes back to the setting that it's leaving, which would turn the fade.
+    var knob = 0
     time_blocks("F32, always fading", floats, (edit block) => {
+      knob = (knob + 1) % 100
+      shaper.change_to(Tone { ..tone, mix: 0.5 + F32(knob) / 200.0 })
+      shaper.process(edit block)
+    })
+
+    shaper = Shaper(tone)
+    time_blocks("F32, always turning back", floats, (edit block) => {
       shaper.change_to(tone)
       shaper.process(edit block)
     })
