@@ -41,6 +41,10 @@ fn main() {
 
 Points run from left to right, between -1 and 1. They're joined by a smooth line that never overshoots them, and that stays level beyond the first and the last. Set `is_corner: true` for a sharp bend. The line between two corners is straight.
 
+The tolerance is the same at every level, so pass a tighter one for quiet sounds or a narrow dead zone. By default a dead zone of 0.004 is fitted away, and notes below -46 dB may not be shaped as drawn.
+
+Give `suggest_makeup_for` a stretch where the sound plays. Levels are averaged over all the audio, so pauses count toward a refusal: a curve that turns its signal down tenfold may get a gain for one hit, and none for the same hit in a long silence.
+
 Fitting and measuring take time and may allocate memory, so do them off the audio thread. There's no oversampling or DC filter: a harsh curve aliases on high notes, and a lopsided one adds an offset.
 
 ## Changing during a fade
