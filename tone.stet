@@ -13,7 +13,10 @@ pub data Tone { curve: Curve, drive: Gain = 1.0, makeup: Gain = 1.0, mix: Mix = 
 fn Tone.is_same_as(self, other: Tone) -> Bool {
   claim result == are_the_same(self, other)
 
-  self == other or (@mix == 0.0 and other.mix == 0.0)
+  if @mix != other.mix { return false }
+
+  // The curves come last, since comparing them takes as long as playing a small block.
+  @mix == 0.0 or (@drive == other.drive and @makeup == other.makeup and @curve == other.curve)
 }
 
 // Distorts a block of F32 or i16 samples in place. To change tones as audio plays, use a Shaper.
