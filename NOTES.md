@@ -4,16 +4,17 @@
 There are none.
 
 ## Rules that must always hold
-1. With the effect mixed to zero, I get back exactly the samples that I put in.
+1. With the effect mixed to zero, I get back my very samples, bit for bit, and only the latency late.
 2. A loud sample never wraps around.
 3. The curve that I hear is within my tolerance of the one that I drew, in at most sixteen pieces, or else it's refused.
-4. The sizes of my blocks never change a sample.
+4. At every factor of oversampling, the sizes of my blocks never change a sample.
 5. Changing the curve doesn't click.
 6. With the suggested gain, the distorted sound is as loud as the original.
 7. Processing audio never crashes, hangs or allocates memory.
-8. When I change back to the tone that I was leaving, I never hear more of the one that I called off than I was already hearing.
+8. When I change back to the tone that I was leaving, I never hear more of the one that I called off than I was already hearing, until my next change.
 9. Hurrying or turning a fade never more than doubles the share of a tone that I no longer want, to within rounding.
 10. Turning back doesn't click, doesn't depend on my block sizes, and ends at my latest tone within twice that change's length.
+11. The original and the distorted signal always stay in step, late by exactly the latency that I was told.
 
 ## Other rules
 - The tolerance is measured against the whole line through the points, and not just the points.
@@ -22,9 +23,12 @@ There are none.
 - Two points can't share an input. Draw a step as a steep line. One that's narrower than about 1e-12 may be refused.
 - A tolerance that F32 can't meet, at around a millionth, is refused like any other.
 - The driven signal is held between -1 and 1. F32 output isn't limited to full scale, since hosts have headroom.
-- Unless the mix is zero, a float that's NaN, infinite or below -600 dB counts as silence.
-- 16-bit output is rounded to the nearest step, halves to even, with no dither.
+- Unless the mix is zero, a float that's NaN, infinite or below -600 dB counts as silence, before any filter.
+- The filters overshoot. Floats keep that, and no float makes the filters give a NaN or an infinity.
+- 16-bit output is rounded once, to the nearest step, halves to even, with no dither.
+- If a channel switches format, the samples that are still on their way come out in the new one. A NaN or an infinity that comes out in 16 bits is silence, even at a mix of zero.
 - A fade never overshoots its target.
+- A change isn't delayed by the latency, and its length is in my own samples at every factor.
 - A change of mix fades like any other, so the output is exact once a fade to zero has ended.
 - A fade has begun once one of its samples has played. Until then, a new change replaces it. A fade that has turned back has always begun.
 - A fade that's exactly halfway doesn't have less than half of the blend. Once it has been hurried or turned, a share within 2e-7 of a half counts as a half.
@@ -33,3 +37,4 @@ There are none.
 - The suggested gain goes on the distorted signal only, and ignores the tone's mix. A partial mix may be quieter than the original, but never louder.
 - No gain is suggested for silent audio, if it would be over a million, if it would push the output's constant offset beyond full scale, or if the curve turns the driven signal down tenfold to no more than the fit's error.
 - Nor is one suggested for 16-bit audio if clipping would take more than 5% off its level. Rounding to 16 bits may move the level by half a step more. The test note is played in floats, so its gain doesn't allow for clipping.
+- With oversampling, the gain and its refusals go by the whole clip as that factor distorts it. The original and the driven signal that it's compared with are measured unfiltered, at my own rate.
