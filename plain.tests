@@ -1,5 +1,6 @@
 // Slow and obvious versions of the package's calculations, which the tests compare it with.
 import math { tau }
+import ./interpolation { tap_count, tap_sets }
 import ./samples { Sample }
 import ./waveshaper { Gain, Spectrum, Tone, Unmatchable }
 
@@ -7,6 +8,42 @@ import ./waveshaper { Gain, Spectrum, Tone, Unmatchable }
 pub fn plain_signal<S: Sample + Plain>(tone: Tone, sample: S) -> F32 {
   dry = sample.to_signal()
   tone.curve.at(dry * tone.drive).mul_add(tone.mix * tone.makeup, dry * (1.0 - tone.mix))
+}
+
+// Oversamples as a textbook does: it puts zeros between the samples, filters, applies the curve,
+// filters again and keeps one point in every few. Silence comes before the audio.
+pub fn plain_oversampled(tone: Tone, factor: Size, audio: [F32]) -> List<F64> {
+  (filter, latency) = (whole_filter(factor), 55)
+  dry = List.filled(3 * latency, F32(0)) + audio.map(x => x.to_signal()) + [F32(0)]
+  spaced = dry.flat_map(x => [x] + List.filled(factor - 1, F32(0)))
+
+  // This rounds as the package does, since a steep curve would magnify any difference.
+  bent = List.filled_by(spaced.size - filter.size + 1, at => {
+    var sum = F32(0)
+    for i, tap in filter { sum = spaced[at + i].mul_add(tap, sum) }
+    tone.curve.at(sum * tone.drive)
+  })
+
+  List.filled_by(audio.size, i => {
+    now = 2 * latency + i
+    at = now * factor - (filter.size - 1)
+    sum = math.sum_of_pairs(bent[at..at + filter.size], filter, (x, tap) => F64(x) * F64(tap))
+    F64(1.0 - tone.mix) * F64(dry[now]) + F64(tone.mix * tone.makeup) * sum / F64(factor)
+  })
+}
+
+// The filter's taps in order, at the higher rate.
+fn whole_filter(factor: Size) -> List<F32> {
+  var filter = List<F32>()
+  for i in 0..tap_count {
+    if i > 0 {
+      filter.push(if 2 * i == tap_count { 1.0 } else { 0.0 })
+    }
+
+    for phase in reverse 1..factor { filter.push(tap_sets[8 * phase / factor - 1][i]) }
+  }
+
+  filter
 }
 
 const cycle = 32_768

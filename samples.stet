@@ -9,6 +9,10 @@ pub trait Sample {
 
   from_signal(signal: F32) -> Self
 
+  // A sample that's delayed waits as a float, and comes back just as it was.
+  to_stored(self) -> F32
+  from_stored(stored: F32) -> Self
+
   // Whether it can hold a signal that's beyond full scale.
   has_headroom() -> Bool
 }
@@ -23,6 +27,10 @@ pub F32 is Sample {
   }
 
   inline fn from_signal(signal: F32) -> F32 { signal }
+
+  inline fn to_stored(self) -> F32 { self }
+
+  inline fn from_stored(stored: F32) -> F32 { stored }
 
   inline fn has_headroom() -> Bool { true }
 }
@@ -48,6 +56,11 @@ pub i16 is Sample {
 
     i16((signal * 32_768.0).round_half_even().to_int_clamped(-32_768, 32_767))
   }
+
+  inline fn to_stored(self) -> F32 { @to_signal() }
+
+  // It may have come in as a float.
+  inline fn from_stored(stored: F32) -> i16 { i16.from_signal(stored.to_signal()) }
 
   inline fn has_headroom() -> Bool { false }
 }

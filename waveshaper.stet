@@ -5,7 +5,7 @@ pub module
 // It takes whatever a user draws or plays, inside someone else's program.
 must not panic
 
-part curve, tone, shaper, model, signals, shares, note, overtones, loudness
+part curve, tone, oversampler, shaper, model, signals, shares, note, overtones, loudness
 
 import math { tau }
 import ./drawing { Drawing, is_curve }
@@ -13,6 +13,7 @@ import ./fit {
   Piece, fit_pieces, is_fit, max_pieces, output_limit, pieces_are_in_order, pieces_needed,
   runs_between, some_piece_holds,
 }
+import ./interpolation { interpolate, strip_size, tap_count }
 import ./samples { Sample }
 
 pub type Point = drawing.Point

@@ -1,0 +1,103 @@
+// Runs a tone's curve at a multiple of the sample rate, so that high notes don't alias.
+part of waveshaper
+
+// How many times the sample rate the drive and the curve work at.
+pub type Oversampling = Int where it == 1 or it == 2 or it == 4 or it == 8
+
+// The two filters together reach this far on each side of a sample.
+const filter_latency = tap_count - 1
+const memory = 2 * filter_latency
+
+// It remembers only the samples that came in, untouched, and nothing that a tone made of them. So a
+// tone that takes over sounds as if it had always been playing.
+type Oversampler { factor: Oversampling = 1, recent: [F32; memory] = [0.0; memory] }
+
+// Audio is oversampled a stretch at a time, so that it needs no heap.
+const stretch_size = 4 * strip_size
+type Stretch = [F32; stretch_size]
+
+// The recent samples and then a stretch, with room for the filters to finish their last strip.
+const input_size = stretch_size + 2 * strip_size
+type Input = [F32; input_size]
+
+simd fn Oversampler.play<S: Sample + Plain>(edit self, tone: Tone, edit block: [S]) {
+  require block.size <= stretch_size
+
+  input = @take_in(block)
+  if tone.mix == 0.0 {
+    for i in 0..block.size { block[i] = S.from_stored(input[filter_latency + i]) }
+    return
+  }
+
+  signal = tone.blend_late(input, tone.oversample(input, @factor, block.size), block.size)
+  for i in 0..block.size { block[i] = S.from_signal(signal[i]) }
+}
+
+inline fn Oversampler.take_in<S: Sample + Plain>(edit self, block: [S]) -> Input {
+  require block.size <= stretch_size
+
+  var input = [F32(0); input_size]
+  input[..memory].copy_from(@recent)
+  for i, sample in block { input[memory + i] = sample.to_stored() }
+  @recent[..].copy_from(input[block.size..block.size + memory])
+  input
+}
+
+// Mixes the distorted signal with the original, which is delayed to match but never filtered.
+inline fn Tone.blend_late(self, input: Input, wet: Stretch, size: Size) -> Stretch {
+  require size <= stretch_size
+
+  var mixed = [F32(0); stretch_size]
+  for i in 0..size {
+    mixed[i] = wet[i].mul_add(@mix * @makeup, input[filter_latency + i].to_signal() * (1.0 - @mix))
+  }
+
+  mixed
+}
+
+// The signal is filtered at this fraction of its size, so that no sum of floats can overflow. The
+// drive makes up for it, and a power of two costs no precision.
+const headroom: F32 = 64.0
+
+// Returns so many samples of what the curve makes of the input.
+//
+// The points at one fraction of a sample are a signal at the original rate. Each such signal goes
+// through the curve, and is then moved on by the rest of a sample. Their mean is what filtering at
+// the higher rate and dropping samples would give.
+simd fn Tone.oversample(self, input: Input, factor: Oversampling, size: Size) -> Stretch {
+  require size <= stretch_size
+
+  count = size.round_up(strip_size)
+  var quiet = [F32(0); input_size]
+  for i in 0..memory + size { quiet[i] = input[i].to_signal() / headroom }
+
+  // The samples themselves are points too, and both filters only delay those.
+  var wet = [F32(0); stretch_size]
+  wet[..count].copy_from(quiet[filter_latency..filter_latency + count])
+  @bend(edit wet[..count])
+
+  var points = [F32(0); stretch_size + strip_size], moved = [F32(0); stretch_size]
+  for phase in 1..factor {
+    eighths = 8 * phase / factor
+    interpolate(quiet, eighths, edit points[..count + strip_size])
+    @bend(edit points[..count + strip_size])
+    interpolate(points, 8 - eighths, edit moved[..count])
+    for i in 0..count { wet[i] += moved[i] }
+  }
+
+  for i in 0..count { wet[i] /= F32(factor) }
+  wet
+}
+
+// Drives whole rows of points through the curve. Beside the filters, a shallower search would save
+// too little to be worth its own loop.
+simd fn Tone.bend(self, edit points: [F32]) {
+  require points.size % lanes == 0
+
+  for at in 0..points.size by lanes {
+    var driven = [F32(0); lanes]
+    for k in 0..lanes { driven[k] = points[at + k] * (headroom * @drive) }
+    bent = @curve.evaluate(@curve.locate(driven, depth: 4), depth: 4)
+    for k in 0..lanes { points[at + k] = bent[k] }
+  }
+}
