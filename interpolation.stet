@@ -43,6 +43,15 @@ fn bessel(x: F64) -> F64 {
   sum
 }
 
+// The point in the middle of tap_count samples, or with fewer samples, the start of its sum.
+pub spec fn point_among(samples: [F32], eighths: Eighths) -> F32 {
+  require samples.size <= tap_count
+
+  last = samples.last() else return 0.0
+  rest = samples[..samples.size - 1]
+  last.mul_add(tap_sets[eighths - 1][rest.size], point_among(rest, eighths))
+}
+
 // A strip's rows are summed side by side, so that none waits for its last step.
 const lanes = 16
 const strip_rows = 4

@@ -2,6 +2,8 @@
 // the code that processes audio is proved to give exactly these answers.
 part of waveshaper
 
+import arrays
+
 // What a curve makes of a dry signal.
 pub spec fn Tone.wet(self, dry: F32) -> F32 { @curve.at(dry * @drive) }
 
@@ -13,6 +15,60 @@ pub spec fn Tone.signal(self, dry: F32) -> F32 { @mixed(dry, @wet(dry)) }
 
 pub spec fn Tone.output<S: Sample + Plain>(self, sample: S) -> S {
   if @mix == 0.0 { sample } else { S.from_signal(@signal(sample.to_signal())) }
+}
+
+// What the curve makes of a point that was filtered with headroom.
+spec fn Tone.bent(self, point: F32) -> F32 { @curve.at(point * (headroom * @drive)) }
+
+// What the points at so many eighths of a sample give for the middle of a window.
+spec fn Tone.wet_at(self, window: [F32], eighths: Eighths) -> F32 {
+  require window.size == memory + 1
+
+  points = range_list(0, tap_count).map(i => @bent(point_among(window[i..i + tap_count], eighths)))
+  point_among(points, 8 - eighths)
+}
+
+// The sum of that over a factor's first few phases. Phase 0 is the samples themselves.
+spec fn Tone.wet_sum(self, window: [F32], factor: Oversampling, phases: Int) -> F32 {
+  require window.size == memory + 1, 1 <= phases <= factor
+
+  if phases == 1 { return @bent(window[filter_latency]) }
+  @wet_sum(window, factor, phases - 1) + @wet_at(window, 8 * (phases - 1) / factor)
+}
+
+// The original and the distorted signal that come out as the next signal goes in. The original is
+// the very middle of the window that the filters see.
+spec fn Oversampler.dry(self, next: F32) -> F32 {
+  if @factor == 1 { next } else { @recent[filter_latency].to_signal() }
+}
+
+spec fn Oversampler.wet(self, tone: Tone, next: F32) -> F32 {
+  if @factor == 1 { return tone.wet(next) }
+  tone.wet_sum(@window(next), @factor, @factor) / F32(@factor)
+}
+
+spec fn Oversampler.window(self, next: F32) -> [F32] {
+  @recent.map(stored => stored.to_signal() / headroom) + [next / headroom]
+}
+
+spec fn Oversampler.signal(self, tone: Tone, next: F32) -> F32 {
+  tone.mixed(@dry(next), @wet(tone, next))
+}
+
+spec fn Oversampler.delayed<S: Sample + Plain>(self, next: S) -> S {
+  if @factor == 1 { next } else { S.from_stored(@recent[filter_latency]) }
+}
+
+spec fn Oversampler.having_heard<S: Sample + Plain>(self, audio: [S]) -> Oversampler {
+  if @factor == 1 { return self }
+  Oversampler { ..self, recent: arrays.filled_by(i => @stored_at(audio, audio.size + i)) }
+}
+
+// Counts through the recent samples, and on into some audio.
+spec fn Oversampler.stored_at<S: Sample + Plain>(self, audio: [S], i: Int) -> F32 {
+  require 0 <= i < memory + audio.size
+
+  if i < memory { @recent[i] } else { audio[i - memory].to_stored() }
 }
 
 // The target's share of a fade's next sample, or the other tone's if the fade is turned.
@@ -30,7 +86,10 @@ spec fn Fade.share(self) -> F32 {
 }
 
 spec fn Fade.signal(self, from: Tone, dry: F32) -> F32 {
-  (before, after) = (from.signal(dry), @target.signal(dry))
+  @mixed(from.signal(dry), @target.signal(dry))
+}
+
+spec fn Fade.mixed(self, before: F32, after: F32) -> F32 {
   if @is_turned {
     (before - after).mul_add(@share(), after)
   } else {
@@ -40,25 +99,31 @@ spec fn Fade.signal(self, from: Tone, dry: F32) -> F32 {
 
 // The signal that a shaper's next sample is written from.
 pub spec fn Shaper.signal(self, dry: F32) -> F32 {
-  if @fade is some(fade) { fade.signal(@tone, dry) } else { @tone.signal(dry) }
+  before = @oversampler.signal(@tone, dry)
+  fade = @fade else return before
+  fade.mixed(before, @oversampler.signal(fade.target, dry))
 }
 
 // What a shaper makes of its next sample.
 pub spec fn Shaper.output<S: Sample + Plain>(self, sample: S) -> S {
-  if @is_passing_through() { sample } else { S.from_signal(@signal(sample.to_signal())) }
+  if @is_passing_through() {
+    @oversampler.delayed(sample)
+  } else {
+    S.from_signal(@signal(sample.to_signal()))
+  }
 }
 
 pub spec fn Shaper.is_passing_through(self) -> Bool {
   @tone.mix == 0.0 and if @fade is some(fade) { fade.target.mix == 0.0 }
 }
 
-// A shaper, one sample later.
+// A shaper whose fades are one sample further on.
 spec fn Shaper.next(self) -> Shaper {
   fade = @fade else return self
   if fade.done + 1 < fade.length { return Shaper { ..self, fade: fade.after(1) } }
 
-  change = @waiting else return Shaper { tone: fade.target, fade: none, waiting: none }
-  Shaper { tone: fade.target, fade: Fade(fade.target, change), waiting: none }
+  change = @waiting else return Shaper { ..self, tone: fade.target, fade: none, waiting: none }
+  Shaper { ..self, tone: fade.target, fade: Fade(fade.target, change), waiting: none }
 }
 
 spec fn Fade.after(self, samples: Int) -> Fade {
@@ -71,6 +136,10 @@ pub spec fn Shaper.after(self, samples: Int) -> Shaper {
   decreases samples
 
   if samples <= 0 { self } else { @after(samples - 1).next() }
+}
+
+pub spec fn Shaper.having_played<S: Sample + Plain>(self, audio: [S]) -> Shaper {
+  Shaper { ..@after(audio.size), oversampler: @oversampler.having_heard(audio) }
 }
 
 pub proof fn waits_add_up(shaper: Shaper, first: Int, second: Int) {
@@ -95,7 +164,12 @@ pub spec fn Shaper.destination(self) -> Tone {
   if @waiting is some(change) { change.target } else { fade.target }
 }
 
-// How long that will take.
+// A shaper that has heard the same audio, and has always had that tone.
+pub spec fn Shaper.settled(self) -> Shaper {
+  Shaper { ..self, tone: @destination(), fade: none, waiting: none }
+}
+
+// How long the fades will take.
 pub spec fn Shaper.samples_left(self) -> Int {
   fade = @fade else return 0
   fade.length - fade.done + (@waiting?.length else 0)

@@ -20,17 +20,24 @@ type Stretch = [F32; stretch_size]
 const input_size = stretch_size + 2 * strip_size
 type Input = [F32; input_size]
 
-simd fn Oversampler.play<S: Sample + Plain>(edit self, tone: Tone, edit block: [S]) {
+// Plays a tone, or part of a fade away from it.
+simd fn Oversampler.play<S: Sample + Plain>(edit self, tone: Tone, fade: Fade?, edit block: [S]) {
   require block.size <= stretch_size
 
-  input = @take_in(block)
-  if tone.mix == 0.0 {
-    for i in 0..block.size { block[i] = S.from_stored(input[filter_latency + i]) }
+  (input, size) = (@take_in(block), block.size)
+  if is_bypassed(tone, fade) {
+    for i in 0..size { block[i] = S.from_stored(input[filter_latency + i]) }
     return
   }
 
-  signal = tone.blend_late(input, tone.oversample(input, @factor, block.size), block.size)
-  for i in 0..block.size { block[i] = S.from_signal(signal[i]) }
+  var wet = tone.oversample(input, @factor, size)
+  var signal = tone.blend_late(input, wet, size)
+  if fade is some(now) {
+    if not now.shares_curve { wet = now.target.oversample(input, @factor, size) }
+    now.move_toward(now.target.blend_late(input, wet, size)[..size], edit signal[..size])
+  }
+
+  for i in 0..size { block[i] = S.from_signal(signal[i]) }
 }
 
 inline fn Oversampler.take_in<S: Sample + Plain>(edit self, block: [S]) -> Input {
@@ -53,6 +60,17 @@ inline fn Tone.blend_late(self, input: Input, wet: Stretch, size: Size) -> Stret
   }
 
   mixed
+}
+
+// Blends the signal of the tone that's being left with the target's. That comes after the filters,
+// so a change isn't late.
+inline fn Fade.move_toward(self, target: [F32], edit signal: [F32]) {
+  require target.size == signal.size <= stretch_size
+
+  for i in 0..signal.size {
+    (first, second) = if @is_turned { (target[i], signal[i]) } else { (signal[i], target[i]) }
+    signal[i] = (second - first).mul_add(@share_after(i32(i)), first)
+  }
 }
 
 // The signal is filtered at this fraction of its size, so that no sum of floats can overflow. The

@@ -3,11 +3,8 @@ import ./plain { plain_oversampled }
 import ./sketches { Sketch, noise, points_of, soft_clip, straight }
 
 fn played<S: Sample + Plain>(tone: Tone, factor: Oversampling, audio: [S]) -> List<S> {
-  var oversampler = Oversampler { factor }, out = copy audio
-  for at in 0..out.size by stretch_size {
-    oversampler.play(tone, edit out[at..min(at + stretch_size, out.size)])
-  }
-
+  var shaper = Shaper(tone, factor), out = copy audio
+  shaper.process(edit out)
   out
 }
 

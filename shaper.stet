@@ -10,6 +10,7 @@ pub type Shaper {
   fade: Fade?,
   // This begins when the fade ends, so no more than two tones ever sound at once.
   waiting: Change?,
+  oversampler: Oversampler = Oversampler {},
 }
   claim if @fade is some(fade) { fade.can_follow(@tone) } else { @waiting is none }
 
@@ -41,10 +42,16 @@ spec fn Fade.can_follow(self, from: Tone) -> Bool {
     or (identical(@target.drive, from.drive) and identical(@target.curve, from.curve))
 }
 
-pub fn Shaper.new(tone: Tone) -> Shaper {
+// Starts as if it had always been playing silence.
+pub fn Shaper.new(tone: Tone, oversampling: Oversampling = 1) -> Shaper {
   claim result.is_dry() == (tone.mix == 0.0)
 
-  Shaper { tone, fade: none, waiting: none }
+  Shaper { tone, fade: none, waiting: none, oversampler: Oversampler { factor: oversampling } }
+}
+
+// How many samples late the audio comes out.
+pub fn Shaper.latency(self) -> Size {
+  if @oversampler.factor == 1 { 0 } else { filter_latency }
 }
 
 // Fades to another tone over a number of samples, by default 20 ms at 48 kHz. Zero switches at
@@ -103,7 +110,7 @@ pub fn Shaper.change_to(edit self, target: Tone, over: FadeLength = 960) {
   }
 
   if over == 0 {
-    self = Shaper(target)
+    (@tone, @fade, @waiting) = (target, none, none)
   } else if edit @fade is some(fade) and fade.has_begun() {
     is_called_off = target.is_same_as(@tone)
     must_hurry = fade.remaining() > over
@@ -134,12 +141,16 @@ pub fn Shaper.process<S: Sample + Plain>(edit self, edit block: [S]) {
   claim never allocates
   claim never frees
   claim terminates
-  claim if (old self).is_dry() { identical(block, old block) and @is_dry() }
-  claim every i in 0..block.size {
-    identical(block[i], (old self).after(i).output((old block)[i]))
+  claim if (old self).is_dry() {
+    @is_dry()
+      and every i in @latency()..block.size { identical(block[i], (old block)[i - @latency()]) }
   }
 
-  claim identical(self, (old self).after(block.size))
+  claim every i in 0..block.size {
+    identical(block[i], (old self).having_played((old block)[..i]).output((old block)[i]))
+  }
+
+  claim identical(self, (old self).having_played(old block))
   claim every length: Int {
     if (old self).fades_last(length) { @fades_last(length) }
   }
@@ -148,7 +159,7 @@ pub fn Shaper.process<S: Sample + Plain>(edit self, edit block: [S]) {
   claim identical(@destination(), (old self).destination())
   claim @samples_left() == max(0, (old self).samples_left() - block.size)
   claim every i in (old self).samples_left()..block.size {
-    identical(block[i], @destination().output((old block)[i]))
+    identical(block[i], (old self).settled().having_played((old block)[..i]).output((old block)[i]))
   }
 
   prove every i in 0..=block.size {
@@ -158,35 +169,41 @@ pub fn Shaper.process<S: Sample + Plain>(edit self, edit block: [S]) {
 
   var at: Size = 0
   while at < block.size {
-    invariant at <= block.size and identical(self, (old self).after(at))
+    invariant at <= block.size and identical(self, (old self).having_played((old block)[..at]))
 
     // What's done is what the model makes of it, and the rest hasn't been touched.
     invariant every i in 0..at {
-      identical(block[i], (old self).after(i).output((old block)[i]))
+      identical(block[i], (old self).having_played((old block)[..i]).output((old block)[i]))
     }
 
     invariant every i in at..block.size { identical(block[i], (old block)[i]) }
 
-    spec now = self
-    edit fade = @fade else break
-    count = min(fade.remaining(), block.size - at)
-    prove every i in at..at + count {
-      identical((old self).after(i), Shaper { ..now, fade: fade.after(i - at) })
-    }
-
-    prove identical(
-      (old self).after(at + count),
-      Shaper { ..now, fade: fade.after(count - 1) }.next(),
-    )
-    if @tone.mix != 0.0 or fade.target.mix != 0.0 {
-      crossfade(@tone, fade, edit block[at..at + count])
-    }
-
+    var count = block.size - at
+    if @fade is some(fade) { count = min(count, fade.remaining()) }
+    if @oversampler.factor > 1 { count = min(count, stretch_size) }
+    @play(edit block[at..at + count])
     at += count
-    if count < fade.remaining() { fade.done += count } else { @finish_fade(fade.target) }
+  }
+}
+
+// Plays samples that don't go past the end of a fade.
+inline fn Shaper.play<S: Sample + Plain>(edit self, edit block: [S]) {
+  require if @fade is some(fade) { block.size <= fade.remaining() }
+  require @oversampler.factor == 1 or block.size <= stretch_size
+
+  if @oversampler.factor > 1 {
+    @oversampler.play(@tone, @fade, edit block)
+  } else if not is_bypassed(@tone, @fade) {
+    if @fade is some(fade) { crossfade(@tone, fade, edit block) } else { @tone.process(edit block) }
   }
 
-  if at < block.size { @tone.process(edit block[at..]) }
+  edit fade = @fade else return
+  if block.size < fade.remaining() { fade.done += block.size } else { @finish_fade(fade.target) }
+}
+
+// Whether all that's sounding is mixed to zero.
+inline fn is_bypassed(tone: Tone, fade: Fade?) -> Bool {
+  tone.mix == 0.0 and (if fade is some(now) { now.target.mix == 0.0 } else { true })
 }
 
 fn Shaper.finish_fade(edit self, target: Tone) {

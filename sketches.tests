@@ -1,4 +1,5 @@
 // Drawings that the other tests share.
+import math { tau }
 import random
 import ./drawing { Point }
 
@@ -54,6 +55,11 @@ pub fn zigzag(strokes: Size) -> List<Point> {
 pub fn noise(size: Size, seed: Int = 1) -> List<F32> {
   var rng = random.new(seed)
   List.filled_by(size, _ => F32(3.0 * rng.float() - 1.5))
+}
+
+// A note of peak 0.5 that starts at zero, at 48 kHz.
+pub fn sine(hertz: Int, size: Size) -> List<F32> {
+  List.filled_by(size, i => F32(0.5 * (tau * F64(hertz * i) / 48_000.0).sin()))
 }
 
 pub fn every_i16() -> List<i16> { List.filled_by(65_536, i => i16(i - 32_768)) }

@@ -1,0 +1,161 @@
+// Oversampled effects, as a user of the package hears them.
+import math { tau }
+import ./samples { Sample }
+import ./sketches { every_i16, noise, sine, through }
+import ./waveshaper { Curve, Oversampling, Shaper, Tone }
+
+fn fitted(pairs: [(F32, F32)]) -> Curve {
+  Curve.fit(through(pairs), 0.0001) catch _ { panic("it fits") }
+}
+
+const fuzz = Tone { curve: fitted([(-0.3, -0.9), (0.3, 0.9)]), drive: 4.0 }
+const clean = Tone { ..fuzz, mix: 0.0 }
+const line = Tone { curve: fitted([(-1.0, -1.0), (1.0, 1.0)]) }
+const lopsided = Tone { curve: fitted([(-1.0, -0.5), (1.0, 0.9)]) }
+
+const folder = Tone {
+  curve: fitted([
+    (-1.0, -0.5),
+    (-0.7, 0.6),
+    (-0.3, -0.9),
+    (0.0, 0.0),
+    (0.3, 0.9),
+    (0.7, -0.6),
+    (1.0, 0.5),
+  ]),
+  drive: 2.0,
+}
+
+const latency = 55
+
+fn silence(size: Size) -> List<F32> { List.filled(size, F32(0)) }
+fn bits(audio: [F32]) -> List<u32> { audio.map(sample => sample.bits()) }
+
+fn play<S: Sample + Plain>(edit shaper: Shaper, audio: [S], block_size: Size = 1000) -> List<S> {
+  var out = copy audio
+  for at in 0..out.size by block_size {
+    shaper.process(edit out[at..min(at + block_size, out.size)])
+  }
+
+  out
+}
+
+fn played<S: Sample + Plain>(tone: Tone, factor: Oversampling, audio: [S]) -> List<S> {
+  var shaper = Shaper(tone, factor)
+  play(edit shaper, audio)
+}
+
+test "there are four factors, and the latency depends on nothing else" {
+  factors = List.filled_by(20, i => i - 2).filter_map(n => Oversampling.of(n))
+  tone = each(fuzz, clean)
+  expect factors == [1, 2, 4, 8] and Shaper(tone).latency() == 0
+  expect factors.map(factor => Shaper(tone, factor).latency()) == [0, latency, latency, latency]
+}
+
+// The peak of the part of some audio that has so many cycles.
+fn peak_at(audio: [F32], cycles: Int) -> F64 {
+  var across = 0.0, up = 0.0
+  for i, sample in audio {
+    angle = tau * F64(cycles * i) / F64(audio.size)
+    across += F64(sample) * angle.cos()
+    up += F64(sample) * angle.sin()
+  }
+
+  2.0 * across.hypot(up) / F64(audio.size)
+}
+
+// How many decibels a high note's aliases are below its harmonics.
+fn alias_margin(tone: Tone, factor: Oversampling) -> F64 {
+  out = played(tone, factor, sine(4900, 960))
+  var harmonics = 0.0, aliases = 0.0
+  for hundreds in 1..=216 {
+    power = peak_at(out[480..], hundreds).powi(2)
+    if hundreds % 49 == 0 { harmonics += power } else { aliases += power }
+  }
+
+  10.0 * (harmonics / aliases).log10()
+}
+
+test "each factor takes more off a fuzz's aliases, and leaves its harmonics" {
+  expect alias_margin(fuzz, 1).is_near(16.4, 0.05)
+  for (factor, least) in [(1, 16.0), (2, 33.0), (4, 42.0), (8, 53.0)] {
+    expect alias_margin(fuzz, factor) >= least
+    out = played(fuzz, factor, sine(4900, 960))
+    expect (peak_at(out[480..], 49) / 1.142).is_near(1.0, 0.01)
+    expect (peak_at(out[480..], 3 * 49) / 0.369).is_near(1.0, 0.01)
+  }
+}
+
+test "a straight line only delays a note, at any pitch and mix" {
+  note = sine(each(100, 10_000, 21_000), 700)
+  out = played(Tone { ..line, mix: each(1.0, 0.5) }, each(2, 4, 8), note)
+  for i in 200..out.size { expect out[i].is_near(note[i - latency], 0.0001) }
+}
+
+test "a click rings evenly about the latency, and no longer than twice that" {
+  out = played(each(fuzz, folder), each(2, 4, 8), [F32(0.1)] + silence(200))
+  for i in 1..=latency { expect out[latency - i].is_near(out[latency + i], 1e-6) }
+  expect out[latency] > 0.1 and out[2 * latency + 1..].all(sample => sample == 0.0)
+}
+
+const awkward: List<F32> = [0.25, F32.nan(), -0.0, 1e-40, 3e38]
+
+test "mixed to zero, every sample comes back bit for bit, and late" {
+  factor = each(2, 4, 8)
+  expect bits(played(clean, factor, awkward + silence(latency))) == bits(silence(latency) + awkward)
+
+  rest = List.filled(latency, i16(0))
+  expect played(clean, factor, every_i16() + rest) == rest + every_i16()
+}
+
+test "awkward floats come out of a fuzz finite, and leave exact silence" {
+  out = played(fuzz, each(2, 4, 8), awkward + silence(300))
+  expect out.all(sample => sample.is_finite())
+  expect out[5 + 2 * latency..].all(sample => sample == 0.0)
+}
+
+test "a new effect has always been playing silence" {
+  expect played(lopsided, each(2, 4, 8), silence(300)).all(sample => sample.is_near(0.2, 1e-6))
+}
+
+test "samples that are on their way come out in the format of the next block" {
+  var shaper = Shaper(clean, each(2, 4, 8))
+  _ = play(edit shaper, awkward + [-F32.infinity()])
+  expect play(edit shaper, [i16(16_384); latency])[latency - 6..] == [8192, 0, 0, 0, 32_767, 0]
+  expect play(edit shaper, silence(latency)).all(sample => sample == 0.5)
+}
+
+test "a fade turns back as it does without oversampling" {
+  var shaper = Shaper(clean, each(2, 4, 8))
+  note = List.filled(2048, F32(0.1))
+  _ = play(edit shaper, note[..500])
+  shaper.change_to(fuzz, over: 1024)
+  _ = play(edit shaper, note[..768])
+  shaper.change_to(clean, over: 2048)
+  out = play(edit shaper, note)
+  expect out[0].is_near(0.7, 1e-5) and out[1024].is_near(0.4, 1e-5)
+  expect not shaper.is_changing() and play(edit shaper, note) == note
+}
+
+test "a fade from clean begins at once, and blends two effects that were always playing" {
+  (factor, note) = (each(2, 4, 8), sine(4900, 1200))
+  (before, after) = (played(clean, factor, note), played(folder, factor, note))
+  outs = [1, 37, 1000].map(block_size => {
+    var shaper = Shaper(clean, factor)
+    lead_in = play(edit shaper, note[..1000], block_size)
+    shaper.change_to(folder, over: 64)
+    lead_in + play(edit shaper, note[1000..], block_size)
+  })
+
+  expect outs[0][1016].is_near(0.75 * before[1016] + 0.25 * after[1016], 1e-5)
+  expect bits(outs[0][1064..]) == bits(after[1064..])
+  expect outs.all(out => bits(out) == bits(outs[0]))
+}
+
+test "after a change over zero samples, it's as if the effect had always had the new tone" {
+  (factor, target, audio) = (each(2, 4, 8), each(clean, lopsided, folder), noise(300))
+  var shaper = Shaper(each(clean, fuzz), factor)
+  _ = play(edit shaper, audio[..150])
+  shaper.change_to(target, over: 0)
+  expect bits(play(edit shaper, audio[150..])) == bits(played(target, factor, audio)[150..])
+}
