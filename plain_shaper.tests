@@ -1,7 +1,7 @@
 // A slow and obvious Shaper, written from the README's rules, which the real one is compared with.
-import ./plain { plain_signal }
+import ./plain { plain_oversampled, plain_signal }
 import ./sketches { hard_clip, noise, soft_clip, zigzag }
-import ./waveshaper { Curve, Point, Shaper, Tone }
+import ./waveshaper { Curve, Oversampling, Point, Shaper, Tone }
 
 const tones: List<Tone> = [
   Tone { curve: fitted(soft_clip()), drive: 1.3 },
@@ -52,11 +52,12 @@ fn PlainShaper.turn_back(edit self, over: Size) {
   (@tone, @target, @share, @left) = (@target, @tone, 1.0 - @share, over)
 }
 
-fn PlainShaper.next(edit self, sample: F32) -> F64 {
-  before = F64(plain_signal(tones[@tone], sample))
+// Blends what each tone would give now, if it had always been playing.
+fn PlainShaper.next(edit self, steady: [F64]) -> F64 {
+  before = steady[@tone]
   if @left == 0 { return before }
 
-  out = (1.0 - @share) * before + @share * F64(plain_signal(tones[@target], sample))
+  out = (1.0 - @share) * before + @share * steady[@target]
   @share += (1.0 - @share) / F64(@left)
   @left -= 1
   @has_begun = true
@@ -71,27 +72,54 @@ fn PlainShaper.next(edit self, sample: F32) -> F64 {
 // Each cue asks for a tone, and then plays some samples.
 data Cue { tone: ToneIndex, over: Size, samples: Size }
 
-fn expect_plain_samples(cues: [Cue]) {
-  var shaper = Shaper(tones[0]), plain = PlainShaper {}
+fn expect_plain_samples(cues: [Cue], factor: Oversampling = 1) {
+  blocks = List.filled_by(
+    cues.size,
+    i => noise(if i == cues.size - 1 { 100 } else { cues[i].samples }, seed: i),
+  )
+  audio = blocks.flat_map(block => block)
+  steady = tones.map(tone => {
+    if factor > 1 { return plain_oversampled(tone, factor, audio) }
+    audio.map(sample => F64(plain_signal(tone, sample)))
+  })
+
+  var shaper = Shaper(tones[0], factor), plain = PlainShaper {}, at = 0
   for i, cue in cues {
     shaper.change_to(tones[cue.tone], cue.over)
     plain.change_to(cue.tone, cue.over)
 
-    audio = noise(if i == cues.size - 1 { 100 } else { cue.samples }, seed: i)
-    var block = copy audio
+    var block = copy blocks[i]
     shaper.process(edit block)
-    for k, sample in audio { expect F64(block[k]).is_near(plain.next(sample), 2e-6) }
+    for sample in block {
+      expect F64(sample).is_near(plain.next(steady.map(out => out[at])), 2e-6)
+      at += 1
+    }
+
     expect shaper.is_changing() == (plain.left > 0)
   }
 }
 
 // The blocks are short, so that most changes come during a fade.
+fn quick_cues(cues: [(ToneIndex, u8, u8)]) -> List<Cue> {
+  cues.map(((tone, over, samples)) => Cue { tone, over: over % 49, samples: samples % 21 })
+}
+
 test "any run of changes gives the plain version's samples" (cues: List<(ToneIndex, u8, u8)>) {
-  expect_plain_samples(cues.map(((tone, over, samples)) => Cue {
-    tone,
-    over: over % 49,
-    samples: samples % 21,
-  }))
+  expect_plain_samples(quick_cues(cues))
+}
+
+type FewCues = List<(ToneIndex, u8, u8)> where it.size <= 16
+
+test "so does any run of changes with oversampling" (cues: FewCues, doublings: u8) {
+  expect_plain_samples(quick_cues(cues), 2 << (doublings % 3))
+}
+
+test "an oversampled fade stays straight through a long block, and when it's turned" {
+  cues = [
+    Cue { tone: each(1, 2), over: 900, samples: 700 },
+    Cue { tone: 0, over: 600, samples: 650 },
+  ]
+  expect_plain_samples(cues + [Cue { tone: 3, over: 50, samples: 0 }], each(2, 4, 8))
 }
 
 // Hurried at a quarter, or turned at three quarters, a fade is halfway after a third of its length.

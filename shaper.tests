@@ -151,8 +151,13 @@ fn fitted(points: [Point]) -> Curve {
 }
 
 // Plays the cues, and cuts each one's samples into blocks of the given sizes, and then the rest.
-fn perform<S: Sample + Plain>(cues: [Cue], audio: [S], block_sizes: [u8]) -> List<S> {
-  var shaper = Shaper(tones[0]), out = copy audio, at = 0
+fn perform<S: Sample + Plain>(
+  cues: [Cue],
+  audio: [S],
+  block_sizes: [u8],
+  factor: Oversampling = 1,
+) -> List<S> {
+  var shaper = Shaper(tones[0], factor), out = copy audio, at = 0
   for cue in cues {
     shaper.change_to(tones[cue.tone], over: cue.over)
     end = at + cue.samples
@@ -181,6 +186,15 @@ test "block sizes never change a sample" (cues: Cues, block_sizes: List<u8>) {
 
   integers = audio.map(x => i16.from_signal(x))
   expect perform(cues, integers, block_sizes) == perform(cues, integers, [])
+}
+
+test "nor do they at any factor" (cues: [Cue; 3], block_sizes: [u8; 4], factor: Oversampling) {
+  audio = noise(length_of(cues))
+  expect perform(cues, audio, block_sizes, factor).map(x => x.bits())
+    == perform(cues, audio, [], factor).map(x => x.bits())
+
+  integers = audio.map(x => i16.from_signal(x))
+  expect perform(cues, integers, block_sizes, factor) == perform(cues, integers, [], factor)
 }
 
 test "no run of changes makes a jump, and the last one wins" (cues: Cues) {
