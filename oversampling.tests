@@ -159,3 +159,44 @@ test "after a change over zero samples, it's as if the effect had always had the
   shaper.change_to(target, over: 0)
   expect bits(play(edit shaper, audio[150..])) == bits(played(target, factor, audio)[150..])
 }
+
+fn as_clip<S: Sample + Plain>(tone: Tone, factor: Oversampling, audio: [S]) -> List<S> {
+  var clip = copy audio
+  tone.process_clip(edit clip, factor)
+  clip
+}
+
+fn played_on_time<S: Sample + Plain>(tone: Tone, factor: Oversampling, audio: [S]) -> List<S> {
+  late = Shaper(tone, factor).latency()
+  copy played(tone, factor, audio + List.filled(late, S.from_signal(0.0)))[late..]
+}
+
+test "a clip of any size is what a new effect gives, without the delay" {
+  (tone, factor) = (each(folder, Tone { ..lopsided, mix: 0.5 }), each(1, 2, 4, 8))
+  floats = (awkward + noise(600))[..each(0, 1, 54, 55, 56, 110, 111, 256, 257, 605)]
+  expect bits(as_clip(tone, factor, floats)) == bits(played_on_time(tone, factor, floats))
+
+  integers = floats.map(x => i16.from_signal(x.to_signal()))
+  expect as_clip(tone, factor, integers) == played_on_time(tone, factor, integers)
+}
+
+test "mixed to zero, a clip is untouched" {
+  expect bits(as_clip(clean, each(1, 2, 4, 8), awkward)) == bits(awkward)
+}
+
+test "the shortest clips have silence all around them" {
+  factor = each(2, 4, 8)
+  expect as_clip(lopsided, factor, silence(1))[0].is_near(0.2, 1e-6)
+  expect as_clip(lopsided, factor, silence(0)).is_empty()
+}
+
+test "floats keep the filters' overshoot, and 16-bit samples stop at their limits" {
+  (tone, factor) = (Tone { ..fuzz, makeup: 1.1 }, each(2, 4, 8))
+  square = List.filled_by(1000, i => if i % 200 < 100 { i16(32_767) } else { i16(-32_768) })
+  floats = as_clip(tone, factor, square.map(sample => F32(sample) / 32_768.0))
+  expect floats.any(sample => sample.abs() > 1.1)
+  for i, sample in as_clip(tone, factor, square) {
+    expect Int(sample).sign() == Int(square[i]).sign()
+    expect F32(sample) == (floats[i] * 32_768.0).round_half_even().clamp(-32_768.0, 32_767.0)
+  }
+}

@@ -31,6 +31,29 @@ pub fn Tone.process<S: Sample + Plain>(self, edit block: [S]) {
   if @mix != 0.0 { apply_tone(self, edit block) }
 }
 
+// Distorts a whole clip in place, with no delay, as if silence came before and after it. To
+// oversample audio that comes in blocks, use a Shaper.
+pub fn Tone.process_clip<S: Sample + Plain>(self, edit clip: [S], oversampling: Oversampling = 1) {
+  claim never panics
+  claim never allocates
+  claim never frees
+  claim terminates
+  claim if @mix == 0.0 { identical(clip, old clip) }
+
+  if oversampling == 1 or @mix == 0.0 {
+    @process(edit clip)
+    return
+  }
+
+  var shaper = Shaper(self, oversampling), tail = [S.from_signal(0.0); filter_latency]
+  shaper.process(edit clip)
+  shaper.process(edit tail)
+
+  late = min(filter_latency, clip.size)
+  clip.copy_items(late, 0, clip.size - late)
+  clip[clip.size - late..].copy_from(tail[filter_latency - late..])
+}
+
 simd fn apply_tone<S: Sample + Plain>(tone: Tone, edit block: [S]) {
   claim every i in 0..block.size {
     identical(block[i], S.from_signal(tone.signal((old block)[i].to_signal())))
