@@ -35,18 +35,23 @@ pub fn Tone.suggest_makeup(self, level: Level = 0.5) -> Gain fails Unmatchable {
   meter.makeup()
 }
 
-// Returns the makeup gain that gives the distorted audio the original's RMS level.
+// Returns the makeup gain that gives the distorted audio the original's RMS level. The audio is
+// distorted as process_clip would at that factor.
 //
 // The tone's own makeup and mix are ignored. A gain that suited a low mix could be deafening once
 // the mix was turned up, but with this one, no mix is louder than the original.
-pub fn Tone.suggest_makeup_for<S: Sample + Plain>(self, audio: [S]) -> Gain fails Unmatchable {
+pub fn Tone.suggest_makeup_for<S: Sample + Plain>(
+  self,
+  audio: [S],
+  oversampling: Oversampling = 1,
+) -> Gain fails Unmatchable {
   var meter = Meter.new(self)
-  for samples in audio.chunks(batch_size) { meter.add(samples, times: 1) }
+  meter.add(audio, times: 1, oversampling)
   makeup = meter.makeup()
   if S.has_headroom() { return makeup }
 
   // More gain might make up for the lost peaks, but then a partial mix could be too loud.
-  clipped = clipped_loudness(Tone { ..meter.tone, makeup }, audio)
+  clipped = clipped_loudness(Tone { ..meter.tone, makeup }, audio, oversampling)
   if clipped < least_after_clipping * meter.dry.loudness() { fail :would_clip }
   makeup
 }
@@ -55,18 +60,47 @@ pub fn Tone.suggest_makeup_for<S: Sample + Plain>(self, audio: [S]) -> Gain fail
 const least_after_clipping = 0.95
 
 // Returns how loud a tone leaves some audio, if its peaks are cut off at full scale.
-simd fn clipped_loudness<S: Sample + Plain>(tone: Tone, audio: [S]) -> F64 {
+simd fn clipped_loudness<S: Sample + Plain>(
+  tone: Tone,
+  audio: [S],
+  oversampling: Oversampling,
+) -> F64 {
   highest = S.from_signal(1.0).to_signal()
   var spread = Spread {}, batch = [F32(0); batch_size]
-  for samples in audio.chunks(batch_size) {
+  for at in 0..audio.size by batch_size {
+    samples = audio[at..].first_items(batch_size)
     edit signal = batch[..samples.size]
     for i, sample in samples { signal[i] = sample.to_signal() }
-    tone.process(edit signal)
+    tone.process_batch(edit signal, audio, at, oversampling)
     for edit x in signal { x = min(max(x, -1.0), highest) }
     spread.add(signal, times: 1)
   }
 
   spread.loudness()
+}
+
+// Distorts the signal of a batch that's so far into a clip, as it would be with the whole clip.
+inline fn Tone.process_batch<S: Sample + Plain>(
+  self,
+  edit signal: [F32],
+  clip: [S],
+  at: Size,
+  oversampling: Oversampling,
+) {
+  require signal.size <= batch_size, at + signal.size <= clip.size
+
+  if oversampling == 1 {
+    @process(edit signal)
+    return
+  }
+
+  // These are all the samples that the filters reach.
+  lead_in = min(at, filter_latency)
+  nearby = clip[at - lead_in..min(at + signal.size + filter_latency, clip.size)]
+  var excerpt = [F32(0); batch_size + memory]
+  for i, sample in nearby { excerpt[i] = sample.to_signal() }
+  @process_clip(edit excerpt[..nearby.size], oversampling)
+  signal.copy_from(excerpt[lead_in..lead_in + signal.size])
 }
 
 // A sample of the test note may stand for its mirror image too.
@@ -101,21 +135,27 @@ fn Meter.makeup(self) -> Gain fails Unmatchable {
   gain
 }
 
-// Measures a batch of samples that each sound so many times.
-simd fn Meter.add<S: Sample + Plain>(edit self, samples: [S], times: Repeats) {
-  require 0 < samples.size <= batch_size
+// Measures a clip whose samples each sound so many times.
+simd fn Meter.add<S: Sample + Plain>(
+  edit self,
+  audio: [S],
+  times: Repeats,
+  oversampling: Oversampling = 1,
+) {
+  for at in 0..audio.size by batch_size {
+    samples = audio[at..].first_items(batch_size)
+    edit signal = @signal[..samples.size]
+    for i, sample in samples { signal[i] = sample.to_signal() }
+    @dry.add(signal, times)
 
-  edit signal = @signal[..samples.size]
-  for i, sample in samples { signal[i] = sample.to_signal() }
-  @dry.add(signal, times)
+    edit held = @held[..samples.size]
+    drive = @tone.drive
+    for i, x in signal { held[i] = (x * drive).clamp(-1.0, 1.0) }
+    @driven.add(held, times)
 
-  edit held = @held[..samples.size]
-  drive = @tone.drive
-  for i, x in signal { held[i] = (x * drive).clamp(-1.0, 1.0) }
-  @driven.add(held, times)
-
-  @tone.process(edit signal)
-  @wet.add(signal, times)
+    @tone.process_batch(edit signal, audio, at, oversampling)
+    @wet.add(signal, times)
+  }
 }
 
 // A signal's mean and variance so far. Samples are summed by their distance from the first, so a

@@ -1,7 +1,7 @@
 import math { pi }
 import ./plain { loudness, plain_makeup, plain_note }
 import ./sketches {
-  Mark, Sketch, corners, hard_clip, noise, points_of, rectifier, soft_clip, straight, through,
+  Mark, Sketch, corners, hard_clip, noise, points_of, rectifier, sine, soft_clip, straight, through,
   traced,
 }
 
@@ -100,8 +100,9 @@ fn advice(suggest: fn() -> Gain fails Unmatchable) -> Advice {
   Advice.gain(suggest()) catch reason { :refused(reason) }
 }
 
-fn expect_plain<S: Sample + Plain>(tone: Tone, audio: [S]) {
-  expect advice(() => tone.suggest_makeup_for(audio)) == advice(() => plain_makeup(tone, audio))
+fn expect_plain<S: Sample + Plain>(tone: Tone, audio: [S], factor: Oversampling = 1) {
+  expect advice(() => tone.suggest_makeup_for(audio, factor))
+    == advice(() => plain_makeup(tone, audio, factor))
 }
 
 fn expect_plain_for_note(tone: Tone, level: Level) {
@@ -207,4 +208,38 @@ test "a saturating curve is never refused a gain, at any drive, tolerance or len
   audio = noise(4) + List.filled(pause, F32(0))
   makeup = tone.suggest_makeup_for(audio)
   expect (loudness_after(Tone { ..tone, makeup }, audio) / loudness(audio)).is_near(1.0, 1e-5)
+}
+
+test "any audio gets the plain version's gain at any factor" (
+  floats: List<F32>,
+  integers: List<i16>,
+  factor: Oversampling,
+) {
+  tone = Tone { curve: Curve.fit(rectifier()), drive: 2.0 }
+  expect_plain(tone, floats, factor)
+  expect_plain(tone, integers, factor)
+}
+
+test "the filters reach across the batches that audio is measured in" {
+  (tone, factor) = (Tone { curve: Curve.fit(soft_clip()), makeup: 3.0, mix: 0.0 }, each(2, 4, 8))
+  floats = noise(each(1023, 1024, 1025, 1078, 1080, 3000))
+  expect_plain(tone, floats, factor)
+  expect_plain(tone, floats.map(x => i16.from_signal(x / 4.0)), factor)
+}
+
+test "the same things are refused with oversampling" {
+  factor = each(2, 4, 8)
+  gate = Tone { curve: Curve.fit(through([(-1.0, -1.0), (-0.5, 0.0), (0.5, 0.0), (1.0, 1.0)])) }
+  nearly_level = Tone { curve: Curve.fit(through([(-1.0, 0.5), (1.0, 0.6)])) }
+  expect gate.suggest_makeup_for([F32(0.9); 200], factor) fails :silent_input
+  expect gate.suggest_makeup_for(sine(440, 2000).map(x => x / 2.0), factor) fails :output_too_quiet
+  expect nearly_level.suggest_makeup_for(sine(440, 2000), factor) fails :offset_too_large
+  expect gate.suggest_makeup_for(plucks(), factor) fails :would_clip
+}
+
+test "16-bit audio is refused a gain if it's only the filters' overshoot that would clip" {
+  tone = Tone { curve: Curve.fit(hard_clip()), drive: 100.0 }
+  audio = noise(2000).map(x => if x < 0.0 { i16(-32_000) } else { i16(32_000) })
+  expect tone.suggest_makeup_for(audio) succeeds
+  expect tone.suggest_makeup_for(audio, each(2, 4, 8)) fails :would_clip
 }

@@ -1,5 +1,6 @@
 // Oversampled effects, as a user of the package hears them.
 import math { tau }
+import ./plain { loudness }
 import ./samples { Sample }
 import ./sketches { every_i16, noise, sine, through }
 import ./waveshaper { Curve, Oversampling, Shaper, Tone }
@@ -198,5 +199,20 @@ test "floats keep the filters' overshoot, and 16-bit samples stop at their limit
   for i, sample in as_clip(tone, factor, square) {
     expect Int(sample).sign() == Int(square[i]).sign()
     expect F32(sample) == (floats[i] * 32_768.0).round_half_even().clamp(-32_768.0, 32_767.0)
+  }
+}
+
+test "the suggested gain matches a high note's loudness at its own factor" {
+  (factor, clip) = (each(1, 2, 4, 8), sine(9100, 48_000))
+  (for_fuzz, for_folder) =
+    (fuzz.suggest_makeup_for(clip, factor), folder.suggest_makeup_for(clip, factor))
+  if factor == 1 {
+    expect (for_fuzz / 0.406).is_near(1.0, 0.015) and (for_folder / 0.736).is_near(1.0, 0.015)
+  } else {
+    expect (for_fuzz / 0.437).is_near(1.0, 0.015) and for_folder > 4.0
+  }
+
+  for tone in [Tone { ..fuzz, makeup: for_fuzz }, Tone { ..folder, makeup: for_folder }] {
+    expect (loudness(as_clip(tone, factor, clip)) / loudness(clip)).is_near(1.0, 0.001)
   }
 }

@@ -2,7 +2,7 @@
 import math { tau }
 import ./interpolation { tap_count, tap_sets }
 import ./samples { Sample }
-import ./waveshaper { Gain, Spectrum, Tone, Unmatchable }
+import ./waveshaper { Gain, Oversampling, Spectrum, Tone, Unmatchable }
 
 // The plain version of a tone, for one sample. curve.tests ties Curve.at to the fit's own pieces.
 pub fn plain_signal<S: Sample + Plain>(tone: Tone, sample: S) -> F32 {
@@ -79,13 +79,14 @@ fn partial(wave: [F64], multiple: Size) -> F64 {
 }
 
 // Distorts a copy of all the audio, and measures it in two passes.
-pub fn plain_makeup<S: Sample + Plain>(tone: Tone, audio: [S]) -> Gain fails Unmatchable {
+pub fn plain_makeup<S: Sample + Plain>(tone: Tone, audio: [S], factor: Oversampling = 1) -> Gain
+    fails Unmatchable {
   var signal = audio.map(sample => sample.to_signal())
   before = loudness(signal)
   if before == 0.0 { fail :silent_input }
 
   driven = loudness(signal.map(x => (x * tone.drive).clamp(-1.0, 1.0)))
-  Tone { curve: tone.curve, drive: tone.drive }.process(edit signal)
+  Tone { curve: tone.curve, drive: tone.drive }.process_clip(edit signal, factor)
   after = loudness(signal)
   if after <= tone.curve.error and after < driven / 10.0 { fail :output_too_quiet }
 
