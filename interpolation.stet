@@ -15,16 +15,21 @@ pub type Eighths = Int where 1 <= it <= 7
 pub type Tap = F32 where -1.0 <= it <= 1.0
 pub type Taps = [Tap; tap_count]
 
-pub const tap_sets: [Taps; 7] = arrays.filled_by(i => taps_at(F64(i + 1) / 8.0))
+pub const tap_sets: [Taps; 7] = arrays.filled_by(i => {
+  arrays.map(
+    weights_at(F64(i + 1) / 8.0),
+    weight => Tap.of(F32(weight)) else panic("a sinc peaks at 1"),
+  )
+})
 
 // Returns the taps for a point so far past the earlier of their two middle samples. They add up to
 // 1, so that a constant stays level.
-fn taps_at(fraction: F64) -> Taps {
+fn weights_at(fraction: F64) -> [F64; tap_count] {
   weights: [F64; tap_count] =
     arrays.filled_by(i => windowed_sinc(F64(i + 1 - tap_count / 2) - fraction))
 
   total = weights.sum()
-  arrays.map(weights, weight => Tap.of(F32(weight / total)) else panic("a sinc peaks at 1"))
+  arrays.map(weights, weight => weight / total)
 }
 
 fn windowed_sinc(distance: F64) -> F64 {
@@ -61,16 +66,35 @@ pub const strip_size = strip_rows * lanes
 // tap_count that start at the point's own index.
 pub simd fn interpolate(signal: [F32], eighths: Eighths, edit points: [F32]) {
   require points.size % strip_size == 0, signal.size >= points.size + tap_count - 1
+  claim every j in 0..points.size {
+    identical(points[j], point_among(signal[j..j + tap_count], eighths))
+  }
 
   taps = tap_sets[eighths - 1]
   for strip in 0..points.size / strip_size {
+    invariant every j in 0..strip * strip_size {
+      identical(points[j], point_among(signal[j..j + tap_count], eighths))
+    }
+
     at = strip * strip_size
     var sums = [[F32(0); lanes]; strip_rows]
     for i in 0..tap_count {
-      for row in 0..strip_rows {
-        for k in 0..lanes {
-          sums[row][k] = signal[at + row * lanes + k + i].mul_add(taps[i], sums[row][k])
+      invariant every row in 0..strip_rows {
+        every k in 0..lanes {
+          j = at + row * lanes + k
+          identical(sums[row][k], point_among(signal[j..j + i], eighths))
         }
+      }
+
+      prove every j in at..at + strip_size {
+        identical(
+          point_among(signal[j..j + i + 1], eighths),
+          signal[j + i].mul_add(taps[i], point_among(signal[j..j + i], eighths)),
+        )
+      }
+
+      for row in 0..strip_rows {
+        sums[row] = add_weighted(sums[row], signal, at + row * lanes + i, taps[i])
       }
     }
 
@@ -78,4 +102,33 @@ pub simd fn interpolate(signal: [F32], eighths: Eighths, edit points: [F32]) {
       for k in 0..lanes { points[at + row * lanes + k] = sums[row][k] }
     }
   }
+}
+
+inline fn add_weighted(sums: [F32; lanes], signal: [F32], at: Size, tap: Tap) -> [F32; lanes] {
+  require at + lanes <= signal.size
+  claim every k in 0..lanes { identical(result[k], signal[at + k].mul_add(tap, sums[k])) }
+
+  var next = [F32(0); lanes]
+  for k in 0..lanes { next[k] = signal[at + k].mul_add(tap, sums[k]) }
+  next
+}
+
+// No tap is over 1, so a point is bounded by its samples.
+pub proof fn a_point_is_bounded(samples: [F32], eighths: Eighths, peak: F32) {
+  require samples.size <= tap_count, 1.0 <= peak <= 5.4e36, samples.all(x => x.abs() <= peak)
+  decreases samples.size
+  claim F64(point_among(samples, eighths)).abs() <= F64(samples.size) * 1.01 * F64(peak)
+
+  if samples.last() is some(last) {
+    rest = samples[..samples.size - 1]
+    tap = tap_sets[eighths - 1][rest.size]
+    a_point_is_bounded(rest, eighths, peak)
+    a_sum_is_bounded(point_among(rest, eighths), rest.size, last, tap, peak)
+  }
+}
+
+proof fn a_sum_is_bounded(sum: F32, count: Int, sample: F32, tap: Tap, peak: F32) {
+  require 0 <= count < tap_count, -1.0 <= tap <= 1.0, 1.0 <= peak <= 5.4e36, sample.abs() <= peak
+  require F64(sum).abs() <= F64(count) * 1.01 * F64(peak)
+  claim F64(sample.mul_add(tap, sum)).abs() <= F64(count + 1) * 1.01 * F64(peak)
 }

@@ -24,8 +24,13 @@ spec fn Tone.bent(self, point: F32) -> F32 { @curve.at(point * (headroom * @driv
 spec fn Tone.wet_at(self, window: [F32], eighths: Eighths) -> F32 {
   require window.size == memory + 1
 
-  points = range_list(0, tap_count).map(i => @bent(point_among(window[i..i + tap_count], eighths)))
-  point_among(points, 8 - eighths)
+  point_among(@bent_points(window, eighths), 8 - eighths)
+}
+
+spec fn Tone.bent_points(self, window: [F32], eighths: Eighths) -> [F32] {
+  require window.size == memory + 1
+
+  range_list(0, tap_count).map(i => @bent(point_among(window[i..i + tap_count], eighths)))
 }
 
 // The sum of that over a factor's first few phases. Phase 0 is the samples themselves.
@@ -43,13 +48,17 @@ spec fn Oversampler.dry(self, next: F32) -> F32 {
 }
 
 spec fn Oversampler.wet(self, tone: Tone, next: F32) -> F32 {
+  opaque
+
+  claim if @factor == 1 { identical(result, tone.wet(next)) }
+
   if @factor == 1 { return tone.wet(next) }
   tone.wet_sum(@window(next), @factor, @factor) / F32(@factor)
 }
 
-spec fn Oversampler.window(self, next: F32) -> [F32] {
-  @recent.map(stored => stored.to_signal() / headroom) + [next / headroom]
-}
+spec fn Oversampler.window(self, next: F32) -> [F32] { quieted(@recent) + [next / headroom] }
+
+spec fn quieted(samples: [F32]) -> [F32] { samples.map(stored => stored.to_signal() / headroom) }
 
 spec fn Oversampler.signal(self, tone: Tone, next: F32) -> F32 {
   tone.mixed(@dry(next), @wet(tone, next))
@@ -97,20 +106,33 @@ spec fn Fade.mixed(self, before: F32, after: F32) -> F32 {
   }
 }
 
-// The signal that a shaper's next sample is written from.
-pub spec fn Shaper.signal(self, dry: F32) -> F32 {
-  before = @oversampler.signal(@tone, dry)
-  fade = @fade else return before
-  fade.mixed(before, @oversampler.signal(fade.target, dry))
+spec fn Oversampler.blended(self, tone: Tone, fade: Fade?, next: F32) -> F32 {
+  now = fade else return @signal(tone, next)
+  now.mixed(@signal(tone, next), @signal(now.target, next))
 }
 
-// What a shaper makes of its next sample.
+spec fn Oversampler.output<S: Sample + Plain>(self, tone: Tone, fade: Fade?, next: S) -> S {
+  if tone.mix == 0.0 and (fade?.target.mix else 0.0) == 0.0 { return @delayed(next) }
+  S.from_signal(@blended(tone, fade, next.to_signal()))
+}
+
+// The original that's mixed into a shaper's next sample.
+pub spec fn Shaper.dry(self, next: F32) -> F32 { @oversampler.dry(next) }
+
+// The sample that went in just the latency before one of a shaper's next block.
+pub spec fn Shaper.late_sample<S: Sample + Plain>(self, block: [S], i: Int) -> S {
+  require 0 <= i < block.size
+
+  if @latency() == 0 { return block[i] }
+  S.from_stored(@oversampler.stored_at(block, memory + i - @latency()))
+}
+
+// The signal that a shaper's next sample is written from.
+pub spec fn Shaper.signal(self, next: F32) -> F32 { @oversampler.blended(@tone, @fade, next) }
+
+// What comes out of a shaper as its next sample goes in.
 pub spec fn Shaper.output<S: Sample + Plain>(self, sample: S) -> S {
-  if @is_passing_through() {
-    @oversampler.delayed(sample)
-  } else {
-    S.from_signal(@signal(sample.to_signal()))
-  }
+  @oversampler.output(@tone, @fade, sample)
 }
 
 pub spec fn Shaper.is_passing_through(self) -> Bool {
@@ -134,6 +156,7 @@ spec fn Fade.after(self, samples: Int) -> Fade {
 
 pub spec fn Shaper.after(self, samples: Int) -> Shaper {
   decreases samples
+  claim result.has_past_of(self) and if @fade is none { identical(result, self) }
 
   if samples <= 0 { self } else { @after(samples - 1).next() }
 }
@@ -142,9 +165,61 @@ pub spec fn Shaper.having_played<S: Sample + Plain>(self, audio: [S]) -> Shaper 
   Shaper { ..@after(audio.size), oversampler: @oversampler.having_heard(audio) }
 }
 
-pub proof fn waits_add_up(shaper: Shaper, first: Int, second: Int) {
+// What a shaper turns one sample of its next block into.
+pub spec fn Shaper.output_at<S: Sample + Plain>(self, block: [S], i: Int) -> S {
+  require 0 <= i < block.size
+
+  @having_played(block[..i]).output(block[i])
+}
+
+// The original in the mix is late by just the latency.
+pub proof fn the_original_is_late<S: Sample + Plain>(shaper: Shaper, block: [S], i: Int) {
+  require shaper.latency() <= i < block.size
+  claim shaper.having_played(block[..i]).dry(block[i].to_signal())
+    == block[i - shaper.latency()].to_signal()
+}
+
+pub proof fn one_tone_is_simple<S: Sample + Plain>(shaper: Shaper, tone: Tone, block: [S], i: Int) {
+  require 0 <= i < block.size
+
+  spec out = shaper.always_on(tone).output_at(block, i)
+  claim if shaper.latency() == 0 { identical(out, tone.output(block[i])) }
+  claim if tone.mix == 0.0 { identical(out, shaper.late_sample(block, i)) }
+}
+
+proof fn fades_leave_no_trace<S: Sample + Plain>(shaper: Shaper, block: [S], i: Int) {
+  require 0 <= i < block.size, shaper.after(i).fade is none
+  claim identical(
+    shaper.output_at(block, i),
+    shaper.always_on(shaper.after(i).tone).output_at(block, i),
+  )
+}
+
+proof fn waits_add_up(shaper: Shaper, first: Int, second: Int) {
   require first >= 0, second >= 0
   claim identical(shaper.after(first).after(second), shaper.after(first + second))
+}
+
+pub proof fn blocks_add_up<S: Sample + Plain>(shaper: Shaper, audio: [S], cut: Int, end: Int) {
+  require 0 <= cut <= end <= audio.size
+  claim identical(
+    shaper.having_played(audio[..cut]).having_played(audio[cut..end]),
+    shaper.having_played(audio[..end]),
+  )
+
+  waits_add_up(shaper, cut, end - cut)
+  fades_ignore_audio(shaper.after(cut), shaper.oversampler.having_heard(audio[..cut]), end - cut)
+  prove identical(
+    shaper.oversampler.having_heard(audio[..cut]).having_heard(audio[cut..end]),
+    shaper.oversampler.having_heard(audio[..end]),
+  )
+}
+
+proof fn fades_ignore_audio(shaper: Shaper, oversampler: Oversampler, samples: Int) {
+  claim identical(Shaper { ..shaper, oversampler }.after(samples), Shaper {
+    ..shaper.after(samples),
+    oversampler,
+  })
 }
 
 // Whether a change to either tone counts as a change to the other.
@@ -164,9 +239,14 @@ pub spec fn Shaper.destination(self) -> Tone {
   if @waiting is some(change) { change.target } else { fade.target }
 }
 
-// A shaper that has heard the same audio, and has always had that tone.
-pub spec fn Shaper.settled(self) -> Shaper {
-  Shaper { ..self, tone: @destination(), fade: none, waiting: none }
+// Whether two shapers have the same factor, and remember the same audio.
+pub spec fn Shaper.has_past_of(self, other: Shaper) -> Bool {
+  identical(@oversampler, other.oversampler)
+}
+
+// A shaper that has heard the same audio, and has always had one tone.
+pub spec fn Shaper.always_on(self, tone: Tone) -> Shaper {
+  Shaper { ..self, tone, fade: none, waiting: none }
 }
 
 // How long the fades will take.

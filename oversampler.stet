@@ -23,8 +23,24 @@ type Input = [F32; input_size]
 // Plays a tone, or part of a fade away from it.
 simd fn Oversampler.play<S: Sample + Plain>(edit self, tone: Tone, fade: Fade?, edit block: [S]) {
   require block.size <= stretch_size
+  proved require @factor > 1
+  proved require if fade is some(now) { block.size <= now.remaining() and now.can_follow(tone) }
+  claim identical(self, (old self).having_heard(old block))
+  claim every i in 0..block.size {
+    identical(
+      block[i],
+      (old self).having_heard((old block)[..i])
+        .output(tone, fade.map(now => now.after(i)), (old block)[i]),
+    )
+  }
 
   (input, size) = (@take_in(block), block.size)
+  prove every i in 0..size {
+    then = (old self).having_heard(block[..i])
+    identical(then.recent[filter_latency], input[filter_latency + i])
+      and identical(then.window(block[i].to_signal()), quieted(input[i..i + memory + 1]))
+  }
+
   if is_bypassed(tone, fade) {
     for i in 0..size { block[i] = S.from_stored(input[filter_latency + i]) }
     return
@@ -42,6 +58,8 @@ simd fn Oversampler.play<S: Sample + Plain>(edit self, tone: Tone, fade: Fade?, 
 
 inline fn Oversampler.take_in<S: Sample + Plain>(edit self, block: [S]) -> Input {
   require block.size <= stretch_size
+  claim every i in 0..memory + block.size { identical(result[i], (old self).stored_at(block, i)) }
+  claim if old @factor > 1 { identical(self, (old self).having_heard(block)) }
 
   var input = [F32(0); input_size]
   input[..memory].copy_from(@recent)
@@ -53,6 +71,9 @@ inline fn Oversampler.take_in<S: Sample + Plain>(edit self, block: [S]) -> Input
 // Mixes the distorted signal with the original, which is delayed to match but never filtered.
 inline fn Tone.blend_late(self, input: Input, wet: Stretch, size: Size) -> Stretch {
   require size <= stretch_size
+  claim every i in 0..size {
+    identical(result[i], @mixed(input[filter_latency + i].to_signal(), wet[i]))
+  }
 
   var mixed = [F32(0); stretch_size]
   for i in 0..size {
@@ -66,6 +87,10 @@ inline fn Tone.blend_late(self, input: Input, wet: Stretch, size: Size) -> Stret
 // so a change isn't late.
 inline fn Fade.move_toward(self, target: [F32], edit signal: [F32]) {
   require target.size == signal.size <= stretch_size
+  proved require signal.size <= @remaining()
+  claim every i in 0..signal.size {
+    identical(signal[i], @after(i).mixed((old signal)[i], target[i]))
+  }
 
   for i in 0..signal.size {
     (first, second) = if @is_turned { (target[i], signal[i]) } else { (signal[i], target[i]) }
@@ -84,10 +109,16 @@ const headroom: F32 = 64.0
 // the higher rate and dropping samples would give.
 simd fn Tone.oversample(self, input: Input, factor: Oversampling, size: Size) -> Stretch {
   require size <= stretch_size
+  claim every i in 0..size {
+    identical(result[i], @wet_sum(quieted(input[i..i + memory + 1]), factor, factor) / F32(factor))
+  }
 
   count = size.round_up(strip_size)
   var quiet = [F32(0); input_size]
   for i in 0..memory + size { quiet[i] = input[i].to_signal() / headroom }
+  prove every i in 0..size {
+    identical(quiet[i..i + memory + 1], quieted(input[i..i + memory + 1]))
+  }
 
   // The samples themselves are points too, and both filters only delay those.
   var wet = [F32(0); stretch_size]
@@ -96,10 +127,25 @@ simd fn Tone.oversample(self, input: Input, factor: Oversampling, size: Size) ->
 
   var points = [F32(0); stretch_size + strip_size], moved = [F32(0); stretch_size]
   for phase in 1..factor {
+    invariant every i in 0..size {
+      identical(wet[i], @wet_sum(quiet[i..i + memory + 1], factor, phase))
+    }
+
     eighths = 8 * phase / factor
     interpolate(quiet, eighths, edit points[..count + strip_size])
     @bend(edit points[..count + strip_size])
     interpolate(points, 8 - eighths, edit moved[..count])
+    prove every i in 0..size {
+      identical(moved[i], @wet_at(quiet[i..i + memory + 1], eighths))
+    } by {
+      window = quiet[i..i + memory + 1]
+      prove every j in 0..tap_count {
+        identical(window[j..j + tap_count], quiet[i + j..i + j + tap_count])
+      }
+
+      prove identical(points[i..i + tap_count], @bent_points(window, eighths))
+    }
+
     for i in 0..count { wet[i] += moved[i] }
   }
 
@@ -111,8 +157,14 @@ simd fn Tone.oversample(self, input: Input, factor: Oversampling, size: Size) ->
 // too little to be worth its own loop.
 simd fn Tone.bend(self, edit points: [F32]) {
   require points.size % lanes == 0
+  claim every i in 0..points.size { identical(points[i], @bent((old points)[i])) }
 
-  for at in 0..points.size by lanes {
+  for row in 0..points.size / lanes {
+    invariant every i in 0..points.size {
+      identical(points[i], if i < row * lanes { @bent((old points)[i]) } else { (old points)[i] })
+    }
+
+    at = row * lanes
     var driven = [F32(0); lanes]
     for k in 0..lanes { driven[k] = points[at + k] * (headroom * @drive) }
     bent = @curve.evaluate(@curve.locate(driven, depth: 4), depth: 4)

@@ -1,8 +1,9 @@
 // This file is only here for its proofs, and the package's users can't import it.
 import ./samples { Sample }
 import ./waveshaper {
-  FadeLength, Shaper, Tone, a_shaper_is_safe, are_different, are_the_same, at_most_doubled,
-  loudest_proved, shares_keep_to_their_limit, waits_add_up,
+  FadeLength, Oversampling, Shaper, Tone, a_shaper_is_safe, are_different, are_the_same,
+  at_most_doubled, blocks_add_up, loudest_proved, one_tone_is_simple, the_original_is_late,
+  shares_keep_to_their_limit,
 }
 
 // A generic function is proved for the types that it's called with, so this calls both formats.
@@ -25,6 +26,21 @@ pub fn mixed_to_zero(
   shaper.process(edit floats)
 }
 
+// Mixed to zero, a new shaper gives the latency's worth of silence, and then the very same floats.
+// That a 16-bit sample survives being stored as a float is only tested, on every one of them.
+pub fn mixed_to_zero_at_any_factor(tone: Tone, factor: Oversampling, edit floats: [F32]) -> Size {
+  claim if tone.mix == 0.0 {
+    every i in 0..floats.size {
+      identical(floats[i], if i < result { F32(0) } else { (old floats)[i - result] })
+    }
+  }
+
+  var shaper = Shaper(tone, factor)
+  latency = shaper.latency()
+  shaper.process(edit floats)
+  latency
+}
+
 // Cutting a block in two changes no sample, and leaves the shaper in the same state. Each half is a
 // block that can be cut again, so that covers any sizes.
 fn cut_anywhere<S: Sample + Plain>(shaper: Shaper, audio: [S], cut: Size) -> ProofOnly<Bool> {
@@ -38,9 +54,9 @@ fn cut_anywhere<S: Sample + Plain>(shaper: Shaper, audio: [S], cut: Size) -> Pro
   halves_shaper.process(edit halves[..cut])
   halves_shaper.process(edit halves[cut..])
 
-  proof waits_add_up(shaper, cut, audio.size - cut)
+  proof blocks_add_up(shaper, audio, cut, audio.size)
   prove every i in cut..audio.size { identical(halves[i], whole[i]) } by {
-    waits_add_up(shaper, cut, i - cut)
+    blocks_add_up(shaper, audio, cut, i)
   }
 
   proof_only(identical(halves, whole) and identical(halves_shaper, whole_shaper))
@@ -52,8 +68,8 @@ pub fn block_sizes_never_matter(shaper: Shaper, floats: [F32], integers: [i16], 
 }
 
 // Whatever a shaper was doing, a change ends within twice its length. From that very sample on, the
-// output is the new tone's, and at a mix of zero that's exactly the input. A fade that was called
-// off ends on the tone that it was leaving, which counts as the same.
+// shaper sounds as if it had always had the new tone, and at a mix of zero that's exactly the
+// input. A fade that was called off ends on the tone that it was leaving, which counts as the same.
 fn play_a_change<S: Sample + Plain>(
   edit shaper: Shaper,
   target: Tone,
@@ -63,11 +79,12 @@ fn play_a_change<S: Sample + Plain>(
   claim identical(shaper.destination(), target)
     or ((old shaper).is_leaving(target) and are_the_same(target, shaper.destination()))
   claim every i in 2 * over..block.size {
-    identical(block[i], shaper.destination().output((old block)[i]))
-  }
-
-  claim if target.mix == 0.0 {
-    every i in 2 * over..block.size { identical(block[i], (old block)[i]) }
+    tone = shaper.destination()
+    identical(block[i], (old shaper).always_on(tone).output_at(old block, i))
+      and (if shaper.latency() == 0 { identical(block[i], tone.output((old block)[i])) })
+      and (if target.mix == 0.0 { identical(block[i], (old shaper).late_sample(old block, i)) })
+  } by {
+    one_tone_is_simple(old shaper, shaper.destination(), old block, i)
   }
 
   claim if block.size >= 2 * over { not shaper.is_changing() }
@@ -113,37 +130,54 @@ pub fn unwanted_tones_stay_down(
 }
 
 // A 16-bit sample only changes sides where a curve that's sounding says so, and a signal at or
-// beyond full scale is written as the limit on its own side.
+// beyond full scale is written as the limit on its own side. The samples that come out before the
+// latency is up are an earlier block's, which may have held floats.
 pub fn never_wraps(edit shaper: Shaper, edit block: [i16]) {
-  claim every i, sample in old block {
-    (now, dry) = ((old shaper).after(i), sample.to_signal())
-    now.signal(dry).is_finite()
-      and (if sample >= 0 and now.goes_up(dry) { block[i] >= 0 })
-      and (if sample <= 0 and now.goes_down(dry) { block[i] <= 0 })
-      and (if not now.is_passing_through() and now.signal(dry) >= 1.0 { block[i] == 32_767 })
-      and (if not now.is_passing_through() and now.signal(dry) <= -1.0 { block[i] == -32_768 })
+  claim every i in shaper.latency()..block.size {
+    (now, next) = ((old shaper).having_played((old block)[..i]), (old block)[i].to_signal())
+    sample = (old block)[i - shaper.latency()]
+    now.signal(next).is_finite()
+      and (if sample >= 0 and now.goes_up(next) { block[i] >= 0 })
+      and (if sample <= 0 and now.goes_down(next) { block[i] <= 0 })
   } by {
-    a_shaper_is_safe((old shaper).after(i), sample.to_signal())
+    the_original_is_late(old shaper, old block, i)
+    a_shaper_is_safe((old shaper).having_played((old block)[..i]), (old block)[i].to_signal())
+  }
+
+  claim every i, sample in old block {
+    (now, next) = ((old shaper).having_played((old block)[..i]), sample.to_signal())
+    (if not now.is_passing_through() and now.signal(next) >= 1.0 { block[i] == 32_767 })
+      and (if not now.is_passing_through() and now.signal(next) <= -1.0 { block[i] == -32_768 })
   }
 
   shaper.process(edit block)
 }
 
-// No float up to that level comes out as an infinity or a NaN.
+// No float up to that level comes out as an infinity or a NaN, whatever its neighbors are.
 pub fn stays_finite(edit shaper: Shaper, edit block: [F32]) {
   claim every i, sample in old block {
-    if sample.abs() <= loudest_proved { block[i].is_finite() }
+    if (old shaper).late_sample(old block, i).abs() <= loudest_proved { block[i].is_finite() }
   } by {
-    a_shaper_is_safe((old shaper).after(i), sample.to_signal())
+    a_shaper_is_safe((old shaper).having_played((old block)[..i]), sample.to_signal())
   }
 
   shaper.process(edit block)
 }
 
 // The package's `must not panic` only covers the formats that something measures.
-pub fn measures_both_formats(tone: Tone, floats: [F32], integers: [i16]) {
+pub fn measures_both_formats(tone: Tone, floats: [F32], integers: [i16], factor: Oversampling) {
   claim never panics
 
-  _ = tone.suggest_makeup_for(floats) catch _ { 0.0 }
-  _ = tone.suggest_makeup_for(integers) catch _ { 0.0 }
+  _ = tone.suggest_makeup_for(floats, factor) catch _ { 0.0 }
+  _ = tone.suggest_makeup_for(integers, factor) catch _ { 0.0 }
+}
+
+pub fn distorts_both_formats(
+  tone: Tone,
+  edit floats: [F32],
+  edit integers: [i16],
+  factor: Oversampling,
+) {
+  tone.process_clip(edit floats, factor)
+  tone.process_clip(edit integers, factor)
 }

@@ -11,6 +11,8 @@ pub trait Sample {
 
   // A sample that's delayed waits as a float, and comes back just as it was.
   to_stored(self) -> F32
+    claim identical(result.to_signal(), @to_signal())
+
   from_stored(stored: F32) -> Self
 
   // Whether it can hold a signal that's beyond full scale.

@@ -45,6 +45,7 @@ spec fn Fade.can_follow(self, from: Tone) -> Bool {
 // Starts as if it had always been playing silence.
 pub fn Shaper.new(tone: Tone, oversampling: Oversampling = 1) -> Shaper {
   claim result.is_dry() == (tone.mix == 0.0)
+  claim result.latency() == if oversampling == 1 { 0 } else { 55 }
 
   Shaper { tone, fade: none, waiting: none, oversampler: Oversampler { factor: oversampling } }
 }
@@ -68,6 +69,7 @@ pub fn Shaper.change_to(edit self, target: Tone, over: FadeLength = 960) {
   claim never frees
   claim terminates
   claim if target.mix == 0.0 and (over == 0 or (old self).is_dry()) { @is_dry() }
+  claim @has_past_of(old self)
   claim over <= @samples_left() <= 2 * over
   claim identical(
     @destination(),
@@ -80,10 +82,10 @@ pub fn Shaper.change_to(edit self, target: Tone, over: FadeLength = 960) {
   }
 
   // Unless it's told to switch at once, the sound carries on from just where it was.
-  claim every dry: F32 {
-    if over > 0 and dry.abs() <= loudest_proved { @signal(dry) == (old self).signal(dry) }
+  claim every next: F32 {
+    if over > 0 and @is_in_proved_range(next) { @signal(next) == (old self).signal(next) }
   } by {
-    heard_alike(old self, self, dry)
+    heard_alike(old self, self, next)
   }
 
   // Calling off a fade takes just the one change, and never brings up an unwanted tone.
@@ -141,13 +143,12 @@ pub fn Shaper.process<S: Sample + Plain>(edit self, edit block: [S]) {
   claim never allocates
   claim never frees
   claim terminates
-  claim if (old self).is_dry() {
-    @is_dry()
-      and every i in @latency()..block.size { identical(block[i], (old block)[i - @latency()]) }
-  }
-
+  claim if (old self).is_dry() { @is_dry() }
+  claim if (old self).is_dry() and @latency() == 0 { identical(block, old block) }
+  claim @latency() == (old self).latency()
+  claim every i in 0..block.size { identical(block[i], (old self).output_at(old block, i)) }
   claim every i in 0..block.size {
-    identical(block[i], (old self).having_played((old block)[..i]).output((old block)[i]))
+    if (old self).is_dry() { identical(block[i], (old self).late_sample(old block, i)) }
   }
 
   claim identical(self, (old self).having_played(old block))
@@ -159,7 +160,13 @@ pub fn Shaper.process<S: Sample + Plain>(edit self, edit block: [S]) {
   claim identical(@destination(), (old self).destination())
   claim @samples_left() == max(0, (old self).samples_left() - block.size)
   claim every i in (old self).samples_left()..block.size {
-    identical(block[i], (old self).settled().having_played((old block)[..i]).output((old block)[i]))
+    identical(block[i], (old self).always_on(@destination()).output_at(old block, i))
+  } by {
+    fades_leave_no_trace(old self, old block, i)
+  }
+
+  prove every i in 0..=block.size {
+    if @is_dry() { @after(i).is_dry() }
   }
 
   prove every i in 0..=block.size {
@@ -172,16 +179,21 @@ pub fn Shaper.process<S: Sample + Plain>(edit self, edit block: [S]) {
     invariant at <= block.size and identical(self, (old self).having_played((old block)[..at]))
 
     // What's done is what the model makes of it, and the rest hasn't been touched.
-    invariant every i in 0..at {
-      identical(block[i], (old self).having_played((old block)[..i]).output((old block)[i]))
-    }
+    invariant every i in 0..at { identical(block[i], (old self).output_at(old block, i)) }
 
     invariant every i in at..block.size { identical(block[i], (old block)[i]) }
 
     var count = block.size - at
     if @fade is some(fade) { count = min(count, fade.remaining()) }
     if @oversampler.factor > 1 { count = min(count, stretch_size) }
+    prove identical(block[at..at + count], (old block)[at..at + count])
     @play(edit block[at..at + count])
+    proof blocks_add_up(old self, old block, at, at + count)
+    prove every i in at..at + count { identical(block[i], (old self).output_at(old block, i)) } by {
+      blocks_add_up(old self, old block, at, i)
+      prove identical((old block)[at..at + count][..i - at], (old block)[at..i])
+    }
+
     at += count
   }
 }
@@ -190,6 +202,14 @@ pub fn Shaper.process<S: Sample + Plain>(edit self, edit block: [S]) {
 inline fn Shaper.play<S: Sample + Plain>(edit self, edit block: [S]) {
   require if @fade is some(fade) { block.size <= fade.remaining() }
   require @oversampler.factor == 1 or block.size <= stretch_size
+  claim identical(self, (old self).having_played(old block))
+  claim every i in 0..block.size { identical(block[i], (old self).output_at(old block, i)) }
+
+  prove every i in 0..block.size {
+    identical(@after(i), Shaper { ..self, fade: @fade.map(now => now.after(i)) })
+  }
+
+  prove block.size == 0 or identical(@after(block.size), @after(block.size - 1).next())
 
   if @oversampler.factor > 1 {
     @oversampler.play(@tone, @fade, edit block)

@@ -20,12 +20,14 @@ spec fn part_of(share: F32, is_first: Bool, is_second: Bool) -> F64 {
   }
 }
 
-// These are the shares that the audio is really written from.
-pub proof fn a_fade_plays_its_blend(shaper: Shaper, dry: F32) {
+// These are the shares that the audio is really written from, and what's blended is what two
+// shapers would give that had each always had one of the tones.
+pub proof fn a_fade_plays_its_blend(shaper: Shaper, next: F32) {
   spec blend = shaper.blend()
-  spec first = blend.first.signal(dry)
+  spec first = shaper.always_on(blend.first).signal(next)
+  spec second = shaper.always_on(blend.second).signal(next)
   claim if shaper.fade is not none {
-    identical(shaper.signal(dry), (blend.second.signal(dry) - first).mul_add(blend.share, first))
+    identical(shaper.signal(next), (second - first).mul_add(blend.share, first))
   }
 }
 

@@ -5,24 +5,90 @@ part of waveshaper
 // largest float, it's only tested.
 pub const loudest_proved: F32 = 1e37
 
-// Whether each curve that's sounding answers this sample with zero or more, or with zero or less.
-pub spec fn Shaper.goes_up(self, dry: F32) -> Bool {
-  @tone.wet(dry) >= 0.0 and if @fade is some(fade) { fade.target.wet(dry) >= 0.0 }
+// Whether each curve that's sounding gives zero or more, or zero or less, after any filters.
+pub spec fn Shaper.goes_up(self, next: F32) -> Bool {
+  @oversampler.wet(@tone, next) >= 0.0
+    and if @fade is some(fade) { @oversampler.wet(fade.target, next) >= 0.0 }
 }
 
-pub spec fn Shaper.goes_down(self, dry: F32) -> Bool {
-  @tone.wet(dry) <= 0.0 and if @fade is some(fade) { fade.target.wet(dry) <= 0.0 }
+pub spec fn Shaper.goes_down(self, next: F32) -> Bool {
+  @oversampler.wet(@tone, next) <= 0.0
+    and if @fade is some(fade) { @oversampler.wet(fade.target, next) <= 0.0 }
 }
 
-pub proof fn a_tone_is_safe(tone: Tone, dry: F32) {
-  require dry.is_finite()
-  claim tone.signal(dry).is_finite()
-  claim if dry.abs() <= loudest_proved { tone.signal(dry).abs() <= 2.0 * loudest_proved }
-  claim if dry >= 0.0 and tone.wet(dry) >= 0.0 { tone.signal(dry) >= 0.0 }
-  claim if dry <= 0.0 and tone.wet(dry) <= 0.0 { tone.signal(dry) <= 0.0 }
+// Only the original that's mixed in is limited. The filters may be given any float.
+pub spec fn Shaper.is_in_proved_range(self, next: F32) -> Bool {
+  next.is_finite() and @dry(next).abs() <= loudest_proved
+}
 
-  prove -1.0 <= (dry * tone.drive).clamp(-1.0, 1.0) <= 1.0
-  prove tone.wet(dry).abs() <= output_limit
+proof fn a_bent_point_is_bounded(tone: Tone, point: F32) {
+  require point.is_finite()
+  claim tone.bent(point).abs() <= output_limit
+
+  prove -1.0 <= (point * (headroom * tone.drive)).clamp(-1.0, 1.0) <= 1.0
+}
+
+proof fn a_phase_is_bounded(tone: Tone, window: [F32], eighths: Eighths) {
+  require window.size == memory + 1, window.all(x => x.abs() <= 5.4e36)
+  claim tone.wet_at(window, eighths).abs() <= 6e10
+
+  points = tone.bent_points(window, eighths)
+  prove every i in 0..tap_count { points[i].abs() <= output_limit } by {
+    a_point_is_bounded(window[i..i + tap_count], eighths, 5.4e36)
+    a_bent_point_is_bounded(tone, point_among(window[i..i + tap_count], eighths))
+  }
+
+  a_point_is_bounded(points, 8 - eighths, output_limit)
+}
+
+proof fn phases_are_bounded(tone: Tone, window: [F32], factor: Oversampling, phases: Int) {
+  require window.size == memory + 1, window.all(x => x.abs() <= 5.4e36), 1 <= phases <= factor
+  decreases phases
+  claim F64(tone.wet_sum(window, factor, phases)).abs() <= F64(phases) * 1e11
+
+  if phases == 1 {
+    a_bent_point_is_bounded(tone, window[filter_latency])
+  } else {
+    phases_are_bounded(tone, window, factor, phases - 1)
+    a_phase_is_bounded(tone, window, 8 * (phases - 1) / factor)
+  }
+}
+
+// No float, however large, makes the filters give a NaN or an infinity.
+proof fn the_filters_are_safe(oversampler: Oversampler, tone: Tone, next: F32) {
+  require next.is_finite()
+  claim oversampler.wet(tone, next).abs() <= 1e12
+
+  if oversampler.factor == 1 {
+    prove -1.0 <= (next * tone.drive).clamp(-1.0, 1.0) <= 1.0
+    prove tone.wet(next).abs() <= output_limit
+  } else {
+    phases_are_bounded(tone, oversampler.window(next), oversampler.factor, oversampler.factor)
+  }
+}
+
+proof fn a_tone_is_safe(oversampler: Oversampler, tone: Tone, next: F32) {
+  require next.is_finite()
+  claim is_safe_mix(
+    oversampler.signal(tone, next),
+    oversampler.dry(next),
+    oversampler.wet(tone, next),
+  )
+
+  the_filters_are_safe(oversampler, tone, next)
+  mixing_is_safe(tone, oversampler.dry(next), oversampler.wet(tone, next))
+}
+
+proof fn mixing_is_safe(tone: Tone, dry: F32, wet: F32) {
+  require dry.is_finite(), wet.abs() <= 1e12
+  claim is_safe_mix(tone.mixed(dry, wet), dry, wet)
+}
+
+spec fn is_safe_mix(signal: F32, dry: F32, wet: F32) -> Bool {
+  signal.is_finite()
+    and (if dry.abs() <= loudest_proved { signal.abs() <= 2.0 * loudest_proved })
+    and (if dry >= 0.0 and wet >= 0.0 { signal >= 0.0 })
+    and (if dry <= 0.0 and wet <= 0.0 { signal <= 0.0 })
 }
 
 // A tone's signal is the README's formula, to within a millionth of its two parts.
@@ -50,17 +116,19 @@ proof fn mixing_is_accurate(dry: F32, wet: F32, mix: Mix, makeup: Gain) {
   }
 }
 
-pub proof fn a_shaper_is_safe(shaper: Shaper, dry: F32) {
-  require dry.abs() <= loudest_proved
-  claim shaper.signal(dry).is_finite()
-  claim if dry >= 0.0 and shaper.goes_up(dry) { shaper.signal(dry) >= 0.0 }
-  claim if dry <= 0.0 and shaper.goes_down(dry) { shaper.signal(dry) <= 0.0 }
+pub proof fn a_shaper_is_safe(shaper: Shaper, next: F32) {
+  require shaper.is_in_proved_range(next) or (next.is_finite() and not shaper.is_changing())
+  claim shaper.signal(next).is_finite()
+  claim if shaper.dry(next) >= 0.0 and shaper.goes_up(next) { shaper.signal(next) >= 0.0 }
+  claim if shaper.dry(next) <= 0.0 and shaper.goes_down(next) { shaper.signal(next) <= 0.0 }
 
-  a_tone_is_safe(shaper.tone, dry)
+  a_tone_is_safe(shaper.oversampler, shaper.tone, next)
   if shaper.fade is some(fade) {
-    a_tone_is_safe(fade.target, dry)
-    a_blend_is_safe(shaper.tone.signal(dry), fade.target.signal(dry), fade.share())
-    a_blend_is_safe(fade.target.signal(dry), shaper.tone.signal(dry), fade.share())
+    before = shaper.oversampler.signal(shaper.tone, next)
+    after = shaper.oversampler.signal(fade.target, next)
+    a_tone_is_safe(shaper.oversampler, fade.target, next)
+    a_blend_is_safe(before, after, fade.share())
+    a_blend_is_safe(after, before, fade.share())
   }
 }
 
@@ -120,16 +188,17 @@ spec fn Blend.is_heard_as(self, other: Blend) -> Bool {
     and (@share == 0.0 or identical(@second, other.second))
 }
 
-proof fn heard_alike(a: Shaper, b: Shaper, dry: F32) {
-  require a.blend().is_heard_as(b.blend()), dry.abs() <= loudest_proved
-  claim a.signal(dry) == b.signal(dry)
+proof fn heard_alike(a: Shaper, b: Shaper, next: F32) {
+  require a.blend().is_heard_as(b.blend()), a.has_past_of(b), a.is_in_proved_range(next)
+  claim a.signal(next) == b.signal(next)
 
-  (x, y) = (a.blend(), b.blend())
-  a_tone_is_safe(x.first, dry)
-  a_tone_is_safe(x.second, dry)
-  a_tone_is_safe(y.second, dry)
-  shares_decide(x.first.signal(dry), x.second.signal(dry), x.share, y.share)
-  shares_decide(x.first.signal(dry), y.second.signal(dry), y.share, y.share)
+  (x, y, oversampler) = (a.blend(), b.blend(), a.oversampler)
+  first = oversampler.signal(x.first, next)
+  a_tone_is_safe(oversampler, x.first, next)
+  a_tone_is_safe(oversampler, x.second, next)
+  a_tone_is_safe(oversampler, y.second, next)
+  shares_decide(first, oversampler.signal(x.second, next), x.share, y.share)
+  shares_decide(first, oversampler.signal(y.second, next), y.share, y.share)
 }
 
 proof fn shares_decide(before: F32, after: F32, share: Mix, other: Mix) {

@@ -13,7 +13,9 @@ import ./fit {
   Piece, fit_pieces, is_fit, max_pieces, output_limit, pieces_are_in_order, pieces_needed,
   runs_between, some_piece_holds,
 }
-import ./interpolation { Eighths, interpolate, point_among, strip_size, tap_count }
+import ./interpolation {
+  Eighths, a_point_is_bounded, interpolate, point_among, strip_size, tap_count,
+}
 import ./samples { Sample }
 
 pub type Point = drawing.Point
