@@ -86,13 +86,6 @@ pub simd fn interpolate(signal: [F32], eighths: Eighths, edit points: [F32]) {
         }
       }
 
-      prove every j in at..at + strip_size {
-        identical(
-          point_among(signal[j..j + i + 1], eighths),
-          signal[j + i].mul_add(taps[i], point_among(signal[j..j + i], eighths)),
-        )
-      }
-
       for row in 0..strip_rows {
         sums[row] = add_weighted(sums[row], signal, at + row * lanes + i, taps[i])
       }

@@ -139,10 +139,6 @@ simd fn Tone.oversample(self, input: Input, factor: Oversampling, size: Size) ->
       identical(moved[i], @wet_at(quiet[i..i + memory + 1], eighths))
     } by {
       window = quiet[i..i + memory + 1]
-      prove every j in 0..tap_count {
-        identical(window[j..j + tap_count], quiet[i + j..i + j + tap_count])
-      }
-
       prove identical(points[i..i + tap_count], @bent_points(window, eighths))
     }
 

@@ -96,8 +96,6 @@ pub fn Shaper.change_to(edit self, target: Tone, over: FadeLength = 960) {
     }
   } by {
     shares_are_alike(old self, self, other)
-    prove not identical(other, old @tone)
-    prove @limit_of(other) == @share_of(other)
   }
 
   // Any other change that disturbs a fade only brings up one that already has half of the blend.
@@ -178,9 +176,10 @@ pub fn Shaper.process<S: Sample + Plain>(edit self, edit block: [S]) {
   while at < block.size {
     invariant at <= block.size and identical(self, (old self).having_played((old block)[..at]))
 
-    // What's done is what the model makes of it, and the rest hasn't been touched.
+    // What's done is what the model makes of it.
     invariant every i in 0..at { identical(block[i], (old self).output_at(old block, i)) }
 
+    // The rest hasn't been touched.
     invariant every i in at..block.size { identical(block[i], (old block)[i]) }
 
     var count = block.size - at
@@ -191,7 +190,6 @@ pub fn Shaper.process<S: Sample + Plain>(edit self, edit block: [S]) {
     proof blocks_add_up(old self, old block, at, at + count)
     prove every i in at..at + count { identical(block[i], (old self).output_at(old block, i)) } by {
       blocks_add_up(old self, old block, at, i)
-      prove identical((old block)[at..at + count][..i - at], (old block)[at..i])
     }
 
     at += count
@@ -208,8 +206,6 @@ inline fn Shaper.play<S: Sample + Plain>(edit self, edit block: [S]) {
   prove every i in 0..block.size {
     identical(@after(i), Shaper { ..self, fade: @fade.map(now => now.after(i)) })
   }
-
-  prove block.size == 0 or identical(@after(block.size), @after(block.size - 1).next())
 
   if @oversampler.factor > 1 {
     @oversampler.play(@tone, @fade, edit block)

@@ -44,8 +44,6 @@ pub fn Tone.process_clip<S: Sample + Plain>(self, edit clip: [S], oversampling: 
   spec padded = old clip + [S.from_signal(0.0); filter_latency]
   claim every i in 0..clip.size {
     @mix == 0.0 or identical(clip[i], fresh.output_at(padded, i + fresh.latency()))
-  } by {
-    one_tone_is_simple(fresh, self, padded, i)
   }
 
   if oversampling == 1 or @mix == 0.0 {
