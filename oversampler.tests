@@ -44,3 +44,15 @@ test "what counts as silence never reaches the filters, and the faintest sound d
   expect played(tone, factor, silent).all(sample => sample == 0.0)
   expect played(tone, factor, [F32(1e-30); memory + 1])[memory].is_near(1e-24, 1e-29)
 }
+
+test "the largest floats stay finite through a fade, either way" {
+  loud = Tone { curve: Curve.fit(straight()), drive: 1e6, makeup: 1e6, mix: each(0.05, 1.0) }
+  clean = Tone { curve: Curve.fit(soft_clip()), drive: 0.0, mix: 0.0 }
+  var shaper = Shaper(clean, each(2, 8))
+  for target in [loud, clean, loud] {
+    var block = worst_case(F32.max_value())
+    shaper.change_to(target, over: 200)
+    shaper.process(edit block)
+    expect block.all(sample => sample.is_finite())
+  }
+}
