@@ -195,7 +195,7 @@ proof fn fades_leave_no_trace<S: Sample + Plain>(shaper: Shaper, block: [S], i: 
   )
 }
 
-proof fn waits_add_up(shaper: Shaper, first: Int, second: Int) {
+pub proof fn waits_add_up(shaper: Shaper, first: Int, second: Int) {
   require first >= 0, second >= 0
   claim identical(shaper.after(first).after(second), shaper.after(first + second))
 }

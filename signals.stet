@@ -66,7 +66,7 @@ proof fn the_filters_are_safe(oversampler: Oversampler, tone: Tone, next: F32) {
   }
 }
 
-proof fn a_tone_is_safe(oversampler: Oversampler, tone: Tone, next: F32) {
+proof fn a_signal_is_safe(oversampler: Oversampler, tone: Tone, next: F32) {
   require next.is_finite()
   claim is_safe_mix(
     oversampler.signal(tone, next),
@@ -88,6 +88,17 @@ spec fn is_safe_mix(signal: F32, dry: F32, wet: F32) -> Bool {
     and (if dry.abs() <= loudest_proved { signal.abs() <= 2.0 * loudest_proved })
     and (if dry >= 0.0 and wet >= 0.0 { signal >= 0.0 })
     and (if dry <= 0.0 and wet <= 0.0 { signal <= 0.0 })
+}
+
+pub proof fn a_tone_is_safe(tone: Tone, dry: F32) {
+  require dry.is_finite()
+  claim tone.signal(dry).is_finite()
+  claim if dry.abs() <= loudest_proved { tone.signal(dry).abs() <= 2.0 * loudest_proved }
+  claim if dry >= 0.0 and tone.wet(dry) >= 0.0 { tone.signal(dry) >= 0.0 }
+  claim if dry <= 0.0 and tone.wet(dry) <= 0.0 { tone.signal(dry) <= 0.0 }
+
+  prove -1.0 <= (dry * tone.drive).clamp(-1.0, 1.0) <= 1.0
+  prove tone.wet(dry).abs() <= output_limit
 }
 
 // A tone's signal is the README's formula, to within a millionth of its two parts.
@@ -121,13 +132,13 @@ pub proof fn a_shaper_is_safe(shaper: Shaper, next: F32) {
   claim if shaper.dry(next) >= 0.0 and shaper.goes_up(next) { shaper.signal(next) >= 0.0 }
   claim if shaper.dry(next) <= 0.0 and shaper.goes_down(next) { shaper.signal(next) <= 0.0 }
 
-  a_tone_is_safe(shaper.oversampler, shaper.tone, next)
+  a_signal_is_safe(shaper.oversampler, shaper.tone, next)
   if shaper.fade is some(fade) {
     before = shaper.oversampler.signal(shaper.tone, next)
     after = shaper.oversampler.signal(fade.target, next)
 
     // Both tones' signals are safe, and so is any blend of them.
-    a_tone_is_safe(shaper.oversampler, fade.target, next)
+    a_signal_is_safe(shaper.oversampler, fade.target, next)
     a_blend_is_safe(before, after, fade.share())
     a_blend_is_safe(after, before, fade.share())
   }
@@ -195,7 +206,7 @@ proof fn heard_alike(a: Shaper, b: Shaper, next: F32) {
 
   (x, y, oversampler) = (a.blend(), b.blend(), a.oversampler)
   first = oversampler.signal(x.first, next)
-  a_tone_is_safe(oversampler, x.first, next)
+  a_signal_is_safe(oversampler, x.first, next)
   shares_decide(first, oversampler.signal(x.second, next), x.share, y.share)
   shares_decide(first, oversampler.signal(y.second, next), y.share, y.share)
 }
