@@ -1,6 +1,6 @@
 # waveshaper
 
-A Stet package that turns a hand-drawn input and output curve into an audio distortion effect. It fits the drawing with up to sixteen cubic pieces, applies them with SIMD, fades between curves, measures the overtones and suggests a gain that evens out loudness.
+A Stet package that turns a hand-drawn input and output curve into an audio distortion effect. It fits the drawing with up to sixteen cubic pieces, applies them with SIMD and optional oversampling, fades between curves, measures the overtones and suggests a gain that evens out loudness.
 
 Add it to a program with `stet add PATH/TO/THIS/FOLDER audio/waveshaper`, and then:
 
@@ -34,10 +34,11 @@ fn main() {
 | `Curve.fit(points, tolerance = 0.005)` | Fits a drawing, or fails with a `Refusal`. The curve has `piece_count`, `error` and `at(input)`. |
 | `Tone { curve, drive, makeup, mix }` | Turns x into `(1 - mix) x + mix * makeup * curve(drive * x)`. All three default to 1. Gains run from 0 to a million, and the mix from 0 to 1. Test a number from outside with `Gain.of` or `Mix.of`. |
 | `tone.process(edit block)` | Distorts a block in place. |
-| `Shaper(tone)`, `process(edit block)` | The same, for a tone that changes as audio plays. Use one for each channel. |
+| `tone.process_clip(edit clip, oversampling = 1)` | Distorts a whole clip in place, with no delay, as if there were silence around it. |
+| `Shaper(tone, oversampling = 1)`, `process(edit block)` | Distorts block after block, with oversampling or a tone that changes. Use one for each channel. `latency()` says how many samples late they come out. |
 | `shaper.change_to(tone, over = 960)` | Crossfades over that many samples. `is_changing()` says whether it's still going. |
 | `tone.spectrum(level = 0.5, count = 15)` | Measures a test note's fundamental, overtones, offset and `distortion()`. |
-| `tone.suggest_makeup(level = 0.5)`, `suggest_makeup_for(audio)` | Returns the gain that matches the RMS level of a test note, or of your audio, or fails with an `Unmatchable`. Use the second for 16-bit audio, since it refuses a gain that clipping would undo. |
+| `tone.suggest_makeup(level = 0.5)`, `suggest_makeup_for(audio, oversampling = 1)` | Returns the gain that matches the RMS level of a test note, or of your audio as a whole clip at that factor, or fails with an `Unmatchable`. Use the second for 16-bit audio, since it refuses a gain that clipping would undo. |
 
 Points run from left to right, between -1 and 1. They're joined by a smooth line that never overshoots them, and that stays level beyond the first and the last. Set `is_corner: true` for a sharp bend. The line between two corners is straight.
 
@@ -45,7 +46,25 @@ The tolerance is the same at every level, so pass a tighter one for quiet sounds
 
 Give `suggest_makeup_for` a stretch where the sound plays. Levels are averaged over all the audio, so pauses count toward a refusal: a curve that turns its signal down tenfold may get a gain for one hit, and none for the same hit in a long silence.
 
-Fitting and measuring take time and may allocate memory, so do them off the audio thread. There's no oversampling or DC filter: a harsh curve aliases on high notes, and a lopsided one adds an offset.
+Fitting and measuring take time and may allocate memory, so do them off the audio thread. There's no DC filter, so a lopsided curve adds an offset.
+
+## Oversampling
+A harsh curve gives high notes stray, out-of-tune pitches, called aliases. `Shaper(tone, oversampling: 4)` runs the drive and the curve at four times your sample rate, which removes most of them. The factor is 1, 2, 4 or 8, and is fixed for the Shaper's life. Test a number from outside with `Oversampling.of`.
+
+| Factor | Latency | A fuzz's aliases | A wavefolder's | A sample, in blocks of 512 | In blocks of 64 |
+|-|-|-|-|-|-|
+| 1 | 0 | -16.4 dB | +11.5 dB | 0.5 ns | 0.6 ns |
+| 2 | 55 samples | -36.3 dB | -17.3 dB | 4 ns | 6 ns |
+| 4 | 55 samples | -44.5 dB | -32.5 dB | 10 ns | 15 ns |
+| 8 | 55 samples | -55.6 dB | -52.6 dB | 21 ns | 30 ns |
+
+bench/factors.stet measures these. It compares the aliases' power with the true harmonics', up to 21,600 Hz, for a note of 4,900 Hz and peak 0.5 at 48 kHz. At that rate, 21 ns a sample is a thousandth of a core. A fade of the curve or the drive takes twice as long. Above a factor of 1, a block of under 64 samples takes as long as one of 64.
+
+The two filters together are level to within 0.002 dB up to 0.45 of your rate, and each takes 86 dB off whatever is above 0.55 of it. The original in the mix is delayed to match, and never filtered. No sample affects the output more than twice the latency later. The filters overshoot, so floats may come out beyond the curve's range, while 16-bit samples stop at their limits.
+
+A change isn't late: it begins with the next sample that comes out. Each tone in a fade sounds as if it had always been playing.
+
+Give `suggest_makeup_for` the factor that you'll play at, since aliases count as loudness. The test note has no pitch, so its overtones and gain don't depend on the factor.
 
 ## Changing during a fade
 A fade can turn back. It then runs in a straight line from the blend that's sounding to the tone that it was leaving, over exactly the new change's length. From then on it's a fade like any other, so it can be hurried or turned again.
@@ -77,17 +96,21 @@ The whole session takes 1.5 MB of memory. With only AVX2, the mix takes two to t
 
 ## How it's checked
 ### Proved
-**Audio**, for F32 and 16-bit samples
+**Audio**, for F32 and 16-bit samples, at every factor
 - The vector code gives every sample just the bits that a plain model does, one sample at a time (model.stet), with or without AVX-512.
 - Block sizes never change a sample, during fades too.
-- A tone whose mix is zero leaves a block exactly as it was. So does a Shaper, from the very sample where a fade to a mix of zero ends, for as long as its changes keep the mix there.
+- A tone whose mix is zero leaves a block or a clip exactly as it was. A Shaper only delays it by the latency, from the very sample where a fade to a mix of zero ends, for as long as its changes keep the mix there. A delayed 16-bit sample waits as a float, and that it comes back the same is only tested, on all 65,536.
+- The original in the mix is unfiltered and late by exactly the latency, which never changes. That the distorted signal is in step with it is only tested.
+- A fade blends what two Shapers would give that had each always had one of its tones. Once the changes are over, the output has just the bits of one that always had the last.
+- A whole clip is exactly what a new Shaper gives, with the latency's worth of silence added to the end and as many samples dropped from the start. Mixed to zero, it's untouched.
+- No float, however large, makes the filters give a NaN or an infinity.
 - The latest change always wins, within twice its length. If it turns a fade back by rule 1, that ends on the tone that was being left, which counts as the same.
 - Unless it's over 0 samples, a change starts from just the signal that was sounding. The new tone's share then moves by at most one part in the fade's length each sample, plus two millionths for rounding. No fade, even a hurried or turned one, is shorter than the shortest change that was asked for.
 - A change back to the tone that a fade is leaving is over in exactly its own length. From then until the next change, no other tone ever has more of the blend than it had.
 - A change either leaves the fade as it was, or never more than doubles the share of any tone but the new one, plus two millionths for rounding.
-- A loud 16-bit sample never wraps, at any gains or during a fade. The signal is finite, and it keeps the sample's sign unless a curve that's sounding turns it over. A signal at or beyond full scale is written as the limit on its own side, and any other to within two steps.
-- A tone's signal is the formula above, to within a millionth of the sample and of the distorted part, and is finite.
-- `process` and `change_to` never loop forever, or allocate or free memory.
+- A loud 16-bit sample never wraps, at any gains or during a fade. The signal is finite, and it keeps the sample's sign unless a curve that's sounding, with any filters, turns it over. A signal at or beyond full scale is written as the limit on its own side, and any other to within two steps.
+- Without oversampling, a tone's signal is the formula above, to within a millionth of the sample and of the distorted part, and is finite.
+- `process`, `process_clip` and `change_to` never loop forever, or allocate or free memory.
 
 What's proved about the formula, and about a fade's start, sign and finiteness, stops at floats of 1e37. That's 740 dB over full scale.
 
@@ -107,9 +130,10 @@ The tolerance's proof stops at two calculations, which run on every fit and are 
 - The audio follows that line, to within the curve's `error`.
 - The cubics that the search tries are good ones, and it finds how far each can reach. A drawing of up to sixteen points, counting one at each edge and no closer than a 16-bit step, is accepted at a tolerance of 0.0001, and a line, a cubic, a rectifier and a symmetric hard clip take the fewest pieces possible. In general the fit is greedy and starts from zero, so another method might use fewer, even for a lopsided clip.
 - A drawing that's symmetric about (0, 0), or has a point there, keeps silence exact.
+- The filters have the response above, and delay every pitch by exactly the latency. Oversampled audio is within two millionths of a textbook version's, and gets back to exact silence in twice the latency.
 - Fits and suggested gains agree with plain versions bit for bit. A spectrum agrees to a trillionth of the output's level, since its sums are taken in another order.
-- 16-bit output is rounded to the nearest step. A fade never overshoots its target, even with the very largest floats.
+- 16-bit output is rounded once, to the nearest step. Even with the very largest floats, a fade never overshoots its target at a factor of 1, and stays finite with oversampling.
 - Any run of changes sounds like a plain version of the three rules, to within two millionths. That covers the choice between rules 2 and 3, and that a turned fade is a straight line.
 - Overtones match the textbook's for known waves, and there's no `distortion()` when only rounding is left of the note.
 - The suggested gain matches the loudness, and for 16-bit audio it does so to within 5% and half a step. An ordinary soft clip gets one even at the highest drives, and with long pauses.
-- The built benchmark gives its old answers on real vector instructions (test/session.sh).
+- The built benchmark gives its old answers on real vector instructions (test/session.sh), and each factor gives the aliases in the table (test/factors.sh).
