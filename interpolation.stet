@@ -2,7 +2,6 @@
 //
 // The filter is a sinc that's cut off at half the sample rate, in a Kaiser window. Its taps are
 // kept as one set for each eighth of a sample, so the same table serves every factor.
-import arrays
 import math { pi }
 
 // With these two, the filter is level up to 0.45 of the rate, and 86 dB down from 0.55.
@@ -15,21 +14,20 @@ pub type Eighths = Int where 1 <= it <= 7
 pub type Tap = F32 where -1.0 <= it <= 1.0
 pub type Taps = [Tap; tap_count]
 
-pub const tap_sets: [Taps; 7] = arrays.filled_by(i => {
-  arrays.map(
-    weights_at(F64(i + 1) / 8.0),
-    weight => Tap.of(F32(weight)) else panic("a sinc peaks at 1"),
-  )
-})
+pub const tap_sets: [Taps; 7] = design_taps() else panic("a sinc peaks at 1")
 
-// Returns the taps for a point so far past the earlier of their two middle samples. They add up to
-// 1, so that a constant stays level.
-fn weights_at(fraction: F64) -> [F64; tap_count] {
-  weights: [F64; tap_count] =
-    arrays.filled_by(i => windowed_sinc(F64(i + 1 - tap_count / 2) - fraction))
+// Each set is for a point so far past the earlier of its two middle samples. It adds up to 1, so
+// that a constant stays level.
+fn design_taps() -> [Taps; 7]? {
+  var sets: [Taps; 7] = [[0.0; tap_count]; 7]
+  for eighths in 1..=7 {
+    first = F64(1 - tap_count / 2) - F64(eighths) / 8.0
+    weights = List.filled_by(tap_count, i => windowed_sinc(first + F64(i)))
+    total = weights.sum()
+    for i, weight in weights { sets[eighths - 1][i] = try Tap.of(F32(weight / total)) }
+  }
 
-  total = weights.sum()
-  arrays.map(weights, weight => weight / total)
+  sets
 }
 
 fn windowed_sinc(distance: F64) -> F64 {

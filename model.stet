@@ -2,8 +2,6 @@
 // the code that processes audio is proved to give exactly these answers.
 part of waveshaper
 
-import arrays
-
 // What a curve makes of a dry signal.
 pub spec fn Tone.wet(self, dry: F32) -> F32 { @curve.at(dry * @drive) }
 
@@ -69,8 +67,18 @@ spec fn Oversampler.delayed<S: Sample + Plain>(self, next: S) -> S {
 }
 
 spec fn Oversampler.having_heard<S: Sample + Plain>(self, audio: [S]) -> Oversampler {
+  claim result.factor == @factor
+  claim if @factor > 1 {
+    every i in 0..memory {
+      identical(result.recent[i], @stored_at(audio, audio.size + i))
+    }
+  }
+
   if @factor == 1 { return self }
-  Oversampler { ..self, recent: arrays.filled_by(i => @stored_at(audio, audio.size + i)) }
+
+  var recent = @recent
+  for i in 0..memory { recent[i] = @stored_at(audio, audio.size + i) }
+  Oversampler { ..self, recent }
 }
 
 // Counts through the recent samples, and on into some audio.
