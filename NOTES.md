@@ -1,7 +1,8 @@
 # Notes
 
 ## Open questions about the spec
-There are none.
+1. Should a ceiling hold a tone that's mixed to zero? The ceiling's ticket says that no sample is beyond it, and SPEC.md says that a mix of zero gives back exactly the input. They clash when the input is beyond the ceiling. For now rule 1 wins, so such a tone's ceiling does nothing. That goes for its part of a fade too, or the fade would click at that end. Any mix above zero is held.
+2. What gain should be suggested for a tone with a ceiling? The ticket doesn't say, and ignoring the ceiling would break rule 6. For now it's treated like 16-bit clipping: the gain is the same as without it, and is refused if the ceiling would take more than 5% off the level. More gain could sometimes make up the loss, but then a partial mix could be louder than the original.
 
 ## Rules that must always hold
 1. With the effect mixed to zero, I get back my very samples, bit for bit, and only the latency late.
@@ -15,6 +16,8 @@ There are none.
 9. Hurrying or turning a fade never more than doubles the share of a tone that I no longer want, to within rounding.
 10. Turning back doesn't click, doesn't depend on my block sizes, and ends at my latest tone within twice that change's length.
 11. The original and the distorted signal always stay in step, late by exactly the latency that I was told.
+12. No sample that comes out is beyond the ceiling that I set, but for half a 16-bit step. In a fade between two ceilings, none is beyond the higher. A tone that's mixed to zero counts as having no ceiling, by rule 1.
+13. A ceiling never changes a sample that was already within it. In a fade, that's each tone's own sample, before the two are blended.
 
 ## Other rules
 - The tolerance is measured against the whole line through the points, and not just the points.
@@ -22,9 +25,9 @@ There are none.
 - A drawing that's symmetric about (0, 0), or has a point there, turns silence into exact silence. A symmetric one gets no even overtones from its fit.
 - Two points can't share an input. Draw a step as a steep line. One that's narrower than about 1e-12 may be refused.
 - A tolerance that F32 can't meet, at around a millionth, is refused like any other.
-- The driven signal is held between -1 and 1. F32 output isn't limited to full scale, since hosts have headroom.
+- The driven signal is held between -1 and 1. Without a ceiling, F32 output isn't limited to full scale, since hosts have headroom.
 - Unless the mix is zero, a float that's NaN, infinite or below -600 dB counts as silence, before any filter.
-- The filters overshoot. Floats keep that, and no float makes the filters give a NaN or an infinity.
+- The filters overshoot. Floats keep that, up to any ceiling, and no float makes the filters give a NaN or an infinity.
 - 16-bit output is rounded once, to the nearest step, halves to even, with no dither.
 - If a channel switches format, the samples that are still on their way come out in the new one. A NaN or an infinity that comes out in 16 bits is silence, even at a mix of zero.
 - A fade never overshoots its target.
@@ -36,5 +39,5 @@ There are none.
 - Loudness is the RMS level, leaving out any constant offset. It isn't weighted for the ear.
 - The suggested gain goes on the distorted signal only, and ignores the tone's mix. A partial mix may be quieter than the original, but never louder.
 - No gain is suggested for silent audio, if it would be over a million, if it would push the output's constant offset beyond full scale, or if the curve turns the driven signal down tenfold to no more than the fit's error.
-- Nor is one suggested for 16-bit audio if clipping would take more than 5% off its level. Rounding to 16 bits may move the level by half a step more. The test note is played in floats, so its gain doesn't allow for clipping.
+- Nor is one suggested if the tone's ceiling, or clipping to 16 bits, would take more than 5% off the level. Otherwise neither changes the gain. Rounding to 16 bits may move the level by half a step more. The test note is played in floats, so only a ceiling clips it.
 - With oversampling, the gain and its refusals go by the whole clip as that factor distorts it. The original and the driven signal that it's compared with are measured unfiltered, at my own rate.
