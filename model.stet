@@ -9,7 +9,14 @@ pub spec fn Tone.mixed(self, dry: F32, wet: F32) -> F32 {
   wet.mul_add(@mix * @makeup, dry * (1.0 - @mix))
 }
 
-pub spec fn Tone.signal(self, dry: F32) -> F32 { @mixed(dry, @wet(dry)) }
+// A signal that's beyond the ceiling stops at it, on its own side, unless the mix is zero.
+pub spec fn Tone.held(self, signal: F32) -> F32 {
+  ceiling = @ceiling else return signal
+  if @mix == 0.0 { return signal }
+  if signal > ceiling { ceiling } else if signal < -ceiling { -ceiling } else { signal }
+}
+
+pub spec fn Tone.signal(self, dry: F32) -> F32 { @held(@mixed(dry, @wet(dry))) }
 
 pub spec fn Tone.output<S: Sample + Plain>(self, sample: S) -> S {
   if @mix == 0.0 { sample } else { S.from_signal(@signal(sample.to_signal())) }

@@ -7,7 +7,15 @@ import ./waveshaper { Gain, Oversampling, Spectrum, Tone, Unmatchable }
 // The plain version of a tone, for one sample. curve.tests ties Curve.at to the fit's own pieces.
 pub fn plain_signal<S: Sample + Plain>(tone: Tone, sample: S) -> F32 {
   dry = sample.to_signal()
-  tone.curve.at(dry * tone.drive).mul_add(tone.mix * tone.makeup, dry * (1.0 - tone.mix))
+  mixed = tone.curve.at(dry * tone.drive).mul_add(tone.mix * tone.makeup, dry * (1.0 - tone.mix))
+  F32(plain_held(tone, F64(mixed)))
+}
+
+// A sample that's beyond the ceiling comes out at the ceiling on its own side, unless the mix is
+// zero.
+fn plain_held(tone: Tone, sample: F64) -> F64 {
+  ceiling = F64(tone.ceiling else return sample)
+  if tone.mix > 0.0 and sample.abs() > ceiling { ceiling.copysign(sample) } else { sample }
 }
 
 // Oversamples as a textbook does: it puts zeros between the samples, filters, applies the curve,

@@ -278,23 +278,36 @@ simd fn crossfade<S: Sample + Plain>(from: Tone, fade: Fade, edit block: [S]) {
     }
   }
 
+  // Fades with a ceiling share one loop, so that the other loops needn't test for one.
+  if from.ceiling is not none or fade.target.ceiling is not none {
+    fade_rows(from, fade, edit block, 4, may_hold: true)
+    return
+  }
+
   // Turned fades are rare, and share one loop so that the other loops needn't allow for them.
   if fade.is_turned {
-    fade_rows(from, fade, edit block, 4)
+    fade_rows(from, fade, edit block, 4, may_hold: false)
     return
   }
 
   match depth_for(max(from.curve.piece_count, fade.target.curve.piece_count)) {
-    2 => fade_rows(from, fade, edit block, 2)
-    3 => fade_rows(from, fade, edit block, 3)
-    else => fade_rows(from, fade, edit block, 4)
+    2 => fade_rows(from, fade, edit block, 2, may_hold: false)
+    3 => fade_rows(from, fade, edit block, 3, may_hold: false)
+    else => fade_rows(from, fade, edit block, 4, may_hold: false)
   }
 }
 
-inline fn fade_rows<S: Sample + Plain>(from: Tone, fade: Fade, edit block: [S], depth: Depth) {
+inline fn fade_rows<S: Sample + Plain>(
+  from: Tone,
+  fade: Fade,
+  edit block: [S],
+  depth: Depth,
+  may_hold: Bool,
+) {
   require block.size <= fade.remaining()
   proved require depth >= depth_for(from.curve.piece_count)
   proved require depth >= depth_for(fade.target.curve.piece_count)
+  proved require may_hold or (from.ceiling is none and fade.target.ceiling is none)
   claim if fade.can_follow(from) {
     every i in 0..block.size {
       identical(block[i], S.from_signal(fade.after(i).signal(from, (old block)[i].to_signal())))
@@ -310,7 +323,7 @@ inline fn fade_rows<S: Sample + Plain>(from: Tone, fade: Fade, edit block: [S], 
       dry => from.locate(dry, depth),
       (at, dry, located) => {
         wet = from.curve.evaluate(located, depth)
-        fade.between(at, first.blend(dry, wet), second.blend(dry, wet))
+        fade.between(at, first.blend(dry, wet, may_hold), second.blend(dry, wet, may_hold))
       },
     )
   } else {
@@ -318,8 +331,8 @@ inline fn fade_rows<S: Sample + Plain>(from: Tone, fade: Fade, edit block: [S], 
       edit block,
       dry => (first.locate(dry, depth), second.locate(dry, depth)),
       (at, dry, located) => {
-        before = first.blend(dry, first.curve.evaluate(located.0, depth))
-        after = second.blend(dry, second.curve.evaluate(located.1, depth))
+        before = first.blend(dry, first.curve.evaluate(located.0, depth), may_hold)
+        after = second.blend(dry, second.curve.evaluate(located.1, depth), may_hold)
         fade.between(at, before, after)
       },
     )

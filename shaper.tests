@@ -262,3 +262,9 @@ test "a fade of any one knob gives the plain version's bits" {
   expect_plain_fade(tone, Tone { ..tone, drive: 2.0 })
   expect_plain_fade(tone, Tone { ..tone, curve: fitted(soft_clip()) })
 }
+
+test "a fade holds each tone to its own ceiling, and gives the plain version's bits" {
+  tone = Tone { curve: fitted(zigzag(each(3, 16))), ceiling: each(none, Ceiling.of(0.7)) }
+  ceiling = each(none, Ceiling.of(0.3))
+  expect_plain_fade(tone, Tone { ..tone, drive: each(1.0, 2.0), mix: each(0.0, 0.8), ceiling })
+}

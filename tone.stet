@@ -7,8 +7,18 @@ pub type Gain = F32 where 0.0 <= it <= 1e6
 // The distorted signal's share of the output.
 pub type Mix = F32 where 0.0 <= it <= 1.0
 
-// Turns a sample x into (1 - mix) x + mix * makeup * curve(drive * x).
-pub data Tone { curve: Curve, drive: Gain = 1.0, makeup: Gain = 1.0, mix: Mix = 1.0 }
+// The farthest from zero that a sample may come out, where full scale is 1.
+pub type Ceiling = F32 where 0.0 < it <= 1.0
+
+// Turns a sample x into (1 - mix) x + mix * makeup * curve(drive * x), and then holds that to any
+// ceiling. A mix of zero leaves every sample as it was, even one that's beyond the ceiling.
+pub data Tone {
+  curve: Curve,
+  drive: Gain = 1.0,
+  makeup: Gain = 1.0,
+  mix: Mix = 1.0,
+  ceiling: Ceiling? = none,
+}
 
 fn Tone.is_same_as(self, other: Tone) -> Bool {
   claim result == are_the_same(self, other)
@@ -76,15 +86,20 @@ simd fn apply_tone<S: Sample + Plain>(tone: Tone, edit block: [S]) {
     identical(block[i], S.from_signal(tone.signal((old block)[i].to_signal())))
   }
 
-  match depth_for(tone.curve.piece_count) {
-    2 => tone.apply(edit block, depth: 2)
-    3 => tone.apply(edit block, depth: 3)
-    else => tone.apply(edit block, depth: 4)
+  // Testing for a ceiling in each row would slow down the tones that have none.
+  match (depth_for(tone.curve.piece_count), tone.ceiling is not none) {
+    (2, false) => tone.apply(edit block, depth: 2, may_hold: false)
+    (3, false) => tone.apply(edit block, depth: 3, may_hold: false)
+    (_, false) => tone.apply(edit block, depth: 4, may_hold: false)
+    (2, true) => tone.apply(edit block, depth: 2, may_hold: true)
+    (3, true) => tone.apply(edit block, depth: 3, may_hold: true)
+    (_, true) => tone.apply(edit block, depth: 4, may_hold: true)
   }
 }
 
-inline fn Tone.apply<S: Sample + Plain>(self, edit block: [S], depth: Depth) {
+inline fn Tone.apply<S: Sample + Plain>(self, edit block: [S], depth: Depth, may_hold: Bool) {
   proved require depth >= depth_for(@curve.piece_count)
+  proved require may_hold or @ceiling is none
   claim every i in 0..block.size {
     identical(block[i], S.from_signal(@signal((old block)[i].to_signal())))
   }
@@ -92,7 +107,7 @@ inline fn Tone.apply<S: Sample + Plain>(self, edit block: [S], depth: Depth) {
   map_rows(
     edit block,
     dry => @locate(dry, depth),
-    (_, dry, located) => @blend(dry, @curve.evaluate(located, depth)),
+    (_, dry, located) => @blend(dry, @curve.evaluate(located, depth), may_hold),
   )
 }
 
@@ -105,15 +120,27 @@ inline fn Tone.locate(self, dry: Row, depth: Depth) -> Located {
   @curve.locate(driven, depth)
 }
 
-inline fn Tone.blend(self, dry: Row, wet: Row) -> Row {
-  claim every k in 0..lanes { identical(result[k], @mixed(dry[k], wet[k])) }
+inline fn Tone.blend(self, dry: Row, wet: Row, may_hold: Bool) -> Row {
+  proved require may_hold or @ceiling is none
+  claim every k in 0..lanes { identical(result[k], @held(@mixed(dry[k], wet[k]))) }
 
   var mixed = [F32(0); lanes]
   for k in 0..lanes {
     mixed[k] = wet[k].mul_add(@mix * @makeup, dry[k] * (1.0 - @mix))
   }
 
+  if may_hold { @hold(edit mixed) }
   mixed
+}
+
+// Holds a signal to any ceiling. A tone that's mixed to zero isn't held even in a fade, which would
+// otherwise click where it meets the untouched samples.
+inline fn Tone.hold(self, edit signal: [F32]) {
+  claim every i in 0..signal.size { identical(signal[i], @held((old signal)[i])) }
+
+  if @ceiling is some(ceiling) and @mix != 0.0 {
+    for i in 0..signal.size { signal[i] = signal[i].clamp(-ceiling, ceiling) }
+  }
 }
 
 // Replaces each row of a block by what `finish` makes of its position, its signal and what `start`

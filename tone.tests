@@ -100,7 +100,8 @@ test "a sample below -600 dB counts as silence" {
 }
 
 test "each depth of search gives the plain version's bits, in blocks of any size" {
-  tone = Tone { curve: Curve.fit(zigzag(each(1, 4, 5, 8, 9, 16))), drive: 0.9, mix: 0.7 }
+  curve = Curve.fit(zigzag(each(1, 4, 5, 8, 9, 16)))
+  tone = Tone { curve, drive: 0.9, mix: 0.7, ceiling: each(none, Ceiling.of(0.4)) }
   floats = (odd_floats + noise(60))[..each(0, 1, 15, 16, 17, 32, 37, 68)]
   expect shaped(tone, floats).map(x => x.bits()) == floats.map(x => plain_signal(tone, x).bits())
 
@@ -113,10 +114,11 @@ test "any tone gives the plain version's bits" (
   drive: Gain,
   makeup: Gain,
   mix: Mix,
+  ceiling: Ceiling?,
   audio: List<F32>,
 ) {
   curve = Curve.fit(points_of(sketch)) catch :beyond_tolerance { return }
-  tone = Tone { curve, drive, makeup, mix }
+  tone = Tone { curve, drive, makeup, mix, ceiling }
   expected = if mix == 0.0 { audio } else { audio.map(x => plain_signal(tone, x)) }
   expect shaped(tone, audio).map(x => x.bits()) == expected.map(x => x.bits())
 }
