@@ -1,7 +1,7 @@
 // Tones with a ceiling, as a user of the package hears them.
 import ./samples { Sample }
-import ./sketches { every_i16, through }
-import ./waveshaper { Ceiling, Curve, Oversampling, Tone }
+import ./sketches { every_i16, noise, through }
+import ./waveshaper { Ceiling, Curve, Gain, Mix, Oversampling, Shaper, Tone }
 
 fn fitted(pairs: [(F32, F32)]) -> Curve {
   Curve.fit(through(pairs), 0.0001) catch _ { panic("it fits") }
@@ -16,6 +16,22 @@ fn shaped<S: Sample + Plain>(tone: Tone, audio: [S], factor: Oversampling = 1) -
   var clip = copy audio
   tone.process_clip(edit clip, factor)
   clip
+}
+
+// Plays some audio through a new effect, and drops its latency.
+fn played_on_time(
+  tone: Tone,
+  factor: Oversampling,
+  audio: [F32],
+  block_size: Size = 1000,
+) -> List<F32> {
+  var shaper = Shaper(tone, factor)
+  var out = audio + List.filled(shaper.latency(), F32(0))
+  for at in 0..out.size by block_size {
+    shaper.process(edit out[at..min(at + block_size, out.size)])
+  }
+
+  copy out[shaper.latency()..]
 }
 
 test "a ceiling is above 0 and at most 1, and by default there's none" {
@@ -52,12 +68,59 @@ test "every 16-bit sample stops at the step that's nearest to the ceiling" {
 test "mixed to zero, a tone ignores its ceiling, but at any other mix it's held" {
   audio: List<F32> = [0.9, -3e38, F32.nan(), -0.0]
   clean = Tone { ..fuzz, mix: 0.0, ceiling: 0.5 }
-  expect bits(shaped(clean, audio)) == bits(audio) and shaped(clean, every_i16()) == every_i16()
-  expect shaped(Tone { ..clean, mix: 1e-45 }, audio) == [0.5, -0.5, 0.0, 0.0]
+  factor = each(1, 2, 4, 8)
+  expect bits(shaped(clean, audio, factor)) == bits(audio)
+  expect bits(played_on_time(clean, factor, audio)) == bits(audio)
+  expect shaped(clean, every_i16(), factor) == every_i16()
+
+  out = shaped(Tone { ..clean, mix: 1e-45 }, audio, factor)
+  expect out[..2] == [0.5, -0.5]
+  expect bits(out[2..]) == bits(shaped(Tone { ..fuzz, mix: 1e-45 }, audio, factor)[2..])
 }
 
 test "the test note's overtones are measured with the ceiling" {
   spectrum = Tone { ..line, ceiling: 0.25 }.spectrum(level: 0.5)
   expect spectrum.fundamental.is_near(0.304, 0.001)
   expect spectrum.overtones[0].is_near(0.0, 0.001) and spectrum.overtones[1].is_near(0.069, 0.001)
+}
+
+fn expect_held(held: [F32], free: [F32], ceiling: Ceiling) {
+  for i, sample in free {
+    expected = if sample.abs() <= ceiling { sample } else { ceiling.copysign(sample) }
+    expect held[i].bits() == expected.bits()
+  }
+}
+
+test "a ceiling catches the filters' overshoot, in a clip or in blocks, and adds no latency" {
+  (tone, factor) = (Tone { ..fuzz, ceiling: 0.95 }, each(2, 4, 8))
+  square = List.filled_by(1000, i => if i % 200 < 100 { F32(1) } else { F32(-1) })
+  (free, held) = (shaped(fuzz, square, factor), shaped(tone, square, factor))
+  expect free.any(sample => sample.abs() > 1.1) and held.map(sample => sample.abs()).max() == 0.95
+  expect_held(held, free, 0.95)
+
+  expect Shaper(tone, factor).latency() == 55
+  for block_size in [1, 37, 1000] {
+    expect bits(played_on_time(tone, factor, square, block_size)) == bits(held)
+  }
+}
+
+test "any ceiling changes just the samples that are beyond it, at any factor" (
+  ceiling: Ceiling,
+  makeup: Gain,
+  mix: Mix,
+  factor: Oversampling,
+  floats: List<F32>,
+) {
+  if mix == 0.0 { return }
+
+  free = Tone { ..fuzz, makeup, mix }
+  (tone, audio) = (Tone { ..free, ceiling }, floats + noise(40))
+  expect_held(shaped(tone, audio, factor), shaped(free, audio, factor), ceiling)
+
+  integers = audio.map(x => i16.from_signal(x.to_signal()))
+  unrounded = shaped(tone, integers.map(x => x.to_signal()), factor)
+  for i, sample in shaped(tone, integers, factor) {
+    expect sample == i16.from_signal(unrounded[i])
+    expect F64(sample).abs() <= 32_768.0 * F64(ceiling) + 0.5
+  }
 }

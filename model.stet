@@ -66,7 +66,7 @@ spec fn Oversampler.window(self, next: F32) -> [F32] { quieted(@recent) + [next 
 spec fn quieted(samples: [F32]) -> [F32] { samples.map(stored => stored.to_signal() / headroom) }
 
 spec fn Oversampler.signal(self, tone: Tone, next: F32) -> F32 {
-  tone.mixed(@dry(next), @wet(tone, next))
+  tone.held(tone.mixed(@dry(next), @wet(tone, next)))
 }
 
 spec fn Oversampler.delayed<S: Sample + Plain>(self, next: S) -> S {

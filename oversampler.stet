@@ -68,11 +68,12 @@ inline fn Oversampler.take_in<S: Sample + Plain>(edit self, block: [S]) -> Input
   input
 }
 
-// Mixes the distorted signal with the original, which is delayed to match but never filtered.
+// Mixes the distorted signal with the original, which is delayed to match but never filtered. Any
+// ceiling comes last, so it catches the filters' overshoot.
 inline fn Tone.blend_late(self, input: Input, wet: Stretch, size: Size) -> Stretch {
   require size <= stretch_size
   claim every i in 0..size {
-    identical(result[i], @mixed(input[filter_latency + i].to_signal(), wet[i]))
+    identical(result[i], @held(@mixed(input[filter_latency + i].to_signal(), wet[i])))
   }
 
   var mixed = [F32(0); stretch_size]
@@ -80,6 +81,7 @@ inline fn Tone.blend_late(self, input: Input, wet: Stretch, size: Size) -> Stret
     mixed[i] = wet[i].mul_add(@mix * @makeup, input[filter_latency + i].to_signal() * (1.0 - @mix))
   }
 
+  @hold(edit mixed[..size])
   mixed
 }
 

@@ -36,7 +36,8 @@ pub fn plain_oversampled(tone: Tone, factor: Size, audio: [F32]) -> List<F64> {
     now = 2 * latency + i
     at = now * factor - (filter.size - 1)
     sum = math.sum_of_pairs(bent[at..at + filter.size], filter, (x, tap) => F64(x) * F64(tap))
-    F64(1.0 - tone.mix) * F64(dry[now]) + F64(tone.mix * tone.makeup) * sum / F64(factor)
+    wet = F64(tone.mix * tone.makeup) * sum / F64(factor)
+    plain_held(tone, F64(1.0 - tone.mix) * F64(dry[now]) + wet)
   })
 }
 
