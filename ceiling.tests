@@ -124,3 +124,74 @@ test "any ceiling changes just the samples that are beyond it, at any factor" (
     expect F64(sample).abs() <= 32_768.0 * F64(ceiling) + 0.5
   }
 }
+
+fn play(edit shaper: Shaper, count: Size, input: F32 = 0.5) -> List<F32> {
+  var block = List.filled(count, input)
+  shaper.process(edit block)
+  block
+}
+
+test "a ceiling fades in like any other change" {
+  loud = Tone { ..fuzz, makeup: 2.0 }
+  var shaper = Shaper(loud, each(1, 2, 4, 8))
+  _ = play(edit shaper, 200)
+  shaper.change_to(Tone { ..loud, ceiling: 0.6 }, over: 100)
+  out = play(edit shaper, 150)
+  expect out[0].is_near(1.8, 0.001) and out[25].is_near(1.5, 0.001) and out[50].is_near(1.2, 0.001)
+  expect out[100..].all(sample => sample == 0.6)
+}
+
+test "a fade between two ceilings turns back" {
+  first = Tone { ..fuzz, ceiling: 0.8 }
+  var shaper = Shaper(first, each(1, 2, 4, 8))
+  _ = play(edit shaper, 200)
+  shaper.change_to(Tone { ..fuzz, ceiling: 0.4 }, over: 100)
+  _ = play(edit shaper, 50)
+  shaper.change_to(first, over: 20)
+  out = play(edit shaper, 20)
+  expect out[0].is_near(0.6, 0.001) and out[10].is_near(0.7, 0.001)
+  expect not shaper.is_changing() and play(edit shaper, 40).all(sample => sample == 0.8)
+}
+
+test "a change to a third ceiling doesn't count as a change back" {
+  var shaper = Shaper(Tone { ..fuzz, ceiling: 0.8 })
+  shaper.change_to(Tone { ..fuzz, ceiling: 0.4 }, over: 100)
+  _ = play(edit shaper, 75)
+  shaper.change_to(Tone { ..fuzz, ceiling: 0.2 }, over: 20)
+  out = play(edit shaper, 60)
+  expect out[0].is_near(0.5, 0.001) and out[20] == 0.4 and out[40..].all(sample => sample == 0.2)
+}
+
+test "a loud input doesn't click in a fade from or to a mix of zero that has a ceiling" {
+  held = Tone { ..fuzz, ceiling: 0.5 }
+  clean = Tone { ..held, mix: 0.0 }
+  var shaper = Shaper(clean, each(1, 2, 4, 8))
+  _ = play(edit shaper, 200, input: 0.9)
+  for (target, start, step) in [(held, 0.9, -0.004), (clean, 0.5, 0.004)] {
+    shaper.change_to(target, over: 100)
+    for i, sample in play(edit shaper, 101, input: 0.9) {
+      expect F64(sample).is_near(start + step * F64(i), 1e-6)
+    }
+  }
+}
+
+// Each cue asks for a ceiling, and then plays some samples.
+data Cue { ceiling: Ceiling, is_fuzz: Bool, over: u8, samples: u8 }
+type Cues = List<Cue> where it.size <= 6
+
+test "no run of changes goes beyond its highest ceiling" (
+  first: Ceiling,
+  cues: Cues,
+  factor: Oversampling,
+) {
+  var shaper = Shaper(Tone { ..fuzz, ceiling: first }, factor), highest = first
+  for seed, cue in cues {
+    tone = if cue.is_fuzz { fuzz } else { Tone { ..line, makeup: 1e6, mix: 0.5 } }
+    shaper.change_to(Tone { ..tone, ceiling: cue.ceiling }, cue.over)
+    highest = max(highest, cue.ceiling)
+
+    var block = noise(cue.samples, seed)
+    shaper.process(edit block)
+    expect block.all(sample => sample.abs() <= highest)
+  }
+}

@@ -239,7 +239,11 @@ proof fn fades_ignore_audio(shaper: Shaper, oversampler: Oversampler, samples: I
 
 // Whether a change to either tone counts as a change to the other.
 pub spec fn are_the_same(a: Tone, b: Tone) -> Bool {
-  (a.curve == b.curve and a.drive == b.drive and a.makeup == b.makeup and a.mix == b.mix)
+  (a.curve == b.curve
+      and a.drive == b.drive
+      and a.makeup == b.makeup
+      and a.mix == b.mix
+      and a.ceiling == b.ceiling)
     or (a.mix == 0.0 and b.mix == 0.0)
 }
 

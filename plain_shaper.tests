@@ -9,6 +9,9 @@ const tones: List<Tone> = [
   Tone { curve: fitted(zigzag(16)), drive: 0.6, mix: 0.8 },
   Tone { curve: fitted(soft_clip()), mix: 0.0 },
   Tone { curve: fitted(hard_clip()), mix: 0.0 },
+  Tone { curve: fitted(soft_clip()), drive: 1.3, ceiling: 0.8 },
+  Tone { curve: fitted(soft_clip()), drive: 1.3, ceiling: 0.4 },
+  Tone { curve: fitted(hard_clip()), mix: 0.0, ceiling: 0.4 },
 ]
 
 fn fitted(points: [Point]) -> Curve {

@@ -116,10 +116,11 @@ test "no fade overshoots, however long, hurried, turned or loud" (
   extra_length: u32,
   makeups: [Gain; 2],
   mixes: [Mix; 2],
+  ceilings: [Ceiling?; 2],
   sample: F32,
 ) {
-  from = Tone { ..tones[0], makeup: makeups[0], mix: mixes[0] }
-  target = Tone { ..tones[2], makeup: makeups[1], mix: mixes[1] }
+  from = Tone { ..tones[0], makeup: makeups[0], mix: mixes[0], ceiling: ceilings[0] }
+  target = Tone { ..tones[2], makeup: makeups[1], mix: mixes[1], ceiling: ceilings[1] }
   if from.mix == 0.0 and target.mix == 0.0 { return }
 
   length = 16 + Int(extra_length >> 3)
@@ -143,6 +144,7 @@ fn some_tones() -> List<Tone> {
     Tone { curve: fitted(zigzag(16)), drive: 0.6, mix: 0.8 },
     Tone { curve: fitted(rectifier()), mix: 0.3 },
     Tone { curve: fitted(hard_clip()), mix: 0.0 },
+    Tone { curve: fitted(soft_clip()), makeup: 2.0, ceiling: 0.6 },
   ]
 }
 

@@ -24,9 +24,13 @@ fn Tone.is_same_as(self, other: Tone) -> Bool {
   claim result == are_the_same(self, other)
 
   if @mix != other.mix { return false }
+  if @mix == 0.0 { return true }
 
   // The curves come last, since comparing them takes as long as playing a small block.
-  @mix == 0.0 or (@drive == other.drive and @makeup == other.makeup and @curve == other.curve)
+  @drive == other.drive
+    and @makeup == other.makeup
+    and @ceiling == other.ceiling
+    and @curve == other.curve
 }
 
 // Distorts a block of F32 or i16 samples in place. To change tones as audio plays, use a Shaper.

@@ -112,6 +112,7 @@ test "a tone is the same if it's equal, and not if any one knob differs" {
     Tone { ..boost, drive: 0.1 },
     Tone { ..boost, drive: 0.0, makeup: 2.1 },
     Tone { ..boost, drive: 0.0, mix: 0.9 },
+    Tone { ..boost, drive: 0.0, ceiling: 1.0 },
   ]
 
   turns_back = tones.map(tone => {
@@ -123,7 +124,7 @@ test "a tone is the same if it's equal, and not if any one knob differs" {
     not shaper.is_changing()
   })
 
-  expect turns_back == [true, true, false, false, false, false]
+  expect turns_back == [true, true, false, false, false, false, false]
 }
 
 // Each cue asks for one of three tones, and then plays some samples.
