@@ -10,48 +10,44 @@ pub Unmatchable is Shown {
       :silent_input => "the audio is silent, so it has no loudness to match"
       :output_too_quiet => "the curve leaves too little of the sound for any gain to restore"
       :offset_too_large => "the gain would push the curve's constant offset beyond full scale"
-      :would_clip => "the gain would clip too much of the 16-bit audio to restore its loudness"
+      :would_clip => "the ceiling or the 16-bit limit would clip too much to restore the loudness"
     }
   }
 }
 
 // Suggests a makeup gain for a test note. How much a curve squashes a sound depends on its level,
 // so choose one that's like the music's, or use suggest_makeup_for. The note is played in floats,
-// so this doesn't allow for 16-bit audio's clipping.
+// so this allows for the tone's ceiling, but not for 16-bit audio's clipping.
 pub fn Tone.suggest_makeup(self, level: Level = 0.5) -> Gain fails Unmatchable {
-  var meter = Meter.new(self), batch = [F32(0); batch_size]
-  meter.add(note_landmarks(level), times: 1)
-  for start in 0..quarter by batch_pairs {
-    write_note(cosine[start..start + batch_pairs], level, edit batch)
-    if start == 0 {
-      // The peak and the trough have been counted already.
-      meter.add(batch[1..batch_pairs], times: 2)
-      meter.add(batch[batch_pairs + 1..], times: 2)
-    } else {
-      meter.add(batch, times: 2)
-    }
-  }
+  var meter = Meter.new(Tone { curve: @curve, drive: @drive })
+  meter.add_note(level)
+  makeup = meter.makeup()
+  if @ceiling is none { return makeup }
 
-  meter.makeup()
+  var clipped = Meter.new(Tone { ..self, makeup, mix: 1.0 })
+  clipped.add_note(level)
+  if clipped.wet.loudness() < least_after_clipping * meter.dry.loudness() { fail :would_clip }
+  makeup
 }
 
 // Returns the makeup gain that gives the distorted audio the original's RMS level. The audio is
 // distorted as process_clip would at that factor.
 //
 // The tone's own makeup and mix are ignored. A gain that suited a low mix could be deafening once
-// the mix was turned up, but with this one, no mix is louder than the original.
+// the mix was turned up, but with this one, no mix is louder than the original. A ceiling never
+// changes the gain, but it's refused if the ceiling would undo it.
 pub fn Tone.suggest_makeup_for<S: Sample + Plain>(
   self,
   audio: [S],
   oversampling: Oversampling = 1,
 ) -> Gain fails Unmatchable {
-  var meter = Meter.new(self)
+  var meter = Meter.new(Tone { curve: @curve, drive: @drive })
   meter.add(audio, times: 1, oversampling)
   makeup = meter.makeup()
-  if S.has_headroom() { return makeup }
+  if S.has_headroom() and @ceiling is none { return makeup }
 
   // More gain might make up for the lost peaks, but then a partial mix could be too loud.
-  clipped = clipped_loudness(Tone { ..meter.tone, makeup }, audio, oversampling)
+  clipped = clipped_loudness(Tone { ..self, makeup, mix: 1.0 }, audio, oversampling)
   if clipped < least_after_clipping * meter.dry.loudness() { fail :would_clip }
   makeup
 }
@@ -106,12 +102,12 @@ inline fn Tone.process_batch<S: Sample + Plain>(
 // A sample of the test note may stand for its mirror image too.
 type Repeats = Int where 1 <= it <= 2
 
-// Some audio's level as it comes in, once it's driven and held to full scale, and after the curve.
+// Some audio's level as it comes in, once it's driven and held to full scale, and after the tone.
 type Meter { tone: Tone, dry: Spread, driven: Spread, wet: Spread, signal: Batch, held: Batch }
 
 inline fn Meter.new(tone: Tone) -> Meter {
   Meter {
-    tone: Tone { curve: tone.curve, drive: tone.drive },
+    tone,
     dry: Spread {},
     driven: Spread {},
     wet: Spread {},
@@ -133,6 +129,21 @@ fn Meter.makeup(self) -> Gain fails Unmatchable {
   // The gain raises the offset too, and one beyond full scale would pin the output at its limit.
   if @wet.mean().abs() * F64(gain) > 1.0 { fail :offset_too_large }
   gain
+}
+
+inline fn Meter.add_note(edit self, level: Level) {
+  var batch = [F32(0); batch_size]
+  @add(note_landmarks(level), times: 1)
+  for start in 0..quarter by batch_pairs {
+    write_note(cosine[start..start + batch_pairs], level, edit batch)
+    if start == 0 {
+      // The peak and the trough have been counted already.
+      @add(batch[1..batch_pairs], times: 2)
+      @add(batch[batch_pairs + 1..], times: 2)
+    } else {
+      @add(batch, times: 2)
+    }
+  }
 }
 
 // Measures a clip whose samples each sound so many times.

@@ -243,3 +243,43 @@ test "16-bit audio is refused a gain if it's only the filters' overshoot that wo
   expect tone.suggest_makeup_for(audio) succeeds
   expect tone.suggest_makeup_for(audio, each(2, 4, 8)) fails :would_clip
 }
+
+test "a ceiling leaves the gain as it was, or refuses it if it would take too much off" {
+  tone = Tone { curve: Curve.fit(straight()), drive: 2.0, makeup: 9.0, mix: each(0.0, 0.5, 1.0) }
+  (floats, factor) = (sine(440, 1200), each(1, 4))
+  integers = floats.map(x => i16.from_signal(x))
+
+  // This takes 4.2% off the note, and the next 5.4%.
+  high = Tone { ..tone, ceiling: each(1.0, 0.445) }
+  expect high.suggest_makeup() == tone.suggest_makeup()
+  expect high.suggest_makeup_for(floats, factor) == tone.suggest_makeup_for(floats, factor)
+  expect high.suggest_makeup_for(integers, factor) == tone.suggest_makeup_for(integers, factor)
+
+  low = Tone { ..tone, ceiling: each(0.435, 1e-45) }
+  expect low.suggest_makeup() fails :would_clip
+  expect low.suggest_makeup_for(floats, factor) fails :would_clip
+  expect low.suggest_makeup_for(integers, factor) fails :would_clip
+}
+
+test "with a ceiling, the gain is the plain version's, and no mix is louder" (
+  sketch: Sketch,
+  drive: u8,
+  ceiling: u8,
+  factor: Oversampling,
+) {
+  curve = Curve.fit(points_of(sketch)) catch :beyond_tolerance { return }
+  tone = Tone { curve, drive: F32(drive) / 16.0, ceiling: 1.0 - F32(ceiling) / 300.0 }
+  audio = noise(100).map(x => x / 3.0)
+  expect_plain_for_note(tone, 0.5)
+  expect_plain(tone, audio, factor)
+  expect_plain(tone, audio.map(x => i16.from_signal(x)), factor)
+
+  makeup = tone.suggest_makeup_for(audio, factor) catch _ { return }
+  for mix in [F32(0.1), F32(0.5), F32(1)] {
+    var out = copy audio
+    Tone { ..tone, makeup, mix }.process_clip(edit out, factor)
+    ratio = loudness(out) / loudness(audio)
+    expect ratio <= 1.001
+    if mix == 1.0 { expect ratio >= 0.95 }
+  }
+}

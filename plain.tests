@@ -102,11 +102,13 @@ pub fn plain_makeup<S: Sample + Plain>(tone: Tone, audio: [S], factor: Oversampl
   gain = Gain.of(F32(before / after)) else fail :output_too_quiet
   if mean(signal).abs() * F64(gain) > 1.0 { fail :offset_too_large }
 
+  var clipped = signal.map(x => x * gain)
+  if tone.ceiling is some(ceiling) { clipped = clipped.map(x => x.clamp(-ceiling, ceiling)) }
   if S.from_signal(2.0).to_signal() < 2.0 {
-    clipped = signal.map(x => (x * gain).clamp(-1.0, 32_767.0 / 32_768.0))
-    if loudness(clipped) < 0.95 * before { fail :would_clip }
+    clipped = clipped.map(x => x.clamp(-1.0, 32_767.0 / 32_768.0))
   }
 
+  if loudness(clipped) < 0.95 * before { fail :would_clip }
   gain
 }
 
