@@ -11,10 +11,11 @@ const factors: List<Oversampling> = [1, 2, 4, 8]
 fn main() {
   fuzz = Tone { curve: symmetric([(0.3, 0.9)]), drive: 4.0 }
   folder = Tone { curve: symmetric([(0.0, 0.0), (0.3, 0.9), (0.7, -0.6), (1.0, 0.5)]), drive: 2.0 }
+  held = Tone { ..fuzz, ceiling: 0.9 }
   audio = note(minute)
   for factor in factors {
     Console.print("factor {factor}: latency {Shaper(fuzz, factor).latency()}")
-    for (name, tone) in [("fuzz", fuzz), ("folder", folder)] {
+    for (name, tone) in [("fuzz", fuzz), ("folder", folder), ("held fuzz", held)] {
       Console.print("  {name}'s aliases {aliases(tone, factor).to_fixed(1)} dB")
     }
 
@@ -26,6 +27,10 @@ fn main() {
     var shaper = Shaper(fuzz, factor)
     shaper.change_to(folder, over: minute)
     measure("fading", audio, 512, (edit block) => shaper.process(edit block))
+    shaper = Shaper(held, factor)
+    measure("held", audio, 512, (edit block) => shaper.process(edit block))
+    shaper.change_to(Tone { ..folder, ceiling: 0.5 }, over: minute)
+    measure("held and fading", audio, 512, (edit block) => shaper.process(edit block))
     measure("a matched clip", audio, minute, (edit clip) => {
       makeup = folder.suggest_makeup_for(clip, factor) catch reason { panic("{reason}") }
       Tone { ..folder, makeup }.process_clip(edit clip, factor)
