@@ -1,9 +1,9 @@
 // This file is only here for its proofs, and the package's users can't import it.
 import ./samples { Sample }
 import ./waveshaper {
-  FadeLength, Oversampling, Shaper, Tone, a_shaper_is_safe, are_different, are_the_same,
-  at_most_doubled, blocks_add_up, loudest_proved, one_tone_is_simple, the_original_is_late,
-  shares_keep_to_their_limit,
+  Ceiling, FadeLength, Oversampling, Shaper, Tone, a_ceiling_holds, a_shaper_stays_held,
+  is_all_but_within, a_shaper_is_safe, are_different, are_the_same, at_most_doubled, blocks_add_up,
+  loudest_proved, one_tone_is_simple, the_original_is_late, shares_keep_to_their_limit,
 }
 
 // A generic function is proved for the types that it's called with, so this calls both formats.
@@ -162,6 +162,59 @@ pub fn stays_finite(edit shaper: Shaper, edit block: [F32]) {
   }
 
   shaper.process(edit block)
+}
+
+// While every tone's ceiling is within a level, so is every float that comes out, during fades too.
+pub fn floats_keep_to_the_ceiling(edit shaper: Shaper, level: Ceiling, edit block: [F32]) {
+  proved require shaper.is_held_to(level)
+  claim shaper.is_held_to(level)
+  claim every i in 0..block.size {
+    is_all_but_within(block[i], level)
+      and (if not (old shaper).after(i).is_changing() { -level <= block[i] <= level })
+  } by {
+    a_ceiling_holds(old shaper, level, old block, i)
+  }
+
+  proof a_shaper_stays_held(shaper, level, block.size)
+  shaper.process(edit block)
+}
+
+// That rounding adds only half a step is tested.
+pub fn integers_keep_to_the_ceiling(edit shaper: Shaper, level: Ceiling, edit block: [i16]) {
+  proved require shaper.is_held_to(level)
+  claim shaper.is_held_to(level)
+  claim every i in 0..block.size { F64(block[i]).abs() <= 32_768.0 * F64(level) + 2.1 } by {
+    a_ceiling_holds(old shaper, level, old block, i)
+  }
+
+  proof a_shaper_stays_held(shaper, level, block.size)
+  shaper.process(edit block)
+}
+
+// Whatever a shaper has heard, a ceiling leaves a float that's within it just as it would have
+// been, and puts any other at exactly the ceiling on its own side.
+pub fn only_peaks_change(
+  shaper: Shaper,
+  tone: Tone,
+  ceiling: Ceiling,
+  audio: [F32],
+) -> (List<F32>, List<F32>) {
+  require tone.mix != 0.0
+  claim every i in 0..audio.size {
+    (free, held) = (result.0[i], result.1[i])
+    (if -ceiling <= free <= ceiling { identical(held, free) })
+      and (if free > ceiling { held == ceiling })
+      and (if free < -ceiling { held == -ceiling })
+  }
+
+  var free = copy audio, free_shaper = copy shaper
+  free_shaper.change_to(Tone { ..tone, ceiling: none }, over: 0)
+  free_shaper.process(edit free)
+
+  var held = copy audio, held_shaper = copy shaper
+  held_shaper.change_to(Tone { ..tone, ceiling }, over: 0)
+  held_shaper.process(edit held)
+  (free, held)
 }
 
 // The package's `must not panic` only covers the formats that something measures.

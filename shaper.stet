@@ -45,6 +45,7 @@ spec fn Fade.can_follow(self, from: Tone) -> Bool {
 // Starts as if it had always been playing silence.
 pub fn Shaper.new(tone: Tone, oversampling: Oversampling = 1) -> Shaper {
   claim result.is_dry() == (tone.mix == 0.0)
+  claim every level: Ceiling { result.is_held_to(level) == tone.is_held_to(level) }
   claim result.latency() == if oversampling == 1 { 0 } else { 55 }
 
   Shaper { tone, fade: none, waiting: none, oversampler: Oversampler { factor: oversampling } }
@@ -69,6 +70,12 @@ pub fn Shaper.change_to(edit self, target: Tone, over: FadeLength = 960) {
   claim never frees
   claim terminates
   claim if target.mix == 0.0 and (over == 0 or (old self).is_dry()) { @is_dry() }
+  claim every level: Ceiling {
+    if target.is_held_to(level) and (over == 0 or (old self).is_held_to(level)) {
+      @is_held_to(level)
+    }
+  }
+
   claim @has_past_of(old self)
   claim over <= @samples_left() <= 2 * over
   claim identical(

@@ -81,6 +81,7 @@ proof fn a_signal_is_safe(oversampler: Oversampler, tone: Tone, next: F32) {
 proof fn mixing_is_safe(tone: Tone, dry: F32, wet: F32) {
   require dry.is_finite(), wet.abs() <= 1e12
   claim is_safe_mix(tone.mixed(dry, wet), dry, wet)
+  claim is_safe_mix(tone.held(tone.mixed(dry, wet)), dry, wet)
 }
 
 spec fn is_safe_mix(signal: F32, dry: F32, wet: F32) -> Bool {
@@ -101,13 +102,14 @@ pub proof fn a_tone_is_safe(tone: Tone, dry: F32) {
   prove tone.wet(dry).abs() <= output_limit
 }
 
-// A tone's signal is the README's formula, to within a millionth of its two parts.
+// Before any ceiling, a tone's signal is the README's formula, to within a millionth of its two
+// parts.
 pub proof fn a_tone_keeps_to_its_formula(tone: Tone, dry: F32) {
   require dry.abs() <= loudest_proved
 
   spec dry_part = (1.0 - F64(tone.mix)) * F64(dry)
   spec wet_part = F64(tone.mix) * F64(tone.makeup) * F64(tone.wet(dry))
-  claim (F64(tone.signal(dry)) - (dry_part + wet_part)).abs()
+  claim (F64(Tone { ..tone, ceiling: none }.signal(dry)) - (dry_part + wet_part)).abs()
     <= 1e-6 * (F64(dry).abs() + wet_part.abs()) + 1e-30
 
   prove -1.0 <= (dry * tone.drive).clamp(-1.0, 1.0) <= 1.0

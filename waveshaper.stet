@@ -5,7 +5,7 @@ pub module
 // It takes whatever a user draws or plays, inside someone else's program.
 must not panic
 
-part curve, tone, oversampler, shaper, model, signals, shares, note, overtones, loudness
+part curve, tone, oversampler, shaper, model, signals, shares, peaks, note, overtones, loudness
 
 import math { tau }
 import ./drawing { Drawing, is_curve }
