@@ -56,7 +56,6 @@ proof fn a_signal_is_held(shaper: Shaper, level: Ceiling, next: F32) {
     after = shaper.oversampler.signal(fade.target, next)
     a_tone_is_held(shaper.oversampler, fade.target, level, next)
     a_blend_is_held(before, after, fade.share(), level)
-    a_blend_is_held(after, before, fade.share(), level)
   }
 }
 

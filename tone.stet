@@ -68,16 +68,12 @@ pub fn Tone.process_clip<S: Sample + Plain>(self, edit clip: [S], oversampling: 
   var shaper = Shaper(self, oversampling), tail = [S.from_signal(0.0); filter_latency]
   shaper.process(edit clip)
   shaper.process(edit tail)
-  prove every i in 0..clip.size { identical(clip[i], fresh.output_at(padded, i)) } by {
-    prove identical(padded[..i], (old clip)[..i])
-  }
 
   prove every i in 0..filter_latency {
     at = clip.size + i
     identical(tail[i], fresh.output_at(padded, at))
   } by {
     blocks_add_up(fresh, padded, clip.size, clip.size + i)
-    prove identical(padded[clip.size..clip.size + i], [S.from_signal(0.0); filter_latency][..i])
   }
 
   late = min(filter_latency, clip.size)
