@@ -1,6 +1,6 @@
 # waveshaper
 
-A Stet package that turns a hand-drawn input and output curve into an audio distortion effect. It fits the drawing with up to sixteen cubic pieces, applies them with SIMD and optional oversampling, fades between curves, measures the overtones and suggests a gain that evens out loudness.
+A Stet package that turns a hand-drawn input and output curve into an audio distortion effect. It fits the drawing with up to sixteen cubic pieces, applies them with SIMD, optional oversampling and an optional ceiling, fades between curves, measures the overtones and suggests a gain that evens out loudness.
 
 Add it to a program with `stet add PATH/TO/THIS/FOLDER audio/waveshaper`, and then:
 
@@ -32,7 +32,7 @@ fn main() {
 | Call | What it does |
 |-|-|
 | `Curve.fit(points, tolerance = 0.005)` | Fits a drawing, or fails with a `Refusal`. The curve has `piece_count`, `error` and `at(input)`. |
-| `Tone { curve, drive, makeup, mix }` | Turns x into `(1 - mix) x + mix * makeup * curve(drive * x)`. All three default to 1. Gains run from 0 to a million, and the mix from 0 to 1. Test a number from outside with `Gain.of` or `Mix.of`. |
+| `Tone { curve, drive, makeup, mix, ceiling }` | Turns x into `(1 - mix) x + mix * makeup * curve(drive * x)`, and holds that to any ceiling. The gains and the mix default to 1, and the ceiling to none. Gains run from 0 to a million, and the mix from 0 to 1. Test a number from outside with `Gain.of`, `Mix.of` or `Ceiling.of`. |
 | `tone.process(edit block)` | Distorts a block in place. |
 | `tone.process_clip(edit clip, oversampling = 1)` | Distorts a whole clip in place, with no delay, as if there were silence around it. |
 | `Shaper(tone, oversampling = 1)`, `process(edit block)` | Distorts block after block, with oversampling or a tone that changes. Use one for each channel. `latency()` says how many samples late they come out. |
@@ -60,11 +60,30 @@ A harsh curve gives high notes stray, out-of-tune pitches, called aliases. `Shap
 
 bench/factors.stet measures these. It compares the aliases' power with the true harmonics', up to 21,600 Hz, for a note of 4,900 Hz and peak 0.5 at 48 kHz. At that rate, 21 ns a sample is a thousandth of a core. A fade of the curve or the drive takes twice as long. Above a factor of 1, a block of under 64 samples takes as long as one of 64.
 
-The two filters together are level to within 0.002 dB up to 0.45 of your rate, and each takes 86 dB off whatever is above 0.55 of it. The original in the mix is delayed to match, and never filtered. No sample affects the output more than twice the latency later. The filters overshoot, so floats may come out beyond the curve's range, while 16-bit samples stop at their limits.
+The two filters together are level to within 0.002 dB up to 0.45 of your rate, and each takes 86 dB off whatever is above 0.55 of it. The original in the mix is delayed to match, and never filtered. No sample affects the output more than twice the latency later. The filters overshoot, so floats may come out beyond the curve's range unless you set a ceiling, while 16-bit samples stop at their limits.
 
 A change isn't late: it begins with the next sample that comes out. Each tone in a fade sounds as if it had always been playing.
 
 Give `suggest_makeup_for` the factor that you'll play at, since aliases count as loudness. The test note has no pitch, so its overtones and gain don't depend on the factor.
+
+## A ceiling
+To keep the output within a level, give the tone a ceiling. It's above 0 and at most 1, where 1 is full scale.
+
+```stet
+var shaper = Shaper(Tone { curve, drive: 4.0, ceiling: 0.89 }, oversampling: 4)  // -1 dB
+
+// Ceiling.of gives none for a bad number, and a tone would take that to mean no ceiling.
+ceiling = Ceiling.of(knob) else return
+shaper.change_to(Tone { curve, drive: 4.0, ceiling })
+```
+
+The ceiling comes last, after the filters, the makeup and the mix, and adds no latency. A sample that would be beyond it comes out at exactly the ceiling on its own side, and any other is unchanged. A 16-bit sample is held and then rounded, so it may be half a step over. In a fade, each tone is held to its own ceiling, and the two are then blended.
+
+**A tone that's mixed to zero ignores its ceiling,** since it gives back exactly the input. So does its part of a fade. To hold a clean signal, use a tiny mix, such as 1e-9.
+
+Holding peaks brings back some aliases, since it's a hard clip at your own sample rate. With a ceiling of 0.9, which cuts off all of its overshoot, the fuzz in the table has aliases of -29 dB at each of the factors 2, 4 and 8. So turn the makeup down until the ceiling only catches stray peaks.
+
+The test note's overtones are measured with the ceiling. A suggested gain is the same as without one, but is refused with `:would_clip` if the ceiling would take more than 5% off the level.
 
 ## Changing during a fade
 A fade can turn back. It then runs in a straight line from the blend that's sounding to the tone that it was leaving, over exactly the new change's length. From then on it's a fade like any other, so it can be hurried or turned again.
@@ -75,7 +94,7 @@ When a change comes during a fade that has begun, the first of these that fits a
 2. The fade has more samples left than the new change's length, and its target has less than half of the blend and isn't the new tone. The fade turns back, and the new change waits and follows it.
 3. Otherwise the fade goes on, hurried if need be to end within the new change's length, and the new change waits and follows it. So a knob that sends many changes of one length is still heard while it moves.
 
-Only the latest change waits. Two tones are the same if their fitted curves, drives, makeups and mixes are equal, or if both are mixed to zero. A change over 0 samples takes effect at once, and may click.
+Only the latest change waits. Two tones are the same if their fitted curves, drives, makeups, mixes and ceilings are equal, or if both are mixed to zero. A change over 0 samples takes effect at once, and may click.
 
 These rules have a limit: a slow fade that's followed by an equally slow change to a third tone is still heard to its end.
 
@@ -109,7 +128,9 @@ The whole session takes 1.5 MB of memory. With only AVX2, the mix takes two to t
 - A change back to the tone that a fade is leaving is over in exactly its own length. From then until the next change, no other tone ever has more of the blend than it had.
 - A change either leaves the fade as it was, or never more than doubles the share of any tone but the new one, plus two millionths for rounding.
 - A loud 16-bit sample never wraps, at any gains or during a fade. The signal is finite, and it keeps the sample's sign unless a curve that's sounding, with any filters, turns it over. A signal at or beyond full scale is written as the limit on its own side, and any other to within two steps.
-- Without oversampling, a tone's signal is the formula above, to within a millionth of the sample and of the distorted part, and is finite.
+- Without oversampling, and before any ceiling, a tone's signal is the formula above, to within a millionth of the sample and of the distorted part, and is finite.
+- While every tone that's sounding or waiting has a ceiling and a mix above zero, no float comes out beyond the highest of those ceilings. In a fade, the proof allows 1e-30 more, and for a 16-bit sample, 2.1 steps. The exact limits are only tested.
+- With one tone and a mix above zero, a float that's within the ceiling has just the bits that it would have without one, and any other is exactly the ceiling on its own side. A 16-bit sample is written from that same signal.
 - `process`, `process_clip` and `change_to` never loop forever, or allocate or free memory.
 
 What's proved about the formula, and about a fade's start, sign and finiteness, stops at floats of 1e37. That's 740 dB over full scale.
@@ -133,7 +154,8 @@ The tolerance's proof stops at two calculations, which run on every fit and are 
 - The filters have the response above, and delay every pitch by exactly the latency. Oversampled audio is within two millionths of a textbook version's, and gets back to exact silence in twice the latency.
 - Fits and suggested gains agree with plain versions bit for bit. A spectrum agrees to a trillionth of the output's level, since its sums are taken in another order.
 - 16-bit output is rounded once, to the nearest step. Even with the very largest floats, a fade never overshoots its target at a factor of 1, and stays finite with oversampling.
+- A fade between two ceilings is never beyond the higher at all, and a 16-bit sample is at most half a step beyond its ceiling.
 - Any run of changes sounds like a plain version of the three rules, to within two millionths. That covers the choice between rules 2 and 3, and that a turned fade is a straight line.
 - Overtones match the textbook's for known waves, and there's no `distortion()` when only rounding is left of the note.
-- The suggested gain matches the loudness, and for 16-bit audio it does so to within 5% and half a step. An ordinary soft clip gets one even at the highest drives, and with long pauses.
-- The built benchmark gives its old answers on real vector instructions (test/session.sh), and each factor gives the aliases in the table (test/factors.sh).
+- The suggested gain matches the loudness, and with a ceiling or 16-bit audio it does so to within 5%, plus half a step for 16 bits. An ordinary soft clip gets one even at the highest drives, and with long pauses.
+- The built benchmark gives its old answers on real vector instructions (test/session.sh), and each factor gives the aliases that are listed above (test/factors.sh).
