@@ -115,36 +115,42 @@ The whole session takes 1.5 MB of memory. With only AVX2, the mix takes two to t
 
 ## How it's checked
 ### Proved
-**Audio**, for F32 and 16-bit samples, at every factor
-- The vector code gives every sample just the bits that a plain model does, one sample at a time (model.stet), with or without AVX-512.
-- Block sizes never change a sample, during fades too.
-- A tone whose mix is zero leaves a block or a clip exactly as it was. A Shaper only delays it by the latency, from the very sample where a fade to a mix of zero ends, for as long as its changes keep the mix there. A delayed 16-bit sample waits as a float, and that it comes back the same is only tested, on all 65,536.
+The rules for audio, changes and ceilings hold for floats and 16-bit samples, at every factor, unless they say otherwise.
+
+**Audio**
+- Block sizes never change a sample, even during a fade.
+- The vector code gives just the same bits as a plain version that works one sample at a time (model.stet), with or without AVX-512.
+- Without oversampling, and before any ceiling, a tone follows the formula above, to within a millionth of the sample and of the distorted part. A NaN, an infinity or a float below -600 dB counts as silence. With oversampling, that the distorted signal follows the curve is only tested.
+- A tone whose mix is zero leaves a block or a clip exactly as it was. A Shaper only delays it by the latency, from the very sample where a fade to a mix of zero ends. That a delayed 16-bit sample comes back the same is only tested, on all 65,536.
 - The original in the mix is unfiltered and late by exactly the latency, which never changes. That the distorted signal is in step with it is only tested.
-- A fade blends what two Shapers would give that had each always had one of its tones. Once the changes are over, the output has just the bits of one that always had the last.
-- A whole clip is exactly what a new Shaper gives, with the latency's worth of silence added to the end and as many samples dropped from the start. Mixed to zero, it's untouched.
-- No float, however large, makes the filters give a NaN or an infinity.
-- The latest change always wins, within twice its length. If it turns a fade back by rule 1, that ends on the tone that was being left, which counts as the same.
-- Unless it's over 0 samples, a change starts from just the signal that was sounding. The new tone's share then moves by at most one part in the fade's length each sample, plus two millionths for rounding. No fade, even a hurried or turned one, is shorter than the shortest change that was asked for.
-- A change back to the tone that a fade is leaving is over in exactly its own length. From then until the next change, no other tone ever has more of the blend than it had.
-- A change either leaves the fade as it was, or never more than doubles the share of any tone but the new one, plus two millionths for rounding.
-- A loud 16-bit sample never wraps, at any gains or during a fade. The signal is finite, and it keeps the sample's sign unless a curve that's sounding, with any filters, turns it over. A signal at or beyond full scale is written as the limit on its own side, and any other to within two steps.
-- Without oversampling, and before any ceiling, a tone's signal is the formula above, to within a millionth of the sample and of the distorted part, and is finite.
-- While every tone that's sounding or waiting has a ceiling and a mix above zero, no float comes out beyond the highest of those ceilings. In a fade, the proof allows 1e-30 more, and for a 16-bit sample, 2.1 steps. The exact limits are only tested.
-- With one tone and a mix above zero, a float that's within the ceiling has just the bits that it would have without one, and any other is exactly the ceiling on its own side. A 16-bit sample is written from that same signal.
+- A whole clip comes out exactly as it would from a new Shaper with silence after it, but without the delay.
+- A loud 16-bit sample never wraps, at any gains or during a fade. It only changes sign where a curve that's sounding, with any filters, turns it over. At or beyond full scale it stops at the limit on its own side, and otherwise it's rounded by at most two steps.
+- No float, however large, makes the filters give a NaN or an infinity. A finite sample comes out finite.
 - `process`, `process_clip` and `change_to` never loop forever, or allocate or free memory.
 
-What's proved about the formula, and about a fade's start, sign and finiteness, stops at floats of 1e37. That's 740 dB over full scale.
+**Changes**
+- A fade blends what its two tones would give if each had always been playing. A 16-bit sample is rounded and limited after that.
+- The latest change always wins, within twice its length. From then on, the output is exactly what it would be if that tone, or one that counts as the same, had always been playing.
+- Unless it's over 0 samples, a change starts from just the signal that was sounding. A tone's share then moves by at most one part in the fade's length each sample, plus two millionths for rounding. No fade, even a hurried or turned one, is shorter than the shortest change that was asked for.
+- A change back to the tone that a fade is leaving is over in exactly its own length. Until the next change, no other tone ever has more of the blend than it had.
+- Hurrying or turning a fade never more than doubles the share of any tone but the new one, plus two millionths for rounding. A fade that's left to run still reaches its target in full.
+
+The proofs of the formula, of finite output and of where a change starts stop at floats of 1e37. That's 740 dB over full scale.
+
+**Ceilings,** for tones whose mix is above zero
+- With one tone, a float that would come out within the ceiling is unchanged, bit for bit. Any other comes out at exactly the ceiling on its own side. A 16-bit sample is rounded from that float.
+- While every tone that's sounding or waiting has a ceiling, no sample comes out beyond the highest of them, but for rounding. The proof allows 1e-30 more for a float in a fade, and 2.1 steps more for any 16-bit sample. The exact limits are only tested.
+
+A fade from or to a tone that's mixed to zero can go beyond the ceiling, even if both tones have one.
 
 **Fits**
-- Points are refused for themselves just when there are fewer than two, or one is out of range or out of order.
-- An accepted curve has one to sixteen pieces, which cover -1 to 1 in order. Each input but a NaN gets the output of the piece that holds it, and that's finite.
-- Each piece's measured gap from every segment that it meets, plus an allowance for F32 rounding, is within the curve's `error`, which is within the tolerance. The grid and the padding skip no segment.
-- A piece is turned down only if that sum is beyond the tolerance. A drawing is refused only if the search, carried through to its end, doesn't get by with sixteen pieces, so giving up early never loses a fit or costs a piece. The sampler's cache is never stale.
+- A drawing is refused for bad points just when it has fewer than two, or one is out of range or out of order.
+- Any other drawing is refused just when the full search for pieces can't cover it with sixteen. The search only turns down a piece that's measured as beyond the tolerance, and its shortcuts never lose a fit or cost a piece. That it tries good pieces is only tested.
+- An accepted curve has one to sixteen pieces, which cover -1 to 1 in order. Each input but a NaN gets a finite output, from the piece that holds it.
+- Each piece is measured against all of the drawn line that it covers. Its gap, plus an allowance for F32 rounding, is within the curve's `error`, which is within the tolerance. That the measurement finds the greatest gap, and that the allowance is enough, are only tested.
 - A fit always ends.
 
-The tolerance's proof stops at two calculations, which run on every fit and are only tested: that the gap between two cubics is measured at its greatest, and that the allowance covers F32's rounding.
-
-**Nothing in the package panics,** whatever is drawn or played, short of running out of memory.
+**Nothing in the package panics,** whatever is drawn or played, short of running out of memory. But your own code panics if it passes a setting that's out of range, such as a ceiling of 0. So test a number from outside with its type's `of`.
 
 ### Only tested
 - The line through the points passes through each, and never overshoots.
