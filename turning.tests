@@ -6,10 +6,11 @@ fn fitted(pairs: [(F32, F32)]) -> Curve {
   Curve.fit(through(pairs)) catch _ { panic("it fits") }
 }
 
-// These turn the quiet note, which is 0.1, into 0.9, 0.1 and 0.2.
+// These turn the quiet note, which is 0.1, into 0.9, 0.1, 0.2 and 0.5.
 const fuzz = Tone { curve: fitted([(-0.3, -0.9), (0.3, 0.9)]), drive: 10.0 }
 const clean = Tone { ..fuzz, mix: 0.0 }
 const boost = Tone { curve: fitted([(-1.0, -1.0), (1.0, 1.0)]), makeup: 2.0 }
+const lift = Tone { ..boost, makeup: 5.0 }
 const note: F32 = 0.1
 
 fn play(edit shaper: Shaper, count: Size) -> List<F32> {
@@ -125,6 +126,58 @@ test "a tone is the same if it's equal, and not if any one knob differs" {
   })
 
   expect turns_back == [true, true, false, false, false, false, false]
+}
+
+test "two knobs with different fade lengths are heard while they move" {
+  (size, drive_period, factor) = each((256, 1, 1), (240, 1, 1), (256, 3, 1), (256, 1, 4))
+  var tone = Tone { curve: boost.curve }, shaper = Shaper(tone, factor)
+  for at in 0..480_000 by size {
+    knob = F32(1.0 - 0.9 * F64(at) / 480_000.0)
+    if at / size % drive_period == 0 {
+      tone.drive = knob
+      shaper.change_to(tone, over: 480)
+    }
+
+    tone.makeup = knob
+    shaper.change_to(tone, over: 960)
+
+    var block = List.filled(size, F32(0.5))
+    shaper.process(edit block)
+    expect block[max(0, 200 - at)..].all(sample => sample.is_near(0.5 * knob * knob, 0.005))
+  }
+}
+
+// The fade to fuzz turns back over 64 samples, and one to boost is due to follow it.
+fn turning_for_boost(played: Size) -> Shaper {
+  var shaper = fading_to_fuzz(over: 1024, played: 256)
+  shaper.change_to(boost, over: 64)
+  _ = play(edit shaper, played)
+  shaper
+}
+
+test "a slow change is as quick as the one that turned a fade, if it takes its place" {
+  var shaper = turning_for_boost(played: 32)
+  shaper.change_to(lift, over: 1000)
+  expect_samples(play(edit shaper, 96), [(0, 0.2), (32, 0.1), (64, 0.3)])
+  expect not shaper.is_changing()
+  expect_samples(play(edit shaper, 1), [(0, 0.5)])
+}
+
+test "that limit lasts until the next fade's first sample has played" {
+  var shaper = turning_for_boost(played: 64)
+  shaper.change_to(lift, over: 1000)
+  expect_samples(play(edit shaper, 65), [(0, 0.1), (32, 0.3), (64, 0.5)])
+
+  shaper = turning_for_boost(played: 65)
+  shaper.change_to(lift, over: 1000)
+  expect_samples(play(edit shaper, 1064), [(63, 0.2), (563, 0.35), (1063, 0.5)])
+}
+
+test "calling off a fade sets no limit on the next" {
+  var shaper = fading_to_fuzz(over: 1024, played: 256)
+  shaper.change_to(clean, over: 64)
+  shaper.change_to(lift, over: 1000)
+  expect_samples(play(edit shaper, 1065), [(0, 0.3), (64, 0.1), (564, 0.3), (1064, 0.5)])
 }
 
 // Each cue asks for one of three tones, and then plays some samples.
