@@ -234,3 +234,43 @@ test "no change more than doubles the share of a tone that isn't wanted" (
     expect shares[peak] <= 2.0 * undisturbed[0] + 1e-6 or shares[..=peak] == undisturbed[..=peak]
   }
 }
+
+// A knob sends a new setting before every so many blocks, always over the same length.
+data Knob { over: KnobLength, period: Period }
+type KnobLength = Int where 1 <= it <= 200
+type Period = Int where 1 <= it <= 3
+type Knobs = List<Knob> where 1 <= it.size <= 4
+type BlockSize = Int where 4 <= it <= 40
+
+// Each tone's output is the time when it was sent, so a sample says how stale the sound is.
+fn expect_heard(knobs: [Knob], size: BlockSize) {
+  quickest = knobs.min_by(knob => knob.over) else panic("there's a knob")
+
+  // The quickest knob ends or undoes any fade within one round. Each knob may cost a round, and the
+  // tone that's then left may have been sent two before those.
+  round = quickest.over + quickest.period * size
+  lag = (knobs.size + 2) * round
+
+  var shaper = Shaper(Tone { curve: silent })
+  for at in 0..3 * lag by size {
+    for i, knob in knobs {
+      if at / size % knob.period == 0 {
+        shaper.change_to(Tone { curve: full, drive: F32(i), makeup: F32(at) }, knob.over)
+      }
+    }
+
+    expect play(edit shaper, size).all(sent => sent >= F32(at - lag))
+  }
+}
+
+test "any knobs that keep moving are heard, within a few of the quickest one's fades" (
+  knobs: Knobs,
+  size: BlockSize,
+) {
+  expect_heard(knobs, size)
+}
+
+test "so are three knobs, whichever order their lengths come in" {
+  lengths = [each(10, 40, 200), each(10, 40, 200), each(10, 40, 200)]
+  expect_heard(lengths.map(over => Knob { over, period: 1 }), size: each(4, 10, 16))
+}
