@@ -18,6 +18,7 @@
 11. The original and the distorted signal always stay in step, late by exactly the latency that I was told.
 12. No sample that comes out is beyond the ceiling that I set, but for half a 16-bit step. In a fade between two ceilings, none is beyond the higher. A tone that's mixed to zero counts as having no ceiling, by rule 1.
 13. A ceiling never changes a sample that was already within it. In a fade, that's each tone's own sample, before the two are blended.
+14. Knobs that keep moving to new settings are heard while they move, even with different fade lengths.
 
 ## Other rules
 - The tolerance is measured against the whole line through the points, and not just the points.
@@ -33,7 +34,7 @@
 - A fade never overshoots its target.
 - A change isn't delayed by the latency, and its length is in my own samples at every factor.
 - A change of mix fades like any other, so the output is exact once a fade to zero has ended.
-- A fade has begun once one of its samples has played. Until then, a new change replaces it. A fade that has turned back has always begun.
+- A fade has begun once one of its samples has played. Until then, a new change replaces it and keeps any turn's limit, even if it's to the tone that's playing. A fade that has turned back has always begun.
 - A fade that's exactly halfway doesn't have less than half of the blend. Once it has been hurried or turned, a share within 2e-7 of a half counts as a half.
 - A fundamental that's 132 dB or more below the rest of the output and the dry signal is only rounding. It's reported as zero, and `distortion()` gives none.
 - Loudness is the RMS level, leaving out any constant offset. It isn't weighted for the ear.

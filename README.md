@@ -92,11 +92,13 @@ When a change comes during a fade that has begun, the first of these that fits a
 
 1. The new tone is the one that the fade is leaving. The fade turns back, however far it has got. Nothing follows it, and any change that was waiting is dropped.
 2. The fade has more samples left than the new change's length, and its target has less than half of the blend and isn't the new tone. The fade turns back, and the new change waits and follows it.
-3. Otherwise the fade goes on, hurried if need be to end within the new change's length, and the new change waits and follows it. So a knob that sends many changes of one length is still heard while it moves.
+3. Otherwise the fade goes on, hurried if need be to end within the new change's length, and the new change waits and follows it.
 
 Only the latest change waits. Two tones are the same if their fitted curves, drives, makeups, mixes and ceilings are equal, or if both are mixed to zero. A change over 0 samples takes effect at once, and may click.
 
-These rules have a limit: a slow fade that's followed by an equally slow change to a third tone is still heard to its end.
+**A slow change is made quickly if it comes just after a turn by rule 2.** The next fade to begin is no longer than the change that caused the turn. So a change that takes that one's place, while it waits or before its first sample plays, fades in over the shorter of their two lengths. That keeps knobs heard while they move to new settings, even if their lengths differ. The limit ends once that fade has begun, or with a change that meets rule 1 or is over 0 samples. Which rule a change meets, and any hurrying or turning, still go by its own length.
+
+These rules have a drawback: a slow fade that's followed by an equally slow change to a third tone is still heard to its end.
 
 ## Demo and speed
 `stet build demo/main.stet -o tmp/demo && tmp/demo tmp/riff.wav` plots three curves with their overtones, and writes a riff that fades through them.
@@ -132,6 +134,7 @@ The rules for audio, changes and ceilings hold for floats and 16-bit samples, at
 - A fade blends what its two tones would give if each had always been playing. A 16-bit sample is rounded and limited after that.
 - The latest change always wins, within twice its length. From then on, the output is exactly what it would be if that tone, or one that counts as the same, had always been playing.
 - Unless it's over 0 samples, a change starts from just the signal that was sounding. A tone's share then moves by at most one part in the fade's length each sample, plus two millionths for rounding. No fade, even a hurried or turned one, is shorter than the shortest change that was asked for.
+- A change fades in over its own length, or over a turn's limit if that's shorter. The limit is set and ended just as described above.
 - A change back to the tone that a fade is leaving is over in exactly its own length. Until the next change, no other tone ever has more of the blend than it had.
 - Hurrying or turning a fade never more than doubles the share of any tone but the new one, plus two millionths for rounding. A fade that's left to run still reaches its target in full.
 
@@ -162,6 +165,7 @@ A fade from or to a tone that's mixed to zero can go beyond the ceiling, even if
 - 16-bit output is rounded once, to the nearest step. Even with the very largest floats, a fade never overshoots its target at a factor of 1, and stays finite with oversampling.
 - A fade between two ceilings is never beyond the higher at all, and a 16-bit sample is at most half a step beyond its ceiling.
 - Any run of changes sounds like a plain version of the three rules, to within two millionths. That covers the choice between rules 2 and 3, and that a turned fade is a straight line.
+- Knobs that keep moving to new settings are heard within a few of the quickest one's fades and blocks, whatever the others' lengths.
 - Overtones match the textbook's for known waves, and there's no `distortion()` when only rounding is left of the note.
 - The suggested gain matches the loudness, and with a ceiling or 16-bit audio it does so to within 5%, plus half a step for 16 bits. An ordinary soft clip gets one even at the highest drives, and with long pauses.
 - The built benchmark gives its old answers on real vector instructions (test/session.sh), and each factor gives the aliases that are listed above (test/factors.sh).

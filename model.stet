@@ -274,6 +274,29 @@ pub spec fn Shaper.samples_left(self) -> Int {
   fade.length - fade.done + (@waiting?.length else 0)
 }
 
+// The length of the fade that leads to the destination.
+pub spec fn Shaper.last_length(self) -> Int { @waiting?.length else @fade?.length else 0 }
+
+// Whether an earlier shaper's fade now runs the other way.
+pub spec fn Shaper.has_turned(self, earlier: Shaper) -> Bool {
+  @fade is some(now) and earlier.fade is some(then) and now.is_turned != then.is_turned
+}
+
+pub spec fn Shaper.length_limit_after(self, samples: Int) -> Int {
+  if samples <= @samples_left() - @last_length() { @length_limit() } else { longest_fade }
+}
+
+proof fn a_length_limit_ends(shaper: Shaper, samples: Int) {
+  require samples >= 0
+  decreases samples
+  claim shaper.after(samples).length_limit() == shaper.length_limit_after(samples)
+
+  if samples > 0 {
+    a_length_limit_ends(shaper.after(1), samples - 1)
+    waits_add_up(shaper, 1, samples - 1)
+  }
+}
+
 // Whether the fade that's under way, and the one that's waiting, are each at least so long.
 pub spec fn Shaper.fades_last(self, length: Int) -> Bool {
   (if @fade is some(fade) { fade.length >= length } else { true })

@@ -32,19 +32,22 @@ type PlainShaper {
   left: Size = 0,
   has_begun: Bool = false,
   waiting: (ToneIndex, Size)? = none,
+  // The longest that the next fade to begin may be.
+  limit: Size? = none,
 }
 
 fn PlainShaper.change_to(edit self, tone: ToneIndex, over: Size) {
   if over == 0 {
     self = PlainShaper { tone }
   } else if not @has_begun {
-    self = PlainShaper { tone: @tone, target: tone, left: over }
+    self = PlainShaper { tone: @tone, target: tone, left: over, limit: @limit }
   } else if are_same(tone, @tone) {
     @turn_back(over)
-    @waiting = none
+    (@waiting, @limit) = (none, none)
   } else if @left > over and @share < 0.5 - 1e-12 and not are_same(tone, @target) {
     @turn_back(over)
     @waiting = (tone, over)
+    @limit = over
   } else {
     @left = min(@left, over)
     @waiting = (tone, over)
@@ -60,13 +63,15 @@ fn PlainShaper.next(edit self, steady: [F64]) -> F64 {
   before = steady[@tone]
   if @left == 0 { return before }
 
+  if not @has_begun and @limit.take() is some(limit) { @left = min(@left, limit) }
+
   out = (1.0 - @share) * before + @share * steady[@target]
   @share += (1.0 - @share) / F64(@left)
   @left -= 1
   @has_begun = true
   if @left == 0 {
     (target, left) = @waiting else (@target, 0)
-    self = PlainShaper { tone: @target, target, left }
+    self = PlainShaper { tone: @target, target, left, limit: @limit }
   }
 
   out
@@ -123,6 +128,16 @@ test "an oversampled fade stays straight through a long block, and when it's tur
     Cue { tone: 0, over: 600, samples: 650 },
   ]
   expect_plain_samples(cues + [Cue { tone: 3, over: 50, samples: 0 }], each(2, 4, 8))
+}
+
+// The first change after the turn may hurry it, call it off, switch at once or just wait.
+test "a turn's limit outlasts or ends with any two changes, as in the plain version" {
+  expect_plain_samples([
+    Cue { tone: 1, over: 40, samples: 5 },
+    Cue { tone: 2, over: 8, samples: each(0, 7, 8, 9) },
+    Cue { tone: each(0..4), over: each(0, 3, 8, 20), samples: each(0, 1, 3, 4) },
+    Cue { tone: 5, over: each(5, 30), samples: 0 },
+  ])
 }
 
 // Hurried at a quarter, or turned at three quarters, a fade is halfway after a third of its length.

@@ -2,7 +2,8 @@
 part of waveshaper
 
 // A number of samples. A vector lane counts them in 32 bits, and this is six hours at 48 kHz.
-pub type FadeLength = Int where 0 <= it <= 1 << 30
+pub type FadeLength = Int where 0 <= it <= longest_fade
+const longest_fade = 1 << 30
 
 // Its only clock is the count of samples, so the sizes of the blocks can't affect it.
 pub type Shaper {
@@ -14,7 +15,9 @@ pub type Shaper {
 }
   claim if @fade is some(fade) { fade.can_follow(@tone) } else { @waiting is none }
 
-data Change { target: Tone, length: FadeLength } where length > 0
+// The limit also holds for any change that takes this one's place.
+data Change { target: Tone, length: FadeLength, limit: FadeLength = longest_fade }
+  where 0 < length <= limit
 
 // The fade's share is the target's, which rises in a straight line from first_share to 1.
 data Fade {
@@ -25,16 +28,25 @@ data Fade {
   is_turned: Bool = false,
   length: FadeLength,
   done: FadeLength,
+  // Its change's limit, which holds until its first sample has played.
+  limit: FadeLength = longest_fade,
   // Whether only the mix or the makeup is changing, so that one pass through the curve serves both.
   shares_curve: Bool = false,
-} where done < length
+} where done < length <= limit
 
 fn Fade.new(from: Tone, change: Change) -> Fade {
   claim result.can_follow(from)
 
   target = change.target
   shares_curve = target.drive.bits() == from.drive.bits() and target.curve.is_copy_of(from.curve)
-  Fade { target, first_share: 0.0, length: change.length, done: 0, shares_curve }
+  Fade {
+    target,
+    first_share: 0.0,
+    length: change.length,
+    done: 0,
+    limit: change.limit,
+    shares_curve,
+  }
 }
 
 spec fn Fade.can_follow(self, from: Tone) -> Bool {
@@ -46,6 +58,7 @@ spec fn Fade.can_follow(self, from: Tone) -> Bool {
 pub fn Shaper.new(tone: Tone, oversampling: Oversampling = 1) -> Shaper {
   claim result.is_dry() == (tone.mix == 0.0)
   claim every level: Ceiling { result.is_held_to(level) == tone.is_held_to(level) }
+  claim result.length_limit() == longest_fade
   claim result.latency() == if oversampling == 1 { 0 } else { 55 }
 
   Shaper { tone, fade: none, waiting: none, oversampler: Oversampler { factor: oversampling } }
@@ -61,7 +74,8 @@ pub fn Shaper.latency(self) -> Size {
 //
 // If a fade is under way and this is the tone that it's leaving, it just turns back. Otherwise it's
 // hurried to end within that many samples, and the new one follows it. But it turns back instead of
-// hurrying to an unwanted tone that has less than half of the blend.
+// hurrying to an unwanted tone that has less than half of the blend. The next fade to begin is then
+// no longer than this change, even if a slower one takes its place.
 //
 // Only the latest change waits, so it's fine to call this for each movement of a knob.
 pub fn Shaper.change_to(edit self, target: Tone, over: FadeLength = 960) {
@@ -77,11 +91,19 @@ pub fn Shaper.change_to(edit self, target: Tone, over: FadeLength = 960) {
   }
 
   claim @has_past_of(old self)
-  claim over <= @samples_left() <= 2 * over
+  claim min(over, (old self).length_limit()) <= @samples_left() <= 2 * over
   claim identical(
     @destination(),
     if over > 0 and (old self).is_leaving(target) { old @tone } else { target },
   )
+
+  // Only a turn that a change waits for sets a limit, and only that limit shortens a change.
+  claim if over == 0 or (old self).is_leaving(target) {
+    @length_limit() == longest_fade
+  } else {
+    @last_length() == min(over, @length_limit())
+      and @length_limit() == if @has_turned(old self) { over } else { (old self).length_limit() }
+  }
 
   // No fade is ever made shorter than some change asked for.
   claim every length in 1..=over {
@@ -116,6 +138,7 @@ pub fn Shaper.change_to(edit self, target: Tone, over: FadeLength = 960) {
       or (@fade is some(now) and identical(now.target, other))
   }
 
+  var limit = @length_limit()
   if over == 0 {
     (@tone, @fade, @waiting) = (target, none, none)
   } else if edit @fade is some(fade) and fade.has_begun() {
@@ -125,14 +148,23 @@ pub fn Shaper.change_to(edit self, target: Tone, over: FadeLength = 960) {
         or (must_hurry and fade.is_under_half() and not target.is_same_as(fade.target)) {
       swap(edit @tone, edit fade.target)
       fade = Fade { ..fade.restarted(over), is_turned: not fade.is_turned }
+
+      // If a slower fade could follow, a knob like this one could turn back every fade.
+      limit = over
     } else if must_hurry {
       fade = fade.restarted(over)
     }
 
-    @waiting = if is_called_off { none } else { Change { target, length: over } }
+    @waiting = if is_called_off { none } else { Change { target, length: min(over, limit), limit } }
   } else {
-    (@fade, @waiting) = (Fade(@tone, Change { target, length: over }), none)
+    (@fade, @waiting) = (Fade(@tone, Change { target, length: min(over, limit), limit }), none)
   }
+}
+
+// The longest that a new change may take to fade in.
+fn Shaper.length_limit(self) -> FadeLength {
+  if @waiting is some(change) { return change.limit }
+  if @fade is some(fade) and fade.done == 0 { fade.limit } else { longest_fade }
 }
 
 // Whether some of the samples to come will still be part of a fade.
@@ -159,6 +191,11 @@ pub fn Shaper.process<S: Sample + Plain>(edit self, edit block: [S]) {
   claim identical(self, (old self).having_played(old block))
   claim every length: Int {
     if (old self).fades_last(length) { @fades_last(length) }
+  }
+
+  // A limit ends with the first sample of the fade that it's for.
+  claim @length_limit() == (old self).length_limit_after(block.size) by {
+    a_length_limit_ends(old self, block.size)
   }
 
   // Every change is over on time, and then the output is the last tone's alone.
@@ -256,7 +293,7 @@ fn Fade.restarted(self, length: FadeLength) -> Fade {
   claim result.share() == @share()
     and Fade { ..result, is_turned: not @is_turned }.share() == @share()
 
-  Fade { ..self, first_share: @share_after(0), length, done: 0 }
+  Fade { ..self, first_share: @share_after(0), length, done: 0, limit: longest_fade }
 }
 
 // Returns the fade's share so many samples from now. It's worked out from the position, since a
