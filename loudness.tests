@@ -237,6 +237,30 @@ test "the same things are refused with oversampling" {
   expect gate.suggest_makeup_for(plucks(), factor) fails :would_clip
 }
 
+// It's shut up to a threshold, and runs straight from there to each edge.
+fn gate_at(threshold: F32) -> Curve {
+  Curve.fit(corners([(-1.0, -1.0), (-threshold, 0.0), (threshold, 0.0), (1.0, 1.0)]))
+}
+
+// A note that's cut at its peak, where the filters overshoot.
+fn cut_note(peak: F64, period: Size, size: Size) -> List<F32> {
+  List.filled_by(size, i => F32(peak * (tau * F64(i) / F64(period)).cos()))
+}
+
+test "a shut gate gets no gain for a note that's cut in mid-wave" {
+  (gate, factor) = (Tone { curve: gate_at(0.3) }, each(1, 2, 4, 8))
+  floats = cut_note(0.28, period: 480, size: 48_000)
+  integers = floats.map(x => i16.from_signal(x))
+  expect gate.suggest_makeup_for(floats, factor) fails :output_too_quiet
+  expect gate.suggest_makeup_for(integers, factor) fails :output_too_quiet
+}
+
+test "a cut note that opens the gate gets a gain, which its ends count toward" {
+  (gate, audio) = (Tone { curve: gate_at(0.3) }, cut_note(0.5, period: 480, size: 48_000))
+  expect [1, 2, 4, 8].map(factor => gate.suggest_makeup_for(audio, factor))
+    == [2.228_77, 2.228_776_2, 2.228_774_5, 2.228_775]
+}
+
 test "16-bit audio is refused a gain if it's only the filters' overshoot that would clip" {
   tone = Tone { curve: Curve.fit(hard_clip()), drive: 100.0 }
   audio = noise(2000).map(x => if x < 0.0 { i16(-32_000) } else { i16(32_000) })
