@@ -238,8 +238,8 @@ test "the same things are refused with oversampling" {
 }
 
 // It's shut up to a threshold, and runs straight from there to each edge.
-fn gate_at(threshold: F32) -> Curve {
-  Curve.fit(corners([(-1.0, -1.0), (-threshold, 0.0), (threshold, 0.0), (1.0, 1.0)]))
+fn gate_at(threshold: F32, offset: F32 = 0.0) -> Curve {
+  Curve.fit(corners([(-1.0, -1.0), (-threshold, offset), (threshold, offset), (1.0, 1.0)]))
 }
 
 // A note that's cut at its peak, where the filters overshoot.
@@ -259,6 +259,37 @@ test "a cut note that opens the gate gets a gain, which its ends count toward" {
   (gate, audio) = (Tone { curve: gate_at(0.3) }, cut_note(0.5, period: 480, size: 48_000))
   expect [1, 2, 4, 8].map(factor => gate.suggest_makeup_for(audio, factor))
     == [2.228_77, 2.228_776_2, 2.228_774_5, 2.228_775]
+}
+
+// The note's peak is within an eighth of the threshold, on either side. A gate that's shut at a
+// level other than zero, or a ceiling, gives another reason to refuse the gain.
+test "audio that a gate leaves too little of is refused for that at every factor" (
+  threshold: u8,
+  excess: i8,
+  period: u8,
+  size: u8,
+  offset: i8,
+  ceiling: Ceiling?,
+) {
+  opens_at = 0.05 + F32(threshold) / 400.0
+  gate = Tone { curve: gate_at(opens_at, offset: F32(offset) / 1000.0), ceiling }
+  peak = F64(opens_at) * (1.0 + F64(excess) / 1024.0)
+  floats = cut_note(peak, 3 + Int(period), 2 + Int(size))
+  expect_still_too_quiet(gate, floats)
+  expect_still_too_quiet(gate, floats.map(x => i16.from_signal(x)))
+}
+
+fn expect_still_too_quiet<S: Sample + Plain>(tone: Tone, audio: [S]) {
+  if advice(() => tone.suggest_makeup_for(audio)) != :refused(:output_too_quiet) { return }
+  for factor in [2, 4, 8] {
+    expect tone.suggest_makeup_for(audio, factor) fails :output_too_quiet
+  }
+}
+
+test "a note that only opens a gate between its samples is refused too" {
+  audio = List.filled_by(400, i => if i % 4 < 2 { F32(0.29) } else { F32(-0.29) })
+  gate = Tone { curve: gate_at(0.3) }
+  expect gate.suggest_makeup_for(audio, each(1, 2, 4, 8)) fails :output_too_quiet
 }
 
 test "16-bit audio is refused a gain if it's only the filters' overshoot that would clip" {

@@ -217,6 +217,23 @@ pub fn only_peaks_change(
   (free, held)
 }
 
+// Oversampling never gets a gain for audio that, without it, the curve leaves too little of.
+fn stays_too_quiet<S: Sample + Plain>(tone: Tone, audio: [S], factor: Oversampling) -> Bool {
+  claim result
+
+  not is_too_quiet(tone, audio, 1) or is_too_quiet(tone, audio, factor)
+}
+
+fn is_too_quiet<S: Sample + Plain>(tone: Tone, audio: [S], factor: Oversampling) -> Bool {
+  _ = tone.suggest_makeup_for(audio, factor) catch reason { return reason is :output_too_quiet }
+  false
+}
+
+pub fn too_quiet_at_every_factor(tone: Tone, floats: [F32], integers: [i16], factor: Oversampling) {
+  _ = stays_too_quiet(tone, floats, factor)
+  _ = stays_too_quiet(tone, integers, factor)
+}
+
 // The package's `must not panic` only covers the formats that something measures.
 pub fn measures_both_formats(tone: Tone, floats: [F32], integers: [i16], factor: Oversampling) {
   claim never panics
