@@ -19,6 +19,7 @@
 12. No sample that comes out is beyond the ceiling that I set, but for half a 16-bit step. In a fade between two ceilings, none is beyond the higher. A tone that's mixed to zero counts as having no ceiling, by rule 1.
 13. A ceiling never changes a sample that was already within it. In a fade, that's each tone's own sample, before the two are blended.
 14. Knobs that keep moving to new settings are heard while they move, even with different fade lengths.
+15. Oversampling never gets me a gain for audio that, without it, the curve leaves too little of.
 
 ## Other rules
 - The tolerance is measured against the whole line through the points, and not just the points.
@@ -41,4 +42,4 @@
 - The suggested gain goes on the distorted signal only, and ignores the tone's mix. A partial mix may be quieter than the original, but never louder.
 - No gain is suggested for silent audio, if it would be over a million, if it would push the output's constant offset beyond full scale, or if the curve turns the driven signal down tenfold to no more than the fit's error.
 - Nor is one suggested if the tone's ceiling, or clipping to 16 bits, would take more than 5% off the level. Otherwise neither changes the gain. Rounding to 16 bits may move the level by half a step more. The test note is played in floats, so only a ceiling clips it.
-- With oversampling, the gain and its refusals go by the whole clip as that factor distorts it. The original and the driven signal that it's compared with are measured unfiltered, at my own rate.
+- With oversampling, and apart from rule 15, the gain and its refusals go by the whole clip as that factor distorts it. The original and the driven signal that it's compared with are measured unfiltered, at my own rate.

@@ -66,6 +66,8 @@ A change isn't late: it begins with the next sample that comes out. Each tone in
 
 Give `suggest_makeup_for` the factor that you'll play at, since aliases count as loudness. The test note has no pitch, so its overtones and gain don't depend on the factor.
 
+Audio that the curve leaves too little of at a factor of 1 is refused with `:output_too_quiet` at every factor. So a note that only opens a gate between its samples is refused too. A clip's cut ends, where the filters overshoot, still count toward any gain that's given.
+
 ## A ceiling
 To keep the output within a level, give the tone a ceiling. It's above 0 and at most 1, where 1 is full scale.
 
@@ -152,6 +154,9 @@ A fade from or to a tone that's mixed to zero can go beyond the ceiling, even if
 - An accepted curve has one to sixteen pieces, which cover -1 to 1 in order. Each input but a NaN gets a finite output, from the piece that holds it.
 - Each piece is measured against all of the drawn line that it covers. Its gap, plus an allowance for F32 rounding, is within the curve's `error`, which is within the tolerance. That the measurement finds the greatest gap, and that the allowance is enough, are only tested.
 - A fit always ends.
+
+**Gains**
+- Audio that's refused a gain as too quiet at a factor of 1 is refused for that reason at every factor. Which audio counts as too quiet is only tested.
 
 **Nothing in the package panics,** whatever is drawn or played, short of running out of memory. But your own code panics if it passes a setting that's out of range, such as a ceiling of 0. So test a number from outside with its type's `of`.
 

@@ -31,7 +31,8 @@ pub fn Tone.suggest_makeup(self, level: Level = 0.5) -> Gain fails Unmatchable {
 }
 
 // Returns the makeup gain that gives the distorted audio the original's RMS level. The audio is
-// distorted as process_clip would at that factor.
+// distorted as process_clip would at that factor. But if the curve leaves too little of it without
+// oversampling, it's refused at every factor.
 //
 // The tone's own makeup and mix are ignored. A gain that suited a low mix could be deafening once
 // the mix was turned up, but with this one, no mix is louder than the original. A ceiling never
@@ -42,25 +43,32 @@ pub fn Tone.suggest_makeup_for<S: Sample + Plain>(
   oversampling: Oversampling = 1,
 ) -> Gain fails Unmatchable {
   var meter = Meter.new(Tone { curve: @curve, drive: @drive })
-  meter.add(audio, times: 1, oversampling)
+  meter.add(audio, times: 1)
+  if oversampling > 1 {
+    // The filters overshoot at a clip's cut ends, which may open a gate that the sound never does.
+    _ = meter.matching_gain()
+    meter.wet = spread_after(meter.tone, audio, oversampling, is_clipped: false)
+  }
+
   makeup = meter.makeup()
   if S.has_headroom() and @ceiling is none { return makeup }
 
   // More gain might make up for the lost peaks, but then a partial mix could be too loud.
-  clipped = clipped_loudness(Tone { ..self, makeup, mix: 1.0 }, audio, oversampling)
-  if clipped < least_after_clipping * meter.dry.loudness() { fail :would_clip }
+  clipped = spread_after(Tone { ..self, makeup, mix: 1.0 }, audio, oversampling, is_clipped: true)
+  if clipped.loudness() < least_after_clipping * meter.dry.loudness() { fail :would_clip }
   makeup
 }
 
 // This is a loss of under half a decibel, which is hard to hear.
 const least_after_clipping = 0.95
 
-// Returns how loud a tone leaves some audio, if its peaks are cut off at full scale.
-simd fn clipped_loudness<S: Sample + Plain>(
+// Measures what a tone makes of some audio. If it's clipped, its peaks are cut off at full scale.
+simd fn spread_after<S: Sample + Plain>(
   tone: Tone,
   audio: [S],
   oversampling: Oversampling,
-) -> F64 {
+  is_clipped: Bool,
+) -> Spread {
   highest = S.from_signal(1.0).to_signal()
   var spread = Spread {}, batch = [F32(0); batch_size]
   for at in 0..audio.size by batch_size {
@@ -68,11 +76,14 @@ simd fn clipped_loudness<S: Sample + Plain>(
     edit signal = batch[..samples.size]
     for i, sample in samples { signal[i] = sample.to_signal() }
     tone.process_batch(edit signal, audio, at, oversampling)
-    for edit x in signal { x = min(max(x, -1.0), highest) }
+    if is_clipped {
+      for edit x in signal { x = min(max(x, -1.0), highest) }
+    }
+
     spread.add(signal, times: 1)
   }
 
-  spread.loudness()
+  spread
 }
 
 // Distorts the signal of a batch that's so far into a clip, as it would be with the whole clip.
@@ -117,6 +128,15 @@ inline fn Meter.new(tone: Tone) -> Meter {
 }
 
 fn Meter.makeup(self) -> Gain fails Unmatchable {
+  gain = @matching_gain()
+
+  // The gain raises the offset too, and one beyond full scale would pin the output at its limit.
+  if @wet.mean().abs() * F64(gain) > 1.0 { fail :offset_too_large }
+  gain
+}
+
+// Fails if there's no sound to match, or the curve leaves too little of it.
+fn Meter.matching_gain(self) -> Gain fails Unmatchable {
   (before, after) = (@dry.loudness(), @wet.loudness())
   if before == 0.0 { fail :silent_input }
 
@@ -124,11 +144,7 @@ fn Meter.makeup(self) -> Gain fails Unmatchable {
   // to full loudness would be huge. Audio that's faint only because it came in faint is fine.
   if after <= @tone.curve.error and after < @driven.loudness() / 10.0 { fail :output_too_quiet }
 
-  gain = Gain.of(F32(before / after)) else fail :output_too_quiet
-
-  // The gain raises the offset too, and one beyond full scale would pin the output at its limit.
-  if @wet.mean().abs() * F64(gain) > 1.0 { fail :offset_too_large }
-  gain
+  Gain.of(F32(before / after)) else fail :output_too_quiet
 }
 
 inline fn Meter.add_note(edit self, level: Level) {
@@ -147,12 +163,7 @@ inline fn Meter.add_note(edit self, level: Level) {
 }
 
 // Measures a clip whose samples each sound so many times.
-simd fn Meter.add<S: Sample + Plain>(
-  edit self,
-  audio: [S],
-  times: Repeats,
-  oversampling: Oversampling = 1,
-) {
+simd fn Meter.add<S: Sample + Plain>(edit self, audio: [S], times: Repeats) {
   for at in 0..audio.size by batch_size {
     samples = audio[at..].first_items(batch_size)
     edit signal = @signal[..samples.size]
@@ -164,7 +175,7 @@ simd fn Meter.add<S: Sample + Plain>(
     for i, x in signal { held[i] = (x * drive).clamp(-1.0, 1.0) }
     @driven.add(held, times)
 
-    @tone.process_batch(edit signal, audio, at, oversampling)
+    @tone.process(edit signal)
     @wet.add(signal, times)
   }
 }

@@ -292,6 +292,13 @@ test "a note that only opens a gate between its samples is refused too" {
   expect gate.suggest_makeup_for(audio, each(1, 2, 4, 8)) fails :output_too_quiet
 }
 
+test "a refusal for the offset still goes by the factor that was asked for" {
+  audio = List.filled_by(400, i => if i % 4 < 2 { F32(0.301) } else { F32(-0.301) })
+  gate = Tone { curve: gate_at(0.3, offset: 0.01) }
+  expect gate.suggest_makeup_for(audio) fails :offset_too_large
+  expect gate.suggest_makeup_for(audio, each(2, 4, 8)) succeeds
+}
+
 test "16-bit audio is refused a gain if it's only the filters' overshoot that would clip" {
   tone = Tone { curve: Curve.fit(hard_clip()), drive: 100.0 }
   audio = noise(2000).map(x => if x < 0.0 { i16(-32_000) } else { i16(32_000) })

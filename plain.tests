@@ -87,8 +87,18 @@ fn partial(wave: [F64], multiple: Size) -> F64 {
   2.0 * sum / F64(cycle)
 }
 
-// Distorts a copy of all the audio, and measures it in two passes.
+// Audio that's too quiet at a factor of 1 is refused for that at every factor.
 pub fn plain_makeup<S: Sample + Plain>(tone: Tone, audio: [S], factor: Oversampling = 1) -> Gain
+    fails Unmatchable {
+  _ = makeup_at(tone, audio, 1) catch reason {
+    if reason is :output_too_quiet { fail reason }
+  }
+
+  makeup_at(tone, audio, factor)
+}
+
+// Distorts a copy of all the audio, and measures it in two passes.
+fn makeup_at<S: Sample + Plain>(tone: Tone, audio: [S], factor: Oversampling) -> Gain
     fails Unmatchable {
   var signal = audio.map(sample => sample.to_signal())
   before = loudness(signal)
