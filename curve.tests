@@ -1,6 +1,7 @@
 import ./plain { plain_signal }
 import ./sketches {
-  Sketch, Specks, hard_clip, points_of, soft_clip, speckled, straight, through, traced, zigzag,
+  Sketch, Specks, hard_clip, points_of, shaky_clip, soft_clip, speckled, straight, through, traced,
+  zigzag,
 }
 
 // The plain version of Curve.at, which reads the fit's own list of pieces.
@@ -78,4 +79,26 @@ test "the default tolerance accepts a stroke that was snapped to pixels" {
 
 test "points as close as floats can be are fitted faithfully, or refused" (specks: Specks) {
   expect_faithful(speckled(specks), each(0.0001, 1.0))
+}
+
+test "a shaky soft clip is accepted, and is symmetric, silent at zero and within the tolerance" {
+  (wobble, tolerance) = each((34, 0.00498), (34, 0.00499), (34, 0.005), (205, 0.005), (224, 0.005))
+  (curve, drawing) = (Curve.fit(shaky_clip(wobble), tolerance), Drawing(shaky_clip(wobble)))
+  expect curve.error <= tolerance and curve.at(0.0) == 0.0
+  for step in -2000..=2000 {
+    x = F32(step) / 2000.0
+    expect F64(curve.at(x)).is_near(drawing.at(x), curve.error)
+    expect curve.at(-x).is_near(-curve.at(x), 2e-7)
+  }
+}
+
+test "a shaky soft clip that the quick search can fit keeps that search's pieces" {
+  (wobble, tolerance, count) =
+    each((34, 0.0049, 11), (34, 0.0051, 9), (205, 0.0049, 13), (224, 0.0049, 15))
+  expect Curve.fit(shaky_clip(wobble), tolerance).piece_count == count
+}
+
+test "a zigzag of forty strokes is refused" {
+  points = zigzag(40).map(point => Point { ..point, output: point.output / -2.0 })
+  expect Curve.fit(points) fails :beyond_tolerance
 }

@@ -42,6 +42,16 @@ pub fn traced(count: Size, f: fn(F64) -> F64) -> List<Point> {
 
 pub fn soft_clip() -> List<Point> { traced(41, x => (3.0 * x).tanh()) }
 
+// A soft clip on a canvas of 400 pixels, by a hand that wobbles by 0.6 of a pixel. The wobble moves
+// on by so many radians at each point.
+pub fn shaky_clip(wobble: Int) -> List<Point> {
+  List.filled_by(201, at => {
+    i = F64(at - 100)
+    pixels = 180.0 * (i / 50.0).tanh() + 0.6 * (F64(wobble) * i).sin()
+    Point { input: F32(i / 100.0), output: F32(pixels.round() / 200.0) }
+  })
+}
+
 // Straight strokes between the top and the bottom, each of which needs a piece of its own.
 pub fn zigzag(strokes: Size) -> List<Point> {
   List.filled_by(strokes + 1, i => Point {
