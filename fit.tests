@@ -2,8 +2,8 @@ import random
 import ./drawing { Point }
 import ./plain_fit { plain_fit }
 import ./sketches {
-  Sketch, Specks, corners, hard_clip, points_of, rectifier, soft_clip, speckled, straight, traced,
-  zigzag,
+  Sketch, Specks, corners, hard_clip, points_of, rectifier, shaky_clip, soft_clip, speckled,
+  straight, traced, zigzag,
 }
 
 fn count(points: [Point], tolerance: F64 = 0.001) -> Int? {
@@ -39,6 +39,25 @@ test "a shaky hand costs no pieces while it's within the tolerance" {
   shaky = traced(300, x => 0.9 * (3.0 * x).tanh() + 0.004 * (rng.float() - 0.5))
   expect count(shaky, 0.01) == count(traced(300, x => 0.9 * (3.0 * x).tanh()), 0.01)
   expect count(shaky, 0.001) is none
+}
+
+// Tightens the tolerance until the drawing is refused, and then a little further.
+fn expect_no_needless_refusal(points: [Point]) {
+  var tolerance = 0.007
+  while count(points, tolerance) is not none { tolerance *= 0.98 }
+  for factor in [0.98, 0.95] { expect count(points, tolerance * factor) is none }
+}
+
+// The seeds are fixed, since the search isn't perfect, and a rare drawing may break this.
+test "a shaky soft clip isn't refused where a tighter tolerance fits it" {
+  set_time_limit(120s)
+  seed = each(1..=30)
+  expect_no_needless_refusal(shaky_clip(wobble: seed))
+
+  var rng = random.new(seed)
+  (size, steepness) = (100 + rng.below(300), 1.0 + 4.0 * rng.float())
+  jittery = traced(size, x => 0.9 * (steepness * x).tanh() + 0.008 * (rng.float() - 0.5))
+  expect_no_needless_refusal(jittery)
 }
 
 test "a symmetric drawing gets symmetric pieces" {
