@@ -23,6 +23,7 @@
 
 ## Other rules
 - The tolerance is measured against the whole line through the points, and not just the points.
+- A drawing that the quick search can fit keeps that curve, even where the slower one would take fewer pieces.
 - It's enough to refuse what this method can't fit. Pieces grow outward from zero, so a lopsided clip takes four where three would do, and sixteen straight strokes may be refused if no point is at zero.
 - A drawing that's symmetric about (0, 0), or has a point there, turns silence into exact silence. A symmetric one gets no even overtones from its fit.
 - Two points can't share an input. Draw a step as a steep line. One that's narrower than about 1e-12 may be refused.

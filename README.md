@@ -44,6 +44,8 @@ Points run from left to right, between -1 and 1. They're joined by a smooth line
 
 The tolerance is the same at every level, so pass a tighter one for quiet sounds or a narrow dead zone. By default a dead zone of 0.004 is fitted away, and notes below -46 dB may not be shaped as drawn.
 
+The search for pieces isn't perfect. A quick one goes first, and if it needs more than sixteen, a slower one tries every way of joining pieces at a selection of your points. Rarely, a drawing is still refused at one tolerance though it fits a tighter one.
+
 Give `suggest_makeup_for` a stretch where the sound plays. Levels are averaged over all the audio, so pauses count toward a refusal: a curve that turns its signal down tenfold may get a gain for one hit, and none for the same hit in a long silence.
 
 Fitting and measuring take time and may allocate memory, so do them off the audio thread. There's no DC filter, so a lopsided curve adds an offset.
@@ -112,8 +114,11 @@ bench/session.stet, built the same way, times a studio session, and bench/main.s
 | Ten minutes of a 64-channel mix, with a quarter of the channels fading | 1.3 s |
 | A sample, in blocks of 512 | 0.4 to 0.6 ns, and up to twice that during a fade |
 | Fitting a drawing of 5 to 300 points | 50 µs on average |
+| Fitting or refusing one of up to 1,000 points that needs the slower search | 2 to 5 ms |
 | Measuring 15 overtones | 20 µs |
 | Suggesting a gain | 20 µs for the test note, and 0.3 ms for five seconds of floats |
+
+The slower search's worst case is a narrow scribble in a long, straight line, which takes 40 ms at 10,000 points and 5 s at a million.
 
 The whole session takes 1.5 MB of memory. With only AVX2, the mix takes two to three times as long. Time it there with `stet release`, since a plain build of your program can't choose this package's code by processor.
 
@@ -150,7 +155,7 @@ A fade from or to a tone that's mixed to zero can go beyond the ceiling, even if
 
 **Fits**
 - A drawing is refused for bad points just when it has fewer than two, or one is out of range or out of order.
-- Any other drawing is refused just when the full search for pieces can't cover it with sixteen. The search only turns down a piece that's measured as beyond the tolerance, and its shortcuts never lose a fit or cost a piece. That it tries good pieces is only tested.
+- Any other drawing is refused just when neither search can cover it with sixteen pieces. They only turn down a piece that's measured as beyond the tolerance. The quick one's shortcuts never lose it a fit or cost a piece, and the slower one misses no fit that runs outward from zero, or from a piece centered there, through the joints that it chose. That those are good joints, and that either tries good pieces, are only tested.
 - An accepted curve has one to sixteen pieces, which cover -1 to 1 in order. Each input but a NaN gets a finite output, from the piece that holds it.
 - Each piece is measured against all of the drawn line that it covers. Its gap, plus an allowance for F32 rounding, is within the curve's `error`, which is within the tolerance. That the measurement finds the greatest gap, and that the allowance is enough, are only tested.
 - A fit always ends.
@@ -163,7 +168,7 @@ A fade from or to a tone that's mixed to zero can go beyond the ceiling, even if
 ### Only tested
 - The line through the points passes through each, and never overshoots.
 - The audio follows that line, to within the curve's `error`.
-- The cubics that the search tries are good ones, and it finds how far each can reach. A drawing of up to sixteen points, counting one at each edge and no closer than a 16-bit step, is accepted at a tolerance of 0.0001, and a line, a cubic, a rectifier and a symmetric hard clip take the fewest pieces possible. In general the fit is greedy and starts from zero, so another method might use fewer, even for a lopsided clip.
+- The cubics that the searches try are good ones, and none of sixty shaky soft clips is refused just above a tolerance that fits it. A drawing of up to sixteen points, counting one at each edge and no closer than a 16-bit step, is accepted at a tolerance of 0.0001, and a line, a cubic, a rectifier and a symmetric hard clip take the fewest pieces possible. In general the quick search is greedy, and both start from zero, so another method might use fewer, even for a lopsided clip.
 - A drawing that's symmetric about (0, 0), or has a point there, keeps silence exact.
 - The filters have the response above, and delay every pitch by exactly the latency. Oversampled audio is within two millionths of a textbook version's, and gets back to exact silence in twice the latency.
 - Fits and suggested gains agree with plain versions bit for bit. A spectrum agrees to a trillionth of the output's level, since its sums are taken in another order.

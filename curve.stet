@@ -44,7 +44,10 @@ pub fn Curve.fit(points: [Point], tolerance: Tolerance = 0.005) -> Curve fails R
   claim terminates
   claim (succeeds or fails :beyond_tolerance) == is_curve(points)
   claim if is_curve(points) {
-    succeeds == (pieces_needed(Drawing(points), tolerance) <= 16)
+    drawing = Drawing(points)
+    succeeds
+      == (pieces_needed(drawing, tolerance) <= 16
+        or can_join(drawing, joints_of(drawing), tolerance))
   }
 
   claim if succeeds {

@@ -1,10 +1,12 @@
 // Replaces a drawing with a few cubic pieces.
 //
-// Pieces grow outward from input zero, and each reaches as far as the tolerance lets it. Starting
+// Pieces grow outward from input zero, and each goes on until it meets the tolerance. Starting
 // there keeps silence exact, and gives a symmetric drawing a symmetric fit, which adds no even
 // overtones. Each piece is pinned to the drawing at both ends, so the fit has no steps.
+//
+// If that takes too many pieces, the slower search in joints.stet has a try.
 
-part fit_rules, rounding
+part fit_rules, joints, rounding
 
 import math { pi }
 import ./cubic { Cubic }
@@ -12,6 +14,7 @@ import ./drawing { Drawing, Point }
 import ./sampler { Probes, Sampler, probe_count }
 
 pub const max_pieces = 16
+const too_many = max_pieces + 1
 
 // How far a fit may stray from its drawing, where full scale is 1.
 pub type Tolerance = F64 where 0.0 < it <= 1.0
@@ -22,6 +25,24 @@ pub data Piece { low: F32, high: F32, cubic: Cubic, error: F64 }
 
 // Returns pieces that cover the inputs from -1 to 1 in order, or none if it takes too many.
 pub fn fit_pieces(drawing: Drawing, tolerance: Tolerance) -> List<Piece>? {
+  claim never panics
+  claim terminates
+  claim if result is some(pieces) {
+    pieces.size <= max_pieces and is_fit(pieces, drawing, tolerance)
+  }
+
+  spec grown = pieces_needed(drawing, tolerance)
+  claim if grown <= max_pieces {
+    result?.size == grown
+  } else {
+    (result is not none) == can_join(drawing, joints_of(drawing), tolerance)
+  }
+
+  grow_pieces(drawing, tolerance) else join_pieces(drawing, tolerance)
+}
+
+// The quick search, which is enough for nearly every drawing.
+fn grow_pieces(drawing: Drawing, tolerance: Tolerance) -> List<Piece>? {
   claim never panics
   claim terminates
   claim if result is some(pieces) {
@@ -110,8 +131,9 @@ fn Piece.distance(self, direction: Direction) -> F32 {
   if direction is :left { -@low } else { @high }
 }
 
-// Finds the longest piece that starts at a distance from zero and stays within the tolerance. It
-// bisects among the drawn points, and then between two of them.
+// Looks for the longest piece that starts at a distance from zero and stays within the tolerance.
+// It bisects among the drawn points, and then between two of them, so on a shaky line it may stop
+// well short.
 fn longest_piece(
   drawing: Drawing,
   direction: Direction,

@@ -60,8 +60,15 @@ test "a shaky soft clip isn't refused where a tighter tolerance fits it" {
   expect_no_needless_refusal(jittery)
 }
 
-test "a symmetric drawing gets symmetric pieces" {
-  pieces = fit_pieces(Drawing(soft_clip()), 0.001) else panic("it fits")
+test "a sharp step among many points gets joints of its own" {
+  var points = traced(2001, x => 0.5 * x + if x > 0.3025 { 0.3 } else { 0.0 })
+  for i in [1302, 1303] { points[i].is_corner = true }
+  expect join_pieces(Drawing(points), 0.001)?.size == 4
+}
+
+test "a symmetric drawing gets symmetric pieces, from either search" {
+  (points, tolerance) = each((soft_clip(), 0.001), (shaky_clip(34), 0.005))
+  pieces = fit_pieces(Drawing(points), tolerance) else panic("it fits")
   for i, piece in pieces { expect piece.low == -pieces[pieces.size - 1 - i].high }
 }
 
@@ -74,6 +81,20 @@ test "pieces cover every input, join up, and keep to the tolerance" (sketch: Ske
   expect fitted is not none or drawing.points.size > max_pieces
   pieces = fitted else return
   expect pieces.size <= drawing.points.size
+  expect_covered(drawing, pieces, tolerance)
+}
+
+test "so do the slower search's, and it never takes more at a looser tolerance" (sketch: Sketch) {
+  drawing = Drawing(points_of(sketch))
+  fits = [0.3, 0.01, 0.0001].map(tolerance => (join_pieces(drawing, tolerance), tolerance))
+  expect fits.map(((fitted, _)) => count_of(fitted)).is_sorted()
+  for (fitted, tolerance) in fits {
+    expect count_of(fitted) <= drawing.points.size
+    if fitted is some(pieces) { expect_covered(drawing, pieces, tolerance) }
+  }
+}
+
+fn expect_covered(drawing: Drawing, pieces: [Piece], tolerance: F64) {
   var reached = F32(-1)
   for piece in pieces {
     expect reached == piece.low < piece.high and piece.error <= tolerance
@@ -134,6 +155,10 @@ test "any sketch gets the plain version's pieces" (sketch: Sketch) {
 test "simple shapes get the plain version's pieces" {
   shape = each(straight(), hard_clip(), rectifier(), soft_clip(), zigzag(16), zigzag(17))
   expect_plain(shape, each(1e-9, 0.00001, 0.005, 1.0))
+}
+
+test "shaky soft clips get the plain version's pieces" {
+  expect_plain(shaky_clip(each(34, 205, 224)), each(0.003, 0.005))
 }
 
 // The points are evenly spaced, so the two sides tie, but their corners differ.

@@ -124,9 +124,7 @@ spec fn outputs_at(drawing: Drawing, inputs: Probes) -> Probes {
   outputs
 }
 
-const too_many = max_pieces + 1
-
-// How many pieces a drawing takes if both ways of fitting it are carried through to the end.
+// How many pieces the quick search takes if both its ways of starting are carried through.
 pub spec fn pieces_needed(drawing: Drawing, tolerance: Tolerance) -> Int {
   split = min(needed_around(drawing, none, tolerance), too_many)
   middle = longest_piece(drawing, :both, 0.0, tolerance) else return split
@@ -160,6 +158,77 @@ spec fn needed_from(
 
 spec fn is_count_of(fitted: List<Piece>?, needed: Int, limit: Int) -> Bool {
   if fitted is some(pieces) { pieces.size == needed } else { needed > limit }
+}
+
+// Whether some distances rise from zero to 1.
+spec fn are_joints(joints: [F32]) -> Bool {
+  joints.size >= 2
+    and identical(joints[0], F32(0))
+    and joints[joints.size - 1] == 1.0
+    and every j in 0..joints.size {
+      every i in 0..j { joints[i] < joints[j] }
+    }
+}
+
+// Whether there's any way for sixteen pieces that meet at joints to cover a drawing.
+pub spec fn can_join(drawing: Drawing, joints: [F32], tolerance: Tolerance) -> Bool {
+  any i in 0..joints.size { can_join_around(drawing, joints, tolerance, i) }
+}
+
+// The middle piece reaches joint i on both sides. At joint 0 there's none.
+spec fn can_join_around(drawing: Drawing, joints: [F32], tolerance: Tolerance, i: Int) -> Bool {
+  require 0 <= i < joints.size
+
+  sides = needed_via(drawing, :left, joints, tolerance, i, i + 1)
+    + needed_via(drawing, :right, joints, tolerance, i, i + 1)
+  if i == 0 { return sides <= max_pieces }
+  sides < max_pieces and can_reach(drawing, :both, 0.0, joints[i], tolerance)
+}
+
+// The fewest pieces from joint i to the edge, if the first ends at joint j or beyond.
+spec fn needed_via(
+  drawing: Drawing,
+  direction: Direction,
+  joints: [F32],
+  tolerance: Tolerance,
+  i: Int,
+  j: Int,
+) -> Int {
+  require 0 <= i < j <= joints.size
+  decreases joints.size - j
+  claim 0 <= result <= too_many
+
+  if i == joints.size - 1 { return 0 }
+  if j == joints.size { return too_many }
+
+  beyond = needed_via(drawing, direction, joints, tolerance, i, j + 1)
+  if not can_reach(drawing, direction, joints[i], joints[j], tolerance) { return beyond }
+  min(beyond, 1 + needed_via(drawing, direction, joints, tolerance, j, j + 1))
+}
+
+spec fn is_route(
+  pieces: [Piece],
+  drawing: Drawing,
+  direction: Direction,
+  start: F32,
+  tolerance: Tolerance,
+) -> Bool {
+  pieces.all(piece => piece.follows(drawing, tolerance))
+    and runs_outward(pieces, direction, start, 1.0)
+}
+
+spec fn is_best_route(
+  route: List<Piece>?,
+  drawing: Drawing,
+  direction: Direction,
+  joints: [F32],
+  tolerance: Tolerance,
+  i: Int,
+) -> Bool {
+  require 0 <= i < joints.size
+
+  is_count_of(route, needed_via(drawing, direction, joints, tolerance, i, i + 1), max_pieces)
+    and if route is some(pieces) { is_route(pieces, drawing, direction, joints[i], tolerance) }
 }
 
 proof fn reach_is_the_distance(piece: Piece, direction: Direction, start: F32, end: F32) {

@@ -6,11 +6,66 @@ import ./fit { Piece, max_pieces }
 
 // Returns pieces that cover the inputs from -1 to 1 in order, or none if it takes too many.
 pub fn plain_fit(drawing: Drawing, tolerance: F64) -> List<Piece>? {
+  grown(drawing, tolerance) else joined_up(drawing, tolerance)
+}
+
+fn grown(drawing: Drawing, tolerance: F64) -> List<Piece>? {
   // One piece across zero usually saves a piece, but costs one if the curve has a corner there.
   split = fit_sides(drawing, none, tolerance)
   middle = longest_piece(drawing, :both, 0.0, tolerance) else return split
   joined = fit_sides(drawing, middle, tolerance) else return split
   if split is some(pieces) and pieces.size < joined.size { pieces } else { joined }
+}
+
+// Tries each joint as the end of the middle piece. In a tie, the nearest wins.
+fn joined_up(drawing: Drawing, tolerance: F64) -> List<Piece>? {
+  joints = joints_of(drawing)
+  lefts = routes_outward(drawing, :left, joints, tolerance)
+  rights = routes_outward(drawing, :right, joints, tolerance)
+  var fits = List<List<Piece>>()
+  for i, joint in joints {
+    var pieces = lefts[i] else continue
+    if i > 0 { pieces.push(piece_between(drawing, :both, 0.0, joint)) }
+    pieces.extend(rights[i] else continue)
+    if pieces.size <= max_pieces and pieces.all(piece => piece.error <= tolerance) {
+      fits.push(pieces)
+    }
+  }
+
+  fits.min_by(pieces => pieces.size)
+}
+
+fn joints_of(drawing: Drawing) -> List<F32> {
+  stops = stops_beyond(drawing, :both, 0.0)
+  corners = drawing.points.filter(point => point.is_corner).map(point => point.input.abs())
+  var joints = List.filled_by(128, i => stops[i * stops.size / 128].distance) + [F32(0), F32(1)]
+  if corners.size <= 128 { joints.append(corners) }
+  joints.sort()
+  joints.dedup()
+  joints
+}
+
+// The fewest pieces from each joint to one edge. In a tie, the farthest next joint wins.
+fn routes_outward(
+  drawing: Drawing,
+  direction: Direction,
+  joints: [F32],
+  tolerance: F64,
+) -> List<List<Piece>?> {
+  var routes = List<List<Piece>?>.filled(joints.size, none)
+  routes[joints.size - 1] = []
+  for i in reverse 0..joints.size - 1 {
+    var ways = List<List<Piece>>()
+    for j in reverse i + 1..joints.size {
+      rest = routes[j] else continue
+      piece = piece_between(drawing, direction, joints[i], joints[j])
+      if piece.error <= tolerance { ways.push((rest + [piece]).sorted_by(part => part.low)) }
+    }
+
+    routes[i] = ways.min_by(pieces => pieces.size)
+  }
+
+  routes
 }
 
 // The way that a piece grows from zero.
@@ -36,8 +91,8 @@ fn fit_sides(drawing: Drawing, middle: Piece?, tolerance: F64) -> List<Piece>? {
   pieces
 }
 
-// Finds the longest piece that starts at a distance from zero and stays within the tolerance. It
-// bisects among the drawn points, and then between two of them.
+// Looks for the longest piece that starts at a distance from zero and stays within the tolerance.
+// It bisects among the drawn points, and then between two of them.
 fn longest_piece(drawing: Drawing, direction: Direction, start: F32, tolerance: F64) -> Piece? {
   whole = piece_between(drawing, direction, start, 1.0)
   if whole.error <= tolerance { return whole }

@@ -64,6 +64,15 @@ fn main() {
     Console.print("{point_count} points: {curve.piece_count} pieces in {Clock.monotonic() - start}")
   }
 
+  // These have too many folds, so both searches run to their ends.
+  for point_count in [200, 1000, 1_000_000] {
+    points = folder(point_count, 40.0)
+    start = Clock.monotonic()
+    _ = Curve.fit(points) catch :beyond_tolerance {
+      Console.print("{point_count} points: refused in {Clock.monotonic() - start}")
+    }
+  }
+
   tone = Tone { curve: Curve.fit(folder(200, 9.0)) }
   start = Clock.monotonic()
   spectrum = tone.spectrum(count: 1024)
