@@ -1,8 +1,7 @@
 # Notes
 
 ## Open questions about the spec
-1. Should a ceiling hold a tone that's mixed to zero? The ceiling's ticket says that no sample is beyond it, and SPEC.md says that a mix of zero gives back exactly the input. They clash when the input is beyond the ceiling. For now rule 1 wins, so such a tone's ceiling does nothing. That goes for its part of a fade too, or the fade would click at that end. Any mix above zero is held.
-2. What gain should be suggested for a tone with a ceiling? The ticket doesn't say, and ignoring the ceiling would break rule 6. For now it's treated like 16-bit clipping: the gain is the same as without it, and is refused if the ceiling would take more than 5% off the level. More gain could sometimes make up the loss, but then a partial mix could be louder than the original.
+None.
 
 ## Rules that must always hold
 1. With the effect mixed to zero, I get back my very samples, bit for bit, and only the latency late.
@@ -16,7 +15,7 @@
 9. Hurrying or turning a fade never more than doubles the share of a tone that I no longer want, to within rounding.
 10. Turning back doesn't click, doesn't depend on my block sizes, and ends at my latest tone within twice that change's length.
 11. The original and the distorted signal always stay in step, late by exactly the latency that I was told.
-12. No sample that comes out is beyond the ceiling that I set, but for half a 16-bit step. In a fade between two ceilings, none is beyond the higher. A tone that's mixed to zero counts as having no ceiling, by rule 1.
+12. No sample that comes out is beyond the ceiling that I set, but for half a 16-bit step. In a fade between two ceilings, none is beyond the higher. A tone that's mixed to zero counts as having no ceiling, by rule 1, in its part of a fade too. Any mix above zero is held.
 13. A ceiling never changes a sample that was already within it. In a fade, that's each tone's own sample, before the two are blended.
 14. Knobs that keep moving to new settings are heard while they move, even with different fade lengths.
 15. Oversampling never gets me a gain for audio that, without it, the curve leaves too little of.
@@ -34,6 +33,8 @@
 - 16-bit output is rounded once, to the nearest step, halves to even, with no dither.
 - If a channel switches format, the samples that are still on their way come out in the new one. A NaN or an infinity that comes out in 16 bits is silence, even at a mix of zero.
 - A fade never overshoots its target.
+- A 16-bit fade is limited after the blend, and not tone by tone.
+- `Ceiling.of` gives none for a bad number, and a tone takes that as no ceiling. README.md's warning is the only safeguard.
 - A change isn't delayed by the latency, and its length is in my own samples at every factor.
 - A change of mix fades like any other, so the output is exact once a fade to zero has ended.
 - A fade has begun once one of its samples has played. Until then, a new change replaces it and keeps any turn's limit, even if it's to the tone that's playing. A fade that has turned back has always begun.
@@ -42,5 +43,6 @@
 - Loudness is the RMS level, leaving out any constant offset. It isn't weighted for the ear.
 - The suggested gain goes on the distorted signal only, and ignores the tone's mix. A partial mix may be quieter than the original, but never louder.
 - No gain is suggested for silent audio, if it would be over a million, if it would push the output's constant offset beyond full scale, or if the curve turns the driven signal down tenfold to no more than the fit's error.
-- Nor is one suggested if the tone's ceiling, or clipping to 16 bits, would take more than 5% off the level. Otherwise neither changes the gain. Rounding to 16 bits may move the level by half a step more. The test note is played in floats, so only a ceiling clips it.
+- Nor is one suggested if the tone's ceiling, or clipping to 16 bits, would take more than 5% off the level. Neither ever changes the gain, even where more would make up the loss. Rounding to 16 bits may move the level by half a step more. The test note is played in floats, so only a ceiling clips it.
+- The test note's gain ignores the factor.
 - With oversampling, and apart from rule 15, the gain and its refusals go by the whole clip as that factor distorts it. The original and the driven signal that it's compared with are measured unfiltered, at my own rate.

@@ -48,6 +48,8 @@ The search for pieces isn't perfect. A quick one goes first, and if it needs mor
 
 Give `suggest_makeup_for` a stretch where the sound plays. Levels are averaged over all the audio, so pauses count toward a refusal: a curve that turns its signal down tenfold may get a gain for one hit, and none for the same hit in a long silence.
 
+A 16-bit fade is limited after the blend, so **a fade to a tone that's far over full scale sounds abrupt.** It may reach the limit in a few samples. Giving that tone a ceiling of 1 cures it.
+
 Fitting and measuring take time and may allocate memory, so do them off the audio thread. There's no DC filter, so a lopsided curve adds an offset.
 
 ## Oversampling
@@ -66,7 +68,7 @@ The two filters together are level to within 0.002 dB up to 0.45 of your rate, a
 
 A change isn't late: it begins with the next sample that comes out. Each tone in a fade sounds as if it had always been playing.
 
-Give `suggest_makeup_for` the factor that you'll play at, since aliases count as loudness. The test note has no pitch, so its overtones and gain don't depend on the factor.
+Give `suggest_makeup_for` the factor that you'll play at, since aliases count as loudness. The test note has no pitch, so its overtones and gain don't depend on the factor. **With oversampling, the test note's gain can leave a wavefolder's high notes 20 dB too quiet,** since their overtones are filtered away.
 
 Audio that the curve leaves too little of at a factor of 1 is refused with `:output_too_quiet` at every factor. So a note that only opens a gate between its samples is refused too. A clip's cut ends, where the filters overshoot, still count toward any gain that's given.
 
