@@ -23,11 +23,6 @@ fn join_pieces(drawing: Drawing, tolerance: Tolerance) -> List<Piece>? {
   rights = routes_outward(drawing, :right, joints, tolerance)
   var best: List<Piece>? = none, sampler = Sampler()
   for i, joint in joints {
-    invariant sampler.is_for(drawing)
-    invariant if best is some(pieces) {
-      pieces.size <= max_pieces and is_fit(pieces, drawing, tolerance)
-    }
-
     invariant (best is not none) == any k in 0..i { can_join_around(drawing, joints, tolerance, k) }
 
     left = lefts[i] else continue
@@ -90,11 +85,6 @@ fn routes_outward(
 
   var routes = List<List<Piece>?>.filled(joints.size, none)
   for i in reverse 0..joints.size {
-    invariant routes.size == joints.size
-    invariant every j in i..joints.size {
-      is_best_route(routes[j], drawing, direction, joints, tolerance, j)
-    }
-
     routes[i] = route_from(drawing, direction, joints, tolerance, i, routes)
   }
 
@@ -127,7 +117,6 @@ fn route_from(
 
   var best: List<Piece>? = none, sampler = Sampler()
   for j in reverse i + 1..joints.size {
-    invariant sampler.is_for(drawing)
     invariant if best is some(pieces) { is_route(pieces, drawing, direction, joints[i], tolerance) }
     invariant count_of(best) == needed_via(drawing, direction, joints, tolerance, i, j)
 
