@@ -173,7 +173,7 @@ A fade from or to a tone that's mixed to zero can go beyond the ceiling, even if
 - The cubics that the searches try are good ones, and none of sixty shaky soft clips is refused just above a tolerance that fits it. A drawing of up to sixteen points, counting one at each edge and no closer than a 16-bit step, is accepted at a tolerance of 0.0001, and a line, a cubic, a rectifier and a symmetric hard clip take the fewest pieces possible. In general the quick search is greedy, and both start from zero, so another method might use fewer, even for a lopsided clip.
 - A drawing that's symmetric about (0, 0), or has a point there, keeps silence exact.
 - The filters have the response above, and delay every pitch by exactly the latency. Oversampled audio is within two millionths of a textbook version's, and gets back to exact silence in twice the latency.
-- Fits and suggested gains agree with plain versions bit for bit. A spectrum agrees to a trillionth of the output's level, since its sums are taken in another order.
+- Fits and suggested gains agree with plain versions bit for bit, but for an offset within 1e-15 of full scale, which either may refuse. A spectrum agrees to a trillionth of the output's level, since its sums are taken in another order.
 - 16-bit output is rounded once, to the nearest step. Even with the very largest floats, a fade never overshoots its target at a factor of 1, and stays finite with oversampling.
 - A fade between two ceilings is never beyond the higher at all, and a 16-bit sample is at most half a step beyond its ceiling.
 - Any run of changes sounds like a plain version of the three rules, to within two millionths. That covers the choice between rules 2 and 3, and that a turned fade is a straight line.

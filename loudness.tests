@@ -100,9 +100,12 @@ fn advice(suggest: fn() -> Gain fails Unmatchable) -> Advice {
   Advice.gain(suggest()) catch reason { :refused(reason) }
 }
 
+// The two versions sum in different orders, so an offset that's at full scale to within F64's
+// rounding may fall on either side of it.
 fn expect_plain<S: Sample + Plain>(tone: Tone, audio: [S], factor: Oversampling = 1) {
-  expect advice(() => tone.suggest_makeup_for(audio, factor))
-    == advice(() => plain_makeup(tone, audio, factor))
+  actual = advice(() => tone.suggest_makeup_for(audio, factor))
+  expect actual == advice(() => plain_makeup(tone, audio, factor, offset_limit: 1.0 - 1e-15))
+    or actual == advice(() => plain_makeup(tone, audio, factor, offset_limit: 1.0 + 1e-15))
 }
 
 fn expect_plain_for_note(tone: Tone, level: Level) {
@@ -121,6 +124,14 @@ test "any audio gets the plain version's gain" (floats: List<F32>, integers: Lis
   tone = Tone { curve: Curve.fit(each(soft_clip(), rectifier())), drive: 2.0 }
   expect_plain(tone, floats)
   expect_plain(tone, integers)
+}
+
+test "an offset may reach full scale, to within rounding, but no further" {
+  tone = Tone { curve: Curve.fit(rectifier()), drive: 2.0 }
+  audio: List<F32> = [2.0, each(0.0, -6.305_459e-17)]
+  expect_plain(tone, audio)
+  expect tone.suggest_makeup_for(audio) == 2.0
+  expect tone.suggest_makeup_for<F32>([2.0, 1e-15]) fails :offset_too_large
 }
 
 test "steps and faint notes get the plain version's gain" {

@@ -88,18 +88,26 @@ fn partial(wave: [F64], multiple: Size) -> F64 {
 }
 
 // Audio that's too quiet at a factor of 1 is refused for that at every factor.
-pub fn plain_makeup<S: Sample + Plain>(tone: Tone, audio: [S], factor: Oversampling = 1) -> Gain
-    fails Unmatchable {
-  _ = makeup_at(tone, audio, 1) catch reason {
+pub fn plain_makeup<S: Sample + Plain>(
+  tone: Tone,
+  audio: [S],
+  factor: Oversampling = 1,
+  offset_limit: F64 = 1.0,
+) -> Gain fails Unmatchable {
+  _ = makeup_at(tone, audio, 1, offset_limit) catch reason {
     if reason is :output_too_quiet { fail reason }
   }
 
-  makeup_at(tone, audio, factor)
+  makeup_at(tone, audio, factor, offset_limit)
 }
 
 // Distorts a copy of all the audio, and measures it in two passes.
-fn makeup_at<S: Sample + Plain>(tone: Tone, audio: [S], factor: Oversampling) -> Gain
-    fails Unmatchable {
+fn makeup_at<S: Sample + Plain>(
+  tone: Tone,
+  audio: [S],
+  factor: Oversampling,
+  offset_limit: F64,
+) -> Gain fails Unmatchable {
   var signal = audio.map(sample => sample.to_signal())
   before = loudness(signal)
   if before == 0.0 { fail :silent_input }
@@ -110,7 +118,7 @@ fn makeup_at<S: Sample + Plain>(tone: Tone, audio: [S], factor: Oversampling) ->
   if after <= tone.curve.error and after < driven / 10.0 { fail :output_too_quiet }
 
   gain = Gain.of(F32(before / after)) else fail :output_too_quiet
-  if mean(signal).abs() * F64(gain) > 1.0 { fail :offset_too_large }
+  if mean(signal).abs() * F64(gain) > offset_limit { fail :offset_too_large }
 
   var clipped = signal.map(x => x * gain)
   if tone.ceiling is some(ceiling) { clipped = clipped.map(x => x.clamp(-ceiling, ceiling)) }
