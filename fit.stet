@@ -38,6 +38,8 @@ pub fn fit_pieces(drawing: Drawing, tolerance: Tolerance) -> List<Piece>? {
     (result is not none) == can_join(drawing, joints_of(drawing), tolerance)
   }
 
+  claim if can_reach(drawing, :both, 0.0, 1.0, tolerance) { result?.size == 1 }
+
   grow_pieces(drawing, tolerance) else join_pieces(drawing, tolerance)
 }
 
