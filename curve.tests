@@ -1,7 +1,7 @@
 import ./plain { plain_signal }
 import ./sketches {
-  Sketch, Specks, hard_clip, points_of, shaky_clip, soft_clip, speckled, straight, through, traced,
-  zigzag,
+  Sketch, Specks, corners, hard_clip, points_of, shaky_clip, soft_clip, speckled, straight, through,
+  traced, zigzag,
 }
 
 // The plain version of Curve.at, which reads the fit's own list of pieces.
@@ -59,6 +59,36 @@ test "a refusal says why" {
   expect Curve.fit([]) fails :too_few_points
   expect Curve.fit(zigzag(17)) fails :beyond_tolerance
   expect "{Refusal.out_of_order(2)}" == "point 2 isn't to the right of the one before it"
+}
+
+fn refusal_of(pairs: [(F32, F32)]) -> Text? {
+  _ = Curve.fit(through(pairs)) catch reason { return "{reason}" }
+  none
+}
+
+test "one point alone is refused in plain words" {
+  expect refusal_of([(0.0, 0.0)]) == "a curve needs at least two points"
+}
+
+test "a refusal names the first bad point, and its range counts before its order" {
+  expect Curve.fit(through([(0.5, 0.0), (0.0, 0.0), (2.0, 0.0)])) fails :out_of_order(1)
+  expect refusal_of([(0.5, 0.0), (-2.0, 0.0)]) == "point 1 isn't between -1 and 1"
+}
+
+test "a lopsided clip takes four pieces" {
+  curve = Curve.fit(corners([(-0.3, -0.3), (0.6, 0.6)]))
+  expect curve.piece_count == 4
+  for point in through([(-1.0, -0.3), (0.0, 0.0), (0.25, 0.25), (1.0, 0.6)]) {
+    expect curve.at(point.input).is_near(point.output, 1e-5)
+  }
+}
+
+test "a narrow dead zone is fitted away by default, and kept at a tighter tolerance" {
+  var points = through([(-1.0, -1.0), (-0.004, 0.0), (0.004, 0.0), (1.0, 1.0)])
+  for i in [1, 2] { points[i].is_corner = true }
+  (loose, tight) = (Curve.fit(points), Curve.fit(points, 0.0001))
+  expect loose.piece_count == 1 and loose.at(0.003).is_near(0.003, 0.0001)
+  expect tight.piece_count == 3 and tight.at(0.003) == 0.0
 }
 
 test "straight strokes are exact" {

@@ -216,3 +216,14 @@ test "the suggested gain matches a high note's loudness at its own factor" {
     expect (loudness(as_clip(tone, factor, clip)) / loudness(clip)).is_near(1.0, 0.001)
   }
 }
+
+test "the test note's gain suits a wavefolder's low note, and leaves a high one 19.6 dB down" {
+  makeup = folder.suggest_makeup()
+  expect makeup.is_near(0.736, 0.001)
+  for (hertz, decibels) in [(500, 0.0), (6000, -19.6)] {
+    note = sine(hertz, 1440)
+    out = as_clip(Tone { ..folder, makeup }, 4, note)
+    ratio = loudness(out[240..1200]) / loudness(note[240..1200])
+    expect (20.0 * ratio.log10()).is_near(decibels, 0.1)
+  }
+}

@@ -1,4 +1,4 @@
-// Changes that come while a fade is under way, as a user of the package hears them.
+// Fades, and changes that come while one is under way, as a user of the package hears them.
 import ./sketches { through }
 import ./waveshaper { Curve, Shaper, Tone }
 
@@ -28,6 +28,50 @@ fn fading_to_fuzz(over: Size, played: Size) -> Shaper {
 
 fn expect_samples(out: [F32], expected: [(Size, F32)]) {
   for (at, sample) in expected { expect out[at].is_near(sample, 1e-5) }
+}
+
+test "a change takes 960 samples unless it's given a length" {
+  var shaper = Shaper(clean)
+  shaper.change_to(boost)
+  expect_samples(play(edit shaper, 959), [(0, 0.1), (480, 0.15)])
+  expect shaper.is_changing()
+  _ = play(edit shaper, 1)
+  expect not shaper.is_changing()
+  expect_samples(play(edit shaper, 1), [(0, 0.2)])
+}
+
+test "an empty block doesn't begin a fade, and a block of one sample does" {
+  var shaper = fading_to_fuzz(over: 100, played: 0)
+  shaper.change_to(boost, over: 100)
+  expect_samples(play(edit shaper, 101), [(0, 0.1), (50, 0.15), (100, 0.2)])
+
+  shaper = fading_to_fuzz(over: 100, played: 1)
+  shaper.change_to(boost, over: 100)
+  expect_samples(play(edit shaper, 200), [(0, 0.108), (99, 0.9), (199, 0.2)])
+}
+
+test "a fade carries on across a switch of format" {
+  var shaper = Shaper(clean), integers = List.filled(50, i16(3277))
+  shaper.change_to(fuzz, over: 100)
+  expect_samples(play(edit shaper, 25), [(24, 0.292)])
+  shaper.process(edit integers)
+  expect integers[0] == 9831 and integers[25] == 16_384
+  expect_samples(play(edit shaper, 26), [(0, 0.7), (25, 0.9)])
+}
+
+test "a 16-bit fade to a tone that's far over full scale reaches the limit in ten samples" {
+  var shaper = Shaper(clean), out = List.filled(1000, i16(3277))
+  shaper.change_to(Tone { ..fuzz, makeup: 100.0 }, over: 960)
+  shaper.process(edit out)
+  expect [out[0], out[1], out[9]] == [3277, 6346, 30_894]
+  expect out[10..].all(sample => sample == 32_767)
+}
+
+test "a ceiling of 1 gives a 16-bit fade to a very loud tone its whole length" {
+  var shaper = Shaper(clean), out = List.filled(1000, i16(3277))
+  shaper.change_to(Tone { ..fuzz, makeup: 100.0, ceiling: 1.0 }, over: 960)
+  shaper.process(edit out)
+  expect [out[10], out[240], out[959], out[960]] == [3584, 10_650, 32_737, 32_767]
 }
 
 test "calling off a slow fade to a fuzz sinks straight back to clean" {
