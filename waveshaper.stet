@@ -5,7 +5,14 @@ pub module
 // It takes whatever a user draws or plays, inside someone else's program.
 must not panic
 
-part curve, tone, oversampler, shaper, model, signals, shares, peaks, note, overtones, loudness
+// These distort audio.
+part curve, tone, oversampler, shaper, changes, fade, crossfade
+
+// These measure it.
+part note, overtones, loudness
+
+// Only claims and proofs use these.
+part model, signals, shares, peaks
 
 import math { tau }
 import ./drawing { Drawing, is_curve }

@@ -1,0 +1,104 @@
+// The rules for changing a shaper's tone.
+part of waveshaper
+
+// The limit also holds for any change that takes this one's place.
+data Change { target: Tone, length: FadeLength, limit: FadeLength = longest_fade }
+  where 0 < length <= limit
+
+// Fades to another tone over a number of samples, by default 20 ms at 48 kHz. Zero switches at
+// once.
+//
+// If a fade is under way and this is the tone that it's leaving, it just turns back. Otherwise it's
+// hurried to end within that many samples, and the new one follows it. But it turns back instead of
+// hurrying to an unwanted tone that has less than half of the blend. The next fade to begin is then
+// no longer than this change, even if a slower one takes its place.
+//
+// Only the latest change waits, so it's fine to call this for each movement of a knob.
+pub fn Shaper.change_to(edit self, target: Tone, over: FadeLength = 960) {
+  claim never panics
+  claim never allocates
+  claim never frees
+  claim terminates
+  claim if target.mix == 0.0 and (over == 0 or (old self).is_dry()) { @is_dry() }
+  claim every level: Ceiling {
+    if target.is_held_to(level) and (over == 0 or (old self).is_held_to(level)) {
+      @is_held_to(level)
+    }
+  }
+
+  claim @has_past_of(old self)
+  claim min(over, (old self).length_limit()) <= @samples_left() <= 2 * over
+  claim identical(
+    @destination(),
+    if over > 0 and (old self).is_leaving(target) { old @tone } else { target },
+  )
+
+  // Only a turn that a change waits for sets a limit, and only that limit shortens a change.
+  claim if over == 0 or (old self).is_leaving(target) {
+    @length_limit() == longest_fade
+  } else {
+    @last_length() == min(over, @length_limit())
+      and @length_limit() == if @has_turned(old self) { over } else { (old self).length_limit() }
+  }
+
+  // No fade is ever made shorter than some change asked for.
+  claim every length in 1..=over {
+    if (old self).fades_last(length) { @fades_last(length) }
+  }
+
+  // Unless it's told to switch at once, the sound carries on from just where it was.
+  claim every next: F32 {
+    if over > 0 and @is_in_proved_range(next) { @signal(next) == (old self).signal(next) }
+  } by {
+    heard_alike(old self, self, next)
+  }
+
+  // Calling off a fade takes just the one change, and never brings up an unwanted tone.
+  claim if (old self).is_leaving(target) { @samples_left() == over }
+  claim every other: Tone {
+    if (old self).is_leaving(target) and are_different(target, other) {
+      @limit_of(other) <= (old self).share_of(other)
+    }
+  } by {
+    shares_are_alike(old self, self, other)
+  }
+
+  // Any other change that disturbs a fade only brings up one that already has half of the blend.
+  claim every other: Tone {
+    if not @has_fade_of(old self) and are_different(target, other) {
+      @limit_of(other) <= (old self).share_of(other) or (old self).share_of(other) >= 0.499_999_3
+    }
+  } by {
+    shares_are_alike(old self, self, other)
+    prove @limit_of(other) == @share_of(other)
+      or (@fade is some(now) and identical(now.target, other))
+  }
+
+  var limit = @length_limit()
+  if over == 0 {
+    (@tone, @fade, @waiting) = (target, none, none)
+  } else if edit @fade is some(fade) and fade.has_begun() {
+    is_called_off = target.is_same_as(@tone)
+    must_hurry = fade.remaining() > over
+    if is_called_off
+        or (must_hurry and fade.is_under_half() and not target.is_same_as(fade.target)) {
+      swap(edit @tone, edit fade.target)
+      fade = Fade { ..fade.restarted(over), is_turned: not fade.is_turned }
+
+      // If a slower fade could follow, a knob like this one could turn back every fade.
+      limit = over
+    } else if must_hurry {
+      fade = fade.restarted(over)
+    }
+
+    @waiting = if is_called_off { none } else { Change { target, length: min(over, limit), limit } }
+  } else {
+    (@fade, @waiting) = (Fade(@tone, Change { target, length: min(over, limit), limit }), none)
+  }
+}
+
+// The longest that a new change may take to fade in.
+fn Shaper.length_limit(self) -> FadeLength {
+  if @waiting is some(change) { return change.limit }
+  if @fade is some(fade) and fade.done == 0 { fade.limit } else { longest_fade }
+}

@@ -1,0 +1,84 @@
+// A fade's arithmetic: how far it has got, and how much of each tone is heard.
+part of waveshaper
+
+// A number of samples. A vector lane counts them in 32 bits, and this is six hours at 48 kHz.
+pub type FadeLength = Int where 0 <= it <= longest_fade
+const longest_fade = 1 << 30
+
+// The fade's share is the target's, which rises in a straight line from first_share to 1.
+data Fade {
+  target: Tone,
+  first_share: Mix,
+  // After a turn, the share stays with the same tone, which is now being left, and falls to 0.
+  // Taking it from 1 instead would round a tiny share up, and that's a click if the tone is loud.
+  is_turned: Bool = false,
+  length: FadeLength,
+  done: FadeLength,
+  // Its change's limit, which holds until its first sample has played.
+  limit: FadeLength = longest_fade,
+  // Whether only the mix or the makeup is changing, so that one pass through the curve serves both.
+  shares_curve: Bool = false,
+} where done < length <= limit
+
+fn Fade.new(from: Tone, change: Change) -> Fade {
+  claim result.can_follow(from)
+
+  target = change.target
+  shares_curve = target.drive.bits() == from.drive.bits() and target.curve.is_copy_of(from.curve)
+  Fade {
+    target,
+    first_share: 0.0,
+    length: change.length,
+    done: 0,
+    limit: change.limit,
+    shares_curve,
+  }
+}
+
+spec fn Fade.can_follow(self, from: Tone) -> Bool {
+  not @shares_curve
+    or (identical(@target.drive, from.drive) and identical(@target.curve, from.curve))
+}
+
+fn Fade.remaining(self) -> FadeLength { @length - @done }
+
+fn Fade.has_begun(self) -> Bool { @is_turned or @share_after(0) > 0.0 }
+
+// Whether the target has less than half of the blend. Rounding mustn't tip a fade that's exactly
+// halfway, such as one 41 samples into 82, whose share comes out as 0.49999997.
+fn Fade.is_under_half(self) -> Bool {
+  claim (if result == @is_turned { F64(@share()) } else { 1.0 - F64(@share()) }) >= 0.499_999_3
+
+  if @is_turned { return @share_after(0) > 0.5 + share_rounding }
+  if @first_share == 0.0 { 2 * @done < @length } else { @share_after(0) < 0.5 - share_rounding }
+}
+
+// How far a share may stray once its fade has been hurried or turned.
+const share_rounding: F32 = 2e-7
+
+// Returns a fade that starts from the blend that's sounding, and has a new length.
+fn Fade.restarted(self, length: FadeLength) -> Fade {
+  require length > 0
+  claim result.share() == @share()
+    and Fade { ..result, is_turned: not @is_turned }.share() == @share()
+
+  Fade { ..self, first_share: @share_after(0), length, done: 0, limit: longest_fade }
+}
+
+// Returns the fade's share so many samples from now. It's worked out from the position, since a
+// running sum would round differently in blocks of different sizes. Only a lane that's past the end
+// of the fade, and so is never written, could wrap.
+inline fn Fade.share_after(self, samples: i32) -> F32 {
+  position = F32(i32(@done) +% samples)
+  if @is_turned {
+    share = position.mul_add(-@first_share / F32(@length), @first_share)
+    return share.clamp(0.0, last_share)
+  }
+
+  share = position.mul_add((1.0 - @first_share) / F32(@length), @first_share)
+  if share < last_share { share } else { last_share }
+}
+
+// The float just below 1. With any more, rounding could carry a fade past its target, and so past
+// zero or the largest float.
+const last_share: F32 = 0.999_999_94
