@@ -1,9 +1,7 @@
 // The rules for changing a shaper's tone.
 part of waveshaper
 
-// The limit also holds for any change that takes this one's place.
-data Change { target: Tone, length: FadeLength, limit: FadeLength = longest_fade }
-  where 0 < length <= limit
+data Change { target: Tone, length: FadeLength } where length > 0
 
 // Fades to another tone over a number of samples, by default 20 ms at 48 kHz. Zero switches at
 // once.
@@ -27,18 +25,18 @@ pub fn Shaper.change_to(edit self, target: Tone, over: FadeLength = 960) {
   }
 
   claim @has_past_of(old self)
-  claim min(over, (old self).length_limit()) <= @samples_left() <= 2 * over
+  claim min(over, (old self).next_fade_cap) <= @samples_left() <= 2 * over
   claim identical(
     @destination(),
     if over > 0 and (old self).is_leaving(target) { old @tone } else { target },
   )
 
-  // Only a turn that a change waits for sets a limit, and only that limit shortens a change.
+  // Only a turn that a change waits for sets a cap, and only that cap shortens a change.
   claim if over == 0 or (old self).is_leaving(target) {
-    @length_limit() == longest_fade
+    @next_fade_cap == longest_fade
   } else {
-    @last_length() == min(over, @length_limit())
-      and @length_limit() == if @has_turned(old self) { over } else { (old self).length_limit() }
+    @last_length() == min(over, @next_fade_cap)
+      and @next_fade_cap == if @has_turned(old self) { over } else { (old self).next_fade_cap }
   }
 
   // No fade is ever made shorter than some change asked for.
@@ -74,9 +72,8 @@ pub fn Shaper.change_to(edit self, target: Tone, over: FadeLength = 960) {
       or (@fade is some(now) and identical(now.target, other))
   }
 
-  var limit = @length_limit()
   if over == 0 {
-    (@tone, @fade, @waiting) = (target, none, none)
+    (@tone, @fade, @waiting, @next_fade_cap) = (target, none, none, longest_fade)
   } else if edit @fade is some(fade) and fade.has_begun() {
     is_called_off = target.is_same_as(@tone)
     must_hurry = fade.remaining() > over
@@ -86,19 +83,17 @@ pub fn Shaper.change_to(edit self, target: Tone, over: FadeLength = 960) {
       fade = Fade { ..fade.restarted(over), is_turned: not fade.is_turned }
 
       // If a slower fade could follow, a knob like this one could turn back every fade.
-      limit = over
+      @next_fade_cap = if is_called_off { longest_fade } else { over }
     } else if must_hurry {
       fade = fade.restarted(over)
     }
 
-    @waiting = if is_called_off { none } else { Change { target, length: min(over, limit), limit } }
+    @waiting = if is_called_off {
+      none
+    } else {
+      Change { target, length: min(over, @next_fade_cap) }
+    }
   } else {
-    (@fade, @waiting) = (Fade(@tone, Change { target, length: min(over, limit), limit }), none)
+    (@fade, @waiting) = (Fade(@tone, Change { target, length: min(over, @next_fade_cap) }), none)
   }
-}
-
-// The longest that a new change may take to fade in.
-fn Shaper.length_limit(self) -> FadeLength {
-  if @waiting is some(change) { return change.limit }
-  if @fade is some(fade) and fade.done == 0 { fade.limit } else { longest_fade }
 }

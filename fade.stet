@@ -14,25 +14,16 @@ data Fade {
   is_turned: Bool = false,
   length: FadeLength,
   done: FadeLength,
-  // Its change's limit, which holds until its first sample has played.
-  limit: FadeLength = longest_fade,
   // Whether only the mix or the makeup is changing, so that one pass through the curve serves both.
   shares_curve: Bool = false,
-} where done < length <= limit
+} where done < length
 
 fn Fade.new(from: Tone, change: Change) -> Fade {
   claim result.can_follow(from)
 
   target = change.target
   shares_curve = target.drive.bits() == from.drive.bits() and target.curve.is_copy_of(from.curve)
-  Fade {
-    target,
-    first_share: 0.0,
-    length: change.length,
-    done: 0,
-    limit: change.limit,
-    shares_curve,
-  }
+  Fade { target, first_share: 0.0, length: change.length, done: 0, shares_curve }
 }
 
 spec fn Fade.can_follow(self, from: Tone) -> Bool {
@@ -62,7 +53,7 @@ fn Fade.restarted(self, length: FadeLength) -> Fade {
   claim result.share() == @share()
     and Fade { ..result, is_turned: not @is_turned }.share() == @share()
 
-  Fade { ..self, first_share: @share_after(0), length, done: 0, limit: longest_fade }
+  Fade { ..self, first_share: @share_after(0), length, done: 0 }
 }
 
 // Returns the fade's share so many samples from now. It's worked out from the position, since a

@@ -157,9 +157,10 @@ pub spec fn Shaper.is_passing_through(self) -> Bool {
 // A shaper whose fades are one sample further on.
 spec fn Shaper.next(self) -> Shaper {
   fade = @fade else return self
-  if fade.done + 1 < fade.length { return Shaper { ..self, fade: fade.after(1) } }
+  next_fade_cap = if @waiting is none { longest_fade } else { @next_fade_cap }
+  if fade.done + 1 < fade.length { return Shaper { ..self, fade: fade.after(1), next_fade_cap } }
 
-  change = @waiting else return Shaper { ..self, tone: fade.target, fade: none, waiting: none }
+  change = @waiting else return @always_on(fade.target)
   Shaper { ..self, tone: fade.target, fade: Fade(fade.target, change), waiting: none }
 }
 
@@ -265,7 +266,7 @@ pub spec fn Shaper.has_past_of(self, other: Shaper) -> Bool {
 
 // A shaper that has heard the same audio, and has always had one tone.
 pub spec fn Shaper.always_on(self, tone: Tone) -> Shaper {
-  Shaper { ..self, tone, fade: none, waiting: none }
+  Shaper { ..self, tone, fade: none, waiting: none, next_fade_cap: longest_fade }
 }
 
 // How long the fades will take.
@@ -282,17 +283,18 @@ pub spec fn Shaper.has_turned(self, earlier: Shaper) -> Bool {
   @fade is some(now) and earlier.fade is some(then) and now.is_turned != then.is_turned
 }
 
+// The cap on the next fade's length, once so many samples have played.
 pub spec fn Shaper.length_limit_after(self, samples: Int) -> Int {
-  if samples <= @samples_left() - @last_length() { @length_limit() } else { longest_fade }
+  if samples <= @samples_left() - @last_length() { @next_fade_cap } else { longest_fade }
 }
 
-proof fn a_length_limit_ends(shaper: Shaper, samples: Int) {
+proof fn a_cap_ends(shaper: Shaper, samples: Int) {
   require samples >= 0
   decreases samples
-  claim shaper.after(samples).length_limit() == shaper.length_limit_after(samples)
+  claim shaper.after(samples).next_fade_cap == shaper.length_limit_after(samples)
 
   if samples > 0 {
-    a_length_limit_ends(shaper.after(1), samples - 1)
+    a_cap_ends(shaper.after(1), samples - 1)
     waits_add_up(shaper, 1, samples - 1)
   }
 }

@@ -7,15 +7,20 @@ pub type Shaper {
   fade: Fade?,
   // This begins when the fade ends, so no more than two tones ever sound at once.
   waiting: Change?,
+  // The most samples that the next fade to begin may take. A turn by rule 2 lowers it.
+  next_fade_cap: FadeLength = longest_fade,
   oversampler: Oversampler = Oversampler {},
 }
   claim if @fade is some(fade) { fade.can_follow(@tone) } else { @waiting is none }
+  claim 0 < @next_fade_cap and @last_length() <= @next_fade_cap
+  // There's only a cap while some fade has yet to begin.
+  claim @next_fade_cap == longest_fade or @waiting is not none or @fade?.done == 0
 
 // Starts as if it had always been playing silence.
 pub fn Shaper.new(tone: Tone, oversampling: Oversampling = 1) -> Shaper {
   claim result.is_dry() == (tone.mix == 0.0)
   claim every level: Ceiling { result.is_held_to(level) == tone.is_held_to(level) }
-  claim result.length_limit() == longest_fade
+  claim result.next_fade_cap == longest_fade
   claim result.latency() == if oversampling == 1 { 0 } else { 55 }
 
   Shaper { tone, fade: none, waiting: none, oversampler: Oversampler { factor: oversampling } }
@@ -52,9 +57,9 @@ pub fn Shaper.process<S: Sample + Plain>(edit self, edit block: [S]) {
     if (old self).fades_last(length) { @fades_last(length) }
   }
 
-  // A limit ends with the first sample of the fade that it's for.
-  claim @length_limit() == (old self).length_limit_after(block.size) by {
-    a_length_limit_ends(old self, block.size)
+  // A cap ends with the first sample of the fade that it's for.
+  claim @next_fade_cap == (old self).length_limit_after(block.size) by {
+    a_cap_ends(old self, block.size)
   }
 
   // Every change is over on time, and then the output is the last tone's alone.
@@ -101,6 +106,7 @@ pub fn Shaper.process<S: Sample + Plain>(edit self, edit block: [S]) {
 
 // Plays samples that don't go past the end of a fade.
 inline fn Shaper.play<S: Sample + Plain>(edit self, edit block: [S]) {
+  proved require block.size > 0
   require if @fade is some(fade) { block.size <= fade.remaining() }
   require @oversampler.factor == 1 or block.size <= stretch_size
   claim identical(self, (old self).having_played(old block))
@@ -117,6 +123,7 @@ inline fn Shaper.play<S: Sample + Plain>(edit self, edit block: [S]) {
   }
 
   edit fade = @fade else return
+  if @waiting is none { @next_fade_cap = longest_fade }
   if block.size < fade.remaining() { fade.done += block.size } else { @finish_fade(fade.target) }
 }
 

@@ -41,7 +41,8 @@ pub spec fn Shaper.has_fade_of(self, other: Shaper) -> Bool {
   identical(@tone, other.tone) and identical(@fade, other.fade)
 }
 
-// A tone that's still to come gets the whole blend. Any other had the most when the fade started.
+// The largest share that a tone can have until the next change. One that's still to come gets the
+// whole blend. Any other had the most when the fade started.
 pub spec fn Shaper.limit_of(self, tone: Tone) -> F64 {
   claim result <= 1.0
 
