@@ -3,6 +3,22 @@ part of waveshaper
 
 data Change { target: Tone, length: FadeLength } where length > 0
 
+// README.md's three rules for a change that comes during a fade, in its order.
+type Rule = call_off | turn_and_wait | hurry_and_wait
+
+// Returns the first rule that fits a change, during a fade that has begun.
+fn rule_for(target: Tone, over: FadeLength, from: Tone, fade: Fade) -> Rule {
+  if target.is_same_as(from) {
+    :call_off
+  } else if fade.remaining() > over
+      and fade.is_under_half()
+      and not target.is_same_as(fade.target) {
+    :turn_and_wait
+  } else {
+    :hurry_and_wait
+  }
+}
+
 // Fades to another tone over a number of samples, by default 20 ms at 48 kHz. Zero switches at
 // once.
 //
@@ -75,23 +91,21 @@ pub fn Shaper.change_to(edit self, target: Tone, over: FadeLength = 960) {
   if over == 0 {
     (@tone, @fade, @waiting, @next_fade_cap) = (target, none, none, longest_fade)
   } else if edit @fade is some(fade) and fade.has_begun() {
-    is_called_off = target.is_same_as(@tone)
-    must_hurry = fade.remaining() > over
-    if is_called_off
-        or (must_hurry and fade.is_under_half() and not target.is_same_as(fade.target)) {
-      swap(edit @tone, edit fade.target)
-      fade = Fade { ..fade.restarted(over), is_turned: not fade.is_turned }
+    match rule_for(target, over, @tone, fade) {
+      :call_off => {
+        fade.turn_back(edit @tone, over)
+        (@waiting, @next_fade_cap) = (none, longest_fade)
+      }
+      :turn_and_wait => {
+        fade.turn_back(edit @tone, over)
 
-      // If a slower fade could follow, a knob like this one could turn back every fade.
-      @next_fade_cap = if is_called_off { longest_fade } else { over }
-    } else if must_hurry {
-      fade = fade.restarted(over)
-    }
-
-    @waiting = if is_called_off {
-      none
-    } else {
-      Change { target, length: min(over, @next_fade_cap) }
+        // If a slower fade could follow, a knob like this one could turn back every fade.
+        (@waiting, @next_fade_cap) = (Change { target, length: over }, over)
+      }
+      :hurry_and_wait => {
+        fade.hurry(over)
+        @waiting = Change { target, length: min(over, @next_fade_cap) }
+      }
     }
   } else {
     (@fade, @waiting) = (Fade(@tone, Change { target, length: min(over, @next_fade_cap) }), none)

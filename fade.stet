@@ -47,6 +47,21 @@ fn Fade.is_under_half(self) -> Bool {
 // How far a share may stray once its fade has been hurried or turned.
 const share_rounding: F32 = 2e-7
 
+// Ends within a length, if it wouldn't already.
+fn Fade.hurry(edit self, length: FadeLength) {
+  require length > 0
+
+  if @remaining() > length { self = @restarted(length) }
+}
+
+// Heads for the tone that it was leaving, over a length. It's now leaving its old target.
+fn Fade.turn_back(edit self, edit from: Tone, length: FadeLength) {
+  require length > 0
+
+  swap(edit from, edit @target)
+  self = Fade { ..@restarted(length), is_turned: not @is_turned }
+}
+
 // Returns a fade that starts from the blend that's sounding, and has a new length.
 fn Fade.restarted(self, length: FadeLength) -> Fade {
   require length > 0
