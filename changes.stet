@@ -80,7 +80,7 @@ pub fn Shaper.change_to(edit self, target: Tone, over: FadeLength = 960) {
   // Any other change that disturbs a fade only brings up one that already has half of the blend.
   claim every other: Tone {
     if not @has_fade_of(old self) and are_different(target, other) {
-      @limit_of(other) <= (old self).share_of(other) or (old self).share_of(other) >= 0.499_999_3
+      @limit_of(other) <= (old self).share_of(other) or (old self).share_of(other) >= least_half
     }
   } by {
     shares_are_alike(old self, self, other)

@@ -5,12 +5,14 @@ part of waveshaper
 pub type FadeLength = Int where 0 <= it <= longest_fade
 const longest_fade = 1 << 30
 
-// The fade's share is the target's, which rises in a straight line from first_share to 1.
+// A fade blends two tones, and its share is how much is heard of the one that it first set out for.
+// The share runs in a straight line from first_share. It rises to 1 while that tone is the target,
+// and falls to 0 while the fade is turned, and so is leaving that tone.
 data Fade {
   target: Tone,
   first_share: Mix,
-  // After a turn, the share stays with the same tone, which is now being left, and falls to 0.
-  // Taking it from 1 instead would round a tiny share up, and that's a click if the tone is loud.
+  // A turn keeps the share with the same tone. Taking it from 1 instead would round a tiny share
+  // up, and that's a click if the tone is loud.
   is_turned: Bool = false,
   length: FadeLength,
   done: FadeLength,
@@ -38,7 +40,7 @@ fn Fade.has_begun(self) -> Bool { @is_turned or @share_after(0) > 0.0 }
 // Whether the target has less than half of the blend. Rounding mustn't tip a fade that's exactly
 // halfway, such as one 41 samples into 82, whose share comes out as 0.49999997.
 fn Fade.is_under_half(self) -> Bool {
-  claim (if result == @is_turned { F64(@share()) } else { 1.0 - F64(@share()) }) >= 0.499_999_3
+  claim (if result == @is_turned { F64(@share()) } else { 1.0 - F64(@share()) }) >= least_half
 
   if @is_turned { return @share_after(0) > 0.5 + share_rounding }
   if @first_share == 0.0 { 2 * @done < @length } else { @share_after(0) < 0.5 - share_rounding }
@@ -46,6 +48,11 @@ fn Fade.is_under_half(self) -> Bool {
 
 // How far a share may stray once its fade has been hurried or turned.
 const share_rounding: F32 = 2e-7
+
+// The least share that the claims count as half of the blend. It's a half less share_rounding, with
+// some room for F32's own rounding. Twice it is still within two millionths of the whole blend,
+// which is what at_most_doubled needs.
+const least_half = 0.499_999_3
 
 // Ends within a length, if it wouldn't already.
 fn Fade.hurry(edit self, length: FadeLength) {

@@ -60,7 +60,7 @@ pub proof fn shares_keep_to_their_limit(shaper: Shaper, tone: Tone) {
 }
 
 pub proof fn at_most_doubled(later: F64, now: F64) {
-  require 0.0 <= now <= 1.0, later <= 1.0, later <= now or now >= 0.499_999_3
+  require 0.0 <= now <= 1.0, later <= 1.0, later <= now or now >= least_half
   claim later <= 2.0 * now + 2e-6
 }
 
