@@ -1,14 +1,8 @@
 // Tones with a ceiling, as a user of the package hears them.
+import ./presets { line, mild_fuzz }
 import ./samples { Sample }
-import ./sketches { every_i16, noise, through }
-import ./waveshaper { Ceiling, Curve, Gain, Mix, Oversampling, Shaper, Tone }
-
-fn fitted(pairs: [(F32, F32)]) -> Curve {
-  Curve.fit(through(pairs), 0.0001) catch _ { panic("it fits") }
-}
-
-const line = Tone { curve: fitted([(-1.0, -1.0), (1.0, 1.0)]) }
-const fuzz = Tone { curve: fitted([(-0.3, -0.9), (0.3, 0.9)]), drive: 4.0 }
+import ./sketches { every_i16, noise }
+import ./waveshaper { Ceiling, Gain, Mix, Oversampling, Shaper, Tone }
 
 fn bits(audio: [F32]) -> List<u32> { audio.map(sample => sample.bits()) }
 
@@ -48,7 +42,7 @@ test "a ceiling comes after the makeup, and leaves the samples that are within i
 }
 
 test "a ceiling comes after the mix, so it holds the original too" {
-  out = shaped<F32>(Tone { ..fuzz, mix: 0.5, ceiling: 0.75 }, [0.2, 0.5, 0.8, -0.8, 100.0])
+  out = shaped<F32>(Tone { ..mild_fuzz, mix: 0.5, ceiling: 0.75 }, [0.2, 0.5, 0.8, -0.8, 100.0])
   expect out[0].is_near(0.55, 0.001) and out[1].is_near(0.7, 0.001)
   expect out[2..] == [0.75, -0.75, 0.75]
 }
@@ -67,7 +61,7 @@ test "every 16-bit sample stops at the step that's nearest to the ceiling" {
 
 test "mixed to zero, a tone ignores its ceiling, but at any other mix it's held" {
   audio: List<F32> = [0.9, -3e38, F32.nan(), -0.0]
-  clean = Tone { ..fuzz, mix: 0.0, ceiling: 0.5 }
+  clean = Tone { ..mild_fuzz, mix: 0.0, ceiling: 0.5 }
   factor = each(1, 2, 4, 8)
   expect bits(shaped(clean, audio, factor)) == bits(audio)
   expect bits(played_on_time(clean, factor, audio)) == bits(audio)
@@ -75,7 +69,7 @@ test "mixed to zero, a tone ignores its ceiling, but at any other mix it's held"
 
   out = shaped(Tone { ..clean, mix: 1e-45 }, audio, factor)
   expect out[..2] == [0.5, -0.5]
-  expect bits(out[2..]) == bits(shaped(Tone { ..fuzz, mix: 1e-45 }, audio, factor)[2..])
+  expect bits(out[2..]) == bits(shaped(Tone { ..mild_fuzz, mix: 1e-45 }, audio, factor)[2..])
 }
 
 test "the test note's overtones are measured with the ceiling" {
@@ -92,9 +86,9 @@ fn expect_held(held: [F32], free: [F32], ceiling: Ceiling) {
 }
 
 test "a ceiling catches the filters' overshoot, in a clip or in blocks, and adds no latency" {
-  (tone, factor) = (Tone { ..fuzz, ceiling: 0.95 }, each(2, 4, 8))
+  (tone, factor) = (Tone { ..mild_fuzz, ceiling: 0.95 }, each(2, 4, 8))
   square = List.filled_by(1000, i => if i % 200 < 100 { F32(1) } else { F32(-1) })
-  (free, held) = (shaped(fuzz, square, factor), shaped(tone, square, factor))
+  (free, held) = (shaped(mild_fuzz, square, factor), shaped(tone, square, factor))
   expect free.any(sample => sample.abs() > 1.1) and held.map(sample => sample.abs()).max() == 0.95
   expect_held(held, free, 0.95)
 
@@ -113,7 +107,7 @@ test "any ceiling changes just the samples that are beyond it, at any factor" (
 ) {
   if mix == 0.0 { return }
 
-  free = Tone { ..fuzz, makeup, mix }
+  free = Tone { ..mild_fuzz, makeup, mix }
   (tone, audio) = (Tone { ..free, ceiling }, floats + noise(40))
   expect_held(shaped(tone, audio, factor), shaped(free, audio, factor), ceiling)
 
@@ -132,7 +126,7 @@ fn play(edit shaper: Shaper, count: Size, input: F32 = 0.5) -> List<F32> {
 }
 
 test "a ceiling fades in like any other change" {
-  loud = Tone { ..fuzz, makeup: 2.0 }
+  loud = Tone { ..mild_fuzz, makeup: 2.0 }
   var shaper = Shaper(loud, each(1, 2, 4, 8))
   _ = play(edit shaper, 200)
   shaper.change_to(Tone { ..loud, ceiling: 0.6 }, over: 100)
@@ -142,10 +136,10 @@ test "a ceiling fades in like any other change" {
 }
 
 test "a fade between two ceilings turns back" {
-  first = Tone { ..fuzz, ceiling: 0.8 }
+  first = Tone { ..mild_fuzz, ceiling: 0.8 }
   var shaper = Shaper(first, each(1, 2, 4, 8))
   _ = play(edit shaper, 200)
-  shaper.change_to(Tone { ..fuzz, ceiling: 0.4 }, over: 100)
+  shaper.change_to(Tone { ..mild_fuzz, ceiling: 0.4 }, over: 100)
   _ = play(edit shaper, 50)
   shaper.change_to(first, over: 20)
   out = play(edit shaper, 20)
@@ -154,16 +148,16 @@ test "a fade between two ceilings turns back" {
 }
 
 test "a change to a third ceiling doesn't count as a change back" {
-  var shaper = Shaper(Tone { ..fuzz, ceiling: 0.8 })
-  shaper.change_to(Tone { ..fuzz, ceiling: 0.4 }, over: 100)
+  var shaper = Shaper(Tone { ..mild_fuzz, ceiling: 0.8 })
+  shaper.change_to(Tone { ..mild_fuzz, ceiling: 0.4 }, over: 100)
   _ = play(edit shaper, 75)
-  shaper.change_to(Tone { ..fuzz, ceiling: 0.2 }, over: 20)
+  shaper.change_to(Tone { ..mild_fuzz, ceiling: 0.2 }, over: 20)
   out = play(edit shaper, 60)
   expect out[0].is_near(0.5, 0.001) and out[20] == 0.4 and out[40..].all(sample => sample == 0.2)
 }
 
 test "a loud input doesn't click in a fade from or to a mix of zero that has a ceiling" {
-  held = Tone { ..fuzz, ceiling: 0.5 }
+  held = Tone { ..mild_fuzz, ceiling: 0.5 }
   clean = Tone { ..held, mix: 0.0 }
   var shaper = Shaper(clean, each(1, 2, 4, 8))
   _ = play(edit shaper, 200, input: 0.9)
@@ -184,9 +178,9 @@ test "no run of changes goes beyond its highest ceiling" (
   cues: Cues,
   factor: Oversampling,
 ) {
-  var shaper = Shaper(Tone { ..fuzz, ceiling: first }, factor), highest = first
+  var shaper = Shaper(Tone { ..mild_fuzz, ceiling: first }, factor), highest = first
   for seed, cue in cues {
-    tone = if cue.is_fuzz { fuzz } else { Tone { ..line, makeup: 1e6, mix: 0.5 } }
+    tone = if cue.is_fuzz { mild_fuzz } else { Tone { ..line, makeup: 1e6, mix: 0.5 } }
     shaper.change_to(Tone { ..tone, ceiling: cue.ceiling }, cue.over)
     highest = max(highest, cue.ceiling)
 

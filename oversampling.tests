@@ -1,31 +1,14 @@
 // Oversampled effects, as a user of the package hears them.
 import math { tau }
 import ./plain { loudness }
+import ./presets { fitted, line, mild_fuzz }
 import ./samples { Sample }
-import ./sketches { every_i16, noise, sine, through }
-import ./waveshaper { Curve, Oversampling, Shaper, Tone }
+import ./sketches { every_i16, noise, sine, through, wavefolder }
+import ./waveshaper { Oversampling, Shaper, Tone }
 
-fn fitted(pairs: [(F32, F32)]) -> Curve {
-  Curve.fit(through(pairs), 0.0001) catch _ { panic("it fits") }
-}
-
-const fuzz = Tone { curve: fitted([(-0.3, -0.9), (0.3, 0.9)]), drive: 4.0 }
-const clean = Tone { ..fuzz, mix: 0.0 }
-const line = Tone { curve: fitted([(-1.0, -1.0), (1.0, 1.0)]) }
-const lopsided = Tone { curve: fitted([(-1.0, -0.5), (1.0, 0.9)]) }
-
-const folder = Tone {
-  curve: fitted([
-    (-1.0, -0.5),
-    (-0.7, 0.6),
-    (-0.3, -0.9),
-    (0.0, 0.0),
-    (0.3, 0.9),
-    (0.7, -0.6),
-    (1.0, 0.5),
-  ]),
-  drive: 2.0,
-}
+const bypassed = Tone { ..mild_fuzz, mix: 0.0 }
+const lopsided = Tone { curve: fitted(through([(-1.0, -0.5), (1.0, 0.9)]), 0.0001) }
+const folder = Tone { curve: fitted(wavefolder(), 0.0001), drive: 2.0 }
 
 const latency = 55
 
@@ -48,7 +31,7 @@ fn played<S: Sample + Plain>(tone: Tone, factor: Oversampling, audio: [S]) -> Li
 
 test "there are four factors, and the latency depends on nothing else" {
   factors = List.filled_by(20, i => i - 2).filter_map(n => Oversampling.of(n))
-  tone = each(fuzz, clean)
+  tone = each(mild_fuzz, bypassed)
   expect factors == [1, 2, 4, 8] and Shaper(tone).latency() == 0
   expect factors.map(factor => Shaper(tone, factor).latency()) == [0, latency, latency, latency]
 }
@@ -78,10 +61,10 @@ fn alias_margin(tone: Tone, factor: Oversampling) -> F64 {
 }
 
 test "each factor takes more off a fuzz's aliases, and leaves its harmonics" {
-  expect alias_margin(fuzz, 1).is_near(16.4, 0.05)
+  expect alias_margin(mild_fuzz, 1).is_near(16.4, 0.05)
   for (factor, least) in [(1, 16.0), (2, 33.0), (4, 42.0), (8, 53.0)] {
-    expect alias_margin(fuzz, factor) >= least
-    out = played(fuzz, factor, sine(4900, 960))
+    expect alias_margin(mild_fuzz, factor) >= least
+    out = played(mild_fuzz, factor, sine(4900, 960))
     expect (peak_at(out[480..], 49) / 1.142).is_near(1.0, 0.01)
     expect (peak_at(out[480..], 3 * 49) / 0.369).is_near(1.0, 0.01)
   }
@@ -94,7 +77,7 @@ test "a straight line only delays a note, at any pitch and mix" {
 }
 
 test "a click rings evenly about the latency, and no longer than twice that" {
-  out = played(each(fuzz, folder), each(2, 4, 8), [F32(0.1)] + silence(200))
+  out = played(each(mild_fuzz, folder), each(2, 4, 8), [F32(0.1)] + silence(200))
   for i in 1..=latency { expect out[latency - i].is_near(out[latency + i], 1e-6) }
   expect out[latency] > 0.1 and out[2 * latency + 1..].all(sample => sample == 0.0)
 }
@@ -103,14 +86,15 @@ const awkward: List<F32> = [0.25, F32.nan(), -0.0, 1e-40, 3e38]
 
 test "mixed to zero, every sample comes back bit for bit, and late" {
   factor = each(2, 4, 8)
-  expect bits(played(clean, factor, awkward + silence(latency))) == bits(silence(latency) + awkward)
+  expect bits(played(bypassed, factor, awkward + silence(latency)))
+    == bits(silence(latency) + awkward)
 
   rest = List.filled(latency, i16(0))
-  expect played(clean, factor, every_i16() + rest) == rest + every_i16()
+  expect played(bypassed, factor, every_i16() + rest) == rest + every_i16()
 }
 
 test "awkward floats come out of a fuzz finite, and leave exact silence" {
-  out = played(fuzz, each(2, 4, 8), awkward + silence(300))
+  out = played(mild_fuzz, each(2, 4, 8), awkward + silence(300))
   expect out.all(sample => sample.is_finite())
   expect out[5 + 2 * latency..].all(sample => sample == 0.0)
 }
@@ -120,19 +104,19 @@ test "a new effect has always been playing silence" {
 }
 
 test "samples that are on their way come out in the format of the next block" {
-  var shaper = Shaper(clean, each(2, 4, 8))
+  var shaper = Shaper(bypassed, each(2, 4, 8))
   _ = play(edit shaper, awkward + [-F32.infinity()])
   expect play(edit shaper, [i16(16_384); latency])[latency - 6..] == [8192, 0, 0, 0, 32_767, 0]
   expect play(edit shaper, silence(latency)).all(sample => sample == 0.5)
 }
 
 test "a fade turns back as it does without oversampling" {
-  var shaper = Shaper(clean, each(2, 4, 8))
+  var shaper = Shaper(bypassed, each(2, 4, 8))
   note = List.filled(2048, F32(0.1))
   _ = play(edit shaper, note[..500])
-  shaper.change_to(fuzz, over: 1024)
+  shaper.change_to(mild_fuzz, over: 1024)
   _ = play(edit shaper, note[..768])
-  shaper.change_to(clean, over: 2048)
+  shaper.change_to(bypassed, over: 2048)
   out = play(edit shaper, note)
   expect out[0].is_near(0.7, 1e-5) and out[1024].is_near(0.4, 1e-5)
   expect not shaper.is_changing() and play(edit shaper, note) == note
@@ -140,9 +124,9 @@ test "a fade turns back as it does without oversampling" {
 
 test "a fade from clean begins at once, and blends two effects that were always playing" {
   (factor, note) = (each(2, 4, 8), sine(4900, 1200))
-  (before, after) = (played(clean, factor, note), played(folder, factor, note))
+  (before, after) = (played(bypassed, factor, note), played(folder, factor, note))
   outs = [1, 37, 1000].map(block_size => {
-    var shaper = Shaper(clean, factor)
+    var shaper = Shaper(bypassed, factor)
     lead_in = play(edit shaper, note[..1000], block_size)
     shaper.change_to(folder, over: 64)
     lead_in + play(edit shaper, note[1000..], block_size)
@@ -154,8 +138,8 @@ test "a fade from clean begins at once, and blends two effects that were always 
 }
 
 test "after a change over zero samples, it's as if the effect had always had the new tone" {
-  (factor, target, audio) = (each(2, 4, 8), each(clean, lopsided, folder), noise(300))
-  var shaper = Shaper(each(clean, fuzz), factor)
+  (factor, target, audio) = (each(2, 4, 8), each(bypassed, lopsided, folder), noise(300))
+  var shaper = Shaper(each(bypassed, mild_fuzz), factor)
   _ = play(edit shaper, audio[..150])
   shaper.change_to(target, over: 0)
   expect bits(play(edit shaper, audio[150..])) == bits(played(target, factor, audio)[150..])
@@ -182,7 +166,7 @@ test "a clip of any size is what a new effect gives, without the delay" {
 }
 
 test "mixed to zero, a clip is untouched" {
-  expect bits(as_clip(clean, each(1, 2, 4, 8), awkward)) == bits(awkward)
+  expect bits(as_clip(bypassed, each(1, 2, 4, 8), awkward)) == bits(awkward)
 }
 
 test "the shortest clips have silence all around them" {
@@ -192,7 +176,7 @@ test "the shortest clips have silence all around them" {
 }
 
 test "floats keep the filters' overshoot, and 16-bit samples stop at their limits" {
-  (tone, factor) = (Tone { ..fuzz, makeup: 1.1 }, each(2, 4, 8))
+  (tone, factor) = (Tone { ..mild_fuzz, makeup: 1.1 }, each(2, 4, 8))
   square = List.filled_by(1000, i => if i % 200 < 100 { i16(32_767) } else { i16(-32_768) })
   floats = as_clip(tone, factor, square.map(sample => F32(sample) / 32_768.0))
   expect floats.any(sample => sample.abs() > 1.1)
@@ -205,14 +189,14 @@ test "floats keep the filters' overshoot, and 16-bit samples stop at their limit
 test "the suggested gain matches a high note's loudness at its own factor" {
   (factor, clip) = (each(1, 2, 4, 8), sine(9100, 48_000))
   (for_fuzz, for_folder) =
-    (fuzz.suggest_makeup_for(clip, factor), folder.suggest_makeup_for(clip, factor))
+    (mild_fuzz.suggest_makeup_for(clip, factor), folder.suggest_makeup_for(clip, factor))
   if factor == 1 {
     expect (for_fuzz / 0.406).is_near(1.0, 0.015) and (for_folder / 0.736).is_near(1.0, 0.015)
   } else {
     expect (for_fuzz / 0.437).is_near(1.0, 0.015) and for_folder > 4.0
   }
 
-  for tone in [Tone { ..fuzz, makeup: for_fuzz }, Tone { ..folder, makeup: for_folder }] {
+  for tone in [Tone { ..mild_fuzz, makeup: for_fuzz }, Tone { ..folder, makeup: for_folder }] {
     expect (loudness(as_clip(tone, factor, clip)) / loudness(clip)).is_near(1.0, 0.001)
   }
 }

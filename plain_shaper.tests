@@ -1,7 +1,8 @@
 // A slow and obvious Shaper, written from the README's rules, which the real one is compared with.
 import ./plain { plain_oversampled, plain_signal }
+import ./presets { fitted }
 import ./sketches { hard_clip, noise, soft_clip, zigzag }
-import ./waveshaper { Curve, Oversampling, Point, Shaper, Tone }
+import ./waveshaper { Oversampling, Shaper, Tone }
 
 const tones: List<Tone> = [
   Tone { curve: fitted(soft_clip()), drive: 1.3 },
@@ -13,10 +14,6 @@ const tones: List<Tone> = [
   Tone { curve: fitted(soft_clip()), drive: 1.3, ceiling: 0.4 },
   Tone { curve: fitted(hard_clip()), mix: 0.0, ceiling: 0.4 },
 ]
-
-fn fitted(points: [Point]) -> Curve {
-  Curve.fit(points) catch _ { panic("it fits") }
-}
 
 type ToneIndex = Int where 0 <= it < tones.size
 

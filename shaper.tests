@@ -1,4 +1,5 @@
 import ./plain { plain_signal }
+import ./presets { fitted }
 import ./sketches { every_i16, hard_clip, noise, rectifier, soft_clip, straight, through, zigzag }
 
 // A tone whose output is the same for every input, so that a fade's shape can be read off.
@@ -146,10 +147,6 @@ fn some_tones() -> List<Tone> {
     Tone { curve: fitted(hard_clip()), mix: 0.0 },
     Tone { curve: fitted(soft_clip()), makeup: 2.0, ceiling: 0.6 },
   ]
-}
-
-fn fitted(points: [Point]) -> Curve {
-  Curve.fit(points) catch _ { panic("it fits") }
 }
 
 // Plays the cues, and cuts each one's samples into blocks of the given sizes, and then the rest.

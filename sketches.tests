@@ -32,6 +32,18 @@ pub fn straight() -> List<Point> { through([(-1.0, -1.0), (1.0, 1.0)]) }
 pub fn hard_clip() -> List<Point> { corners([(-0.5, -0.5), (0.5, 0.5)]) }
 pub fn rectifier() -> List<Point> { corners([(-1.0, 1.0), (0.0, 0.0), (1.0, 1.0)]) }
 
+pub fn wavefolder() -> List<Point> {
+  through([
+    (-1.0, -0.5),
+    (-0.7, 0.6),
+    (-0.3, -0.9),
+    (0.0, 0.0),
+    (0.3, 0.9),
+    (0.7, -0.6),
+    (1.0, 0.5),
+  ])
+}
+
 // Traces a function from -1 to 1 with evenly spaced points.
 pub fn traced(count: Size, f: fn(F64) -> F64) -> List<Point> {
   List.filled_by(count, i => {

@@ -1,15 +1,9 @@
 // Fades, and changes that come while one is under way, as a user of the package hears them.
-import ./sketches { through }
-import ./waveshaper { Curve, Shaper, Tone }
+import ./presets { boost, clean, fitted, fuzz }
+import ./sketches { straight, through }
+import ./waveshaper { Shaper, Tone }
 
-fn fitted(pairs: [(F32, F32)]) -> Curve {
-  Curve.fit(through(pairs)) catch _ { panic("it fits") }
-}
-
-// These turn the quiet note, which is 0.1, into 0.9, 0.1, 0.2 and 0.5.
-const fuzz = Tone { curve: fitted([(-0.3, -0.9), (0.3, 0.9)]), drive: 10.0 }
-const clean = Tone { ..fuzz, mix: 0.0 }
-const boost = Tone { curve: fitted([(-1.0, -1.0), (1.0, 1.0)]), makeup: 2.0 }
+// This turns the quiet note into 0.5.
 const lift = Tone { ..boost, makeup: 5.0 }
 const note: F32 = 0.1
 
@@ -151,7 +145,7 @@ test "calling off the slowest fade to the loudest tone doesn't round its share u
 
 test "a tone is the same if it's equal, and not if any one knob differs" {
   tones = [
-    Tone { curve: fitted([(-1.0, -1.0), (1.0, 1.0)]), drive: 0.0, makeup: 2.0 },
+    Tone { curve: fitted(straight()), drive: 0.0, makeup: 2.0 },
     Tone { ..boost, drive: -0.0 },
     Tone { ..fuzz, drive: 0.0, makeup: 2.0 },
     Tone { ..boost, drive: 0.1 },
@@ -232,8 +226,8 @@ type Cues = List<Cue> where it.size <= 6
 // Long enough for any two fades.
 const horizon = 520
 
-const silent = fitted([(-1.0, 0.0), (1.0, 0.0)])
-const full = fitted([(-1.0, 1.0), (1.0, 1.0)])
+const silent = fitted(through([(-1.0, 0.0), (1.0, 0.0)]))
+const full = fitted(through([(-1.0, 1.0), (1.0, 1.0)]))
 
 // Starts on tone 0, and returns one tone's share of each sample that follows the cues. That tone
 // gives 1 and the others give 0, and only their drives tell those apart.
