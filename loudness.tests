@@ -1,5 +1,6 @@
 import math { pi }
 import ./plain { loudness, plain_makeup, plain_note }
+import ./playing { as_block, as_clip }
 import ./sketches {
   Mark, Sketch, corners, hard_clip, noise, points_of, rectifier, sine, soft_clip, straight, through,
   traced,
@@ -80,8 +81,7 @@ fn expect_matched(sketch: Sketch, drive: Gain) {
   }
 
   for mix in [F32(0.1), F32(0.5), F32(1)] {
-    var out = copy audio
-    Tone { ..tone, makeup, mix }.process(edit out)
+    out = as_block(Tone { ..tone, makeup, mix }, audio)
     ratio = plain_rms(out) / plain_rms(audio)
     expect ratio <= 1.001
     if mix == 1.0 { expect ratio >= 0.999 }
@@ -156,9 +156,7 @@ fn plucks() -> List<i16> {
 
 // How loud the audio is once the tone has written it.
 fn loudness_after<S: Sample + Plain>(tone: Tone, audio: [S]) -> F64 {
-  var out = copy audio
-  tone.process(edit out)
-  loudness(out.map(sample => sample.to_signal()))
+  loudness(as_block(tone, audio).map(sample => sample.to_signal()))
 }
 
 test "a gain that counts on peaks beyond full scale is given for floats, but not for 16 bits" {
@@ -349,8 +347,7 @@ test "with a ceiling, the gain is the plain version's, and no mix is louder" (
 
   makeup = tone.suggest_makeup_for(audio, factor) catch _ { return }
   for mix in [F32(0.1), F32(0.5), F32(1)] {
-    var out = copy audio
-    Tone { ..tone, makeup, mix }.process_clip(edit out, factor)
+    out = as_clip(Tone { ..tone, makeup, mix }, audio, factor)
     ratio = loudness(out) / loudness(audio)
     expect ratio <= 1.001
     if mix == 1.0 { expect ratio >= 0.95 }

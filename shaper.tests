@@ -1,4 +1,5 @@
 import ./plain { plain_signal }
+import ./playing { bits, play_steady }
 import ./presets { fitted }
 import ./sketches { every_i16, hard_clip, noise, rectifier, soft_clip, straight, through, zigzag }
 
@@ -7,51 +8,45 @@ fn constant(level: F32) -> Tone {
   Tone { curve: Curve.fit(through([(-1.0, level), (1.0, level)])) }
 }
 
-fn next_samples(edit shaper: Shaper, count: Size) -> List<F32> {
-  var block = List.filled(count, F32(0))
-  shaper.process(edit block)
-  block
-}
-
 test "a fade is a straight line of the length that was asked for" {
   var shaper = Shaper(constant(0.0))
   shaper.change_to(constant(1.0), over: 4)
-  expect next_samples(edit shaper, 3) == [0.0, 0.25, 0.5] and shaper.is_changing()
-  expect next_samples(edit shaper, 1) == [0.75] and not shaper.is_changing()
-  expect next_samples(edit shaper, 2) == [1.0, 1.0]
+  expect play_steady(edit shaper, 0.0, 3) == [0.0, 0.25, 0.5] and shaper.is_changing()
+  expect play_steady(edit shaper, 0.0, 1) == [0.75] and not shaper.is_changing()
+  expect play_steady(edit shaper, 0.0, 2) == [1.0, 1.0]
 }
 
 test "a change hurries the fade that's under way, and only the latest follows it" {
   var shaper = Shaper(constant(0.0))
   shaper.change_to(constant(1.0), over: 8)
-  expect next_samples(edit shaper, 4) == [0.0, 0.125, 0.25, 0.375]
+  expect play_steady(edit shaper, 0.0, 4) == [0.0, 0.125, 0.25, 0.375]
   shaper.change_to(constant(0.5), over: 100)
   shaper.change_to(constant(-1.0), over: 2)
-  expect next_samples(edit shaper, 6) == [0.5, 0.75, 1.0, 0.0, -1.0, -1.0]
+  expect play_steady(edit shaper, 0.0, 6) == [0.5, 0.75, 1.0, 0.0, -1.0, -1.0]
 }
 
 test "a change replaces one that hasn't been heard yet" {
   var shaper = Shaper(constant(0.0))
   shaper.change_to(constant(-1.0))
   shaper.change_to(constant(1.0), over: 2)
-  expect next_samples(edit shaper, 3) == [0.0, 0.5, 1.0]
+  expect play_steady(edit shaper, 0.0, 3) == [0.0, 0.5, 1.0]
 }
 
 test "a change over zero samples drops every other" {
   var shaper = Shaper(constant(0.0))
   for level in [F32(1), F32(-1)] {
     shaper.change_to(constant(level))
-    _ = next_samples(edit shaper, 10)
+    _ = play_steady(edit shaper, 0.0, 10)
   }
 
   shaper.change_to(constant(0.5), over: 0)
-  expect not shaper.is_changing() and next_samples(edit shaper, 2) == [0.5, 0.5]
+  expect not shaper.is_changing() and play_steady(edit shaper, 0.0, 2) == [0.5, 0.5]
 }
 
 test "the longest fade ends on its target" {
   fade = Fade { target: constant(1.0), first_share: 0.0, length: 1 << 30, done: (1 << 30) - 19 }
   var shaper = Shaper { tone: constant(0.0), fade, waiting: none }
-  expect next_samples(edit shaper, 40).all(sample => 0.999999 < sample <= 1.0)
+  expect play_steady(edit shaper, 0.0, 40).all(sample => 0.999999 < sample <= 1.0)
   expect not shaper.is_changing()
 }
 
@@ -60,21 +55,21 @@ test "the longest fade turns back until the very sample where it's halfway" {
     fade = Fade { target: constant(1.0), first_share: 0.0, length: 1 << 30, done }
     var shaper = Shaper { tone: constant(0.0), fade, waiting: none }
     shaper.change_to(constant(-1.0), over: 1)
-    expect next_samples(edit shaper, 3) == [0.5, ends_on, -1.0]
+    expect play_steady(edit shaper, 0.0, 3) == [0.5, ends_on, -1.0]
   }
 }
 
 test "audio is untouched after a fade to a mix of zero, even as the curve changes" {
   var shaper = Shaper(Tone { curve: Curve.fit(hard_clip()) })
   shaper.change_to(Tone { curve: Curve.fit(hard_clip()), mix: 0.0 }, over: 10)
-  _ = next_samples(edit shaper, 10)
+  _ = play_steady(edit shaper, 0.0, 10)
   shaper.change_to(Tone { curve: Curve.fit(rectifier()), mix: 0.0 }, over: 100_000)
 
   audio: List<F32> = [-0.0, 1e-40, F32.nan(), F32.infinity(), 7.0]
   var floats = copy audio, integers = every_i16()
   shaper.process(edit floats)
   shaper.process(edit integers)
-  expect floats.map(x => x.bits()) == audio.map(x => x.bits()) and integers == every_i16()
+  expect bits(floats) == bits(audio) and integers == every_i16()
 }
 
 test "the loudest samples stay finite, and keep their sign, through a fade" {
@@ -108,7 +103,7 @@ test "the end of a long, hurried fade from a huge gain keeps its sign" {
   length = 17_176_113
   fade = Fade { target: constant(0.01), first_share: 0.349, length, done: length - 40 }
   var shaper = Shaper { tone: Tone { ..constant(1.0), makeup: 1e6 }, fade, waiting: none }
-  expect next_samples(edit shaper, 50).all(sample => sample >= 0.01)
+  expect play_steady(edit shaper, 0.0, 50).all(sample => sample >= 0.01)
 }
 
 test "no fade overshoots, however long, hurried, turned or loud" (
@@ -179,9 +174,9 @@ fn length_of(cues: [Cue]) -> Size { cues.sum(cue => Int(cue.samples)) + 520 }
 
 test "block sizes never change a sample" (cues: Cues, block_sizes: List<u8>) {
   audio = noise(length_of(cues))
-  whole = perform(cues, audio, []).map(x => x.bits())
-  expect perform(cues, audio, block_sizes).map(x => x.bits()) == whole
-  expect perform(cues, audio, [u8(1); 255]).map(x => x.bits()) == whole
+  whole = bits(perform(cues, audio, []))
+  expect bits(perform(cues, audio, block_sizes)) == whole
+  expect bits(perform(cues, audio, [u8(1); 255])) == whole
 
   integers = audio.map(x => i16.from_signal(x))
   expect perform(cues, integers, block_sizes) == perform(cues, integers, [])
@@ -189,8 +184,7 @@ test "block sizes never change a sample" (cues: Cues, block_sizes: List<u8>) {
 
 test "nor do they at any factor" (cues: [Cue; 3], block_sizes: [u8; 4], factor: Oversampling) {
   audio = noise(length_of(cues))
-  expect perform(cues, audio, block_sizes, factor).map(x => x.bits())
-    == perform(cues, audio, [], factor).map(x => x.bits())
+  expect bits(perform(cues, audio, block_sizes, factor)) == bits(perform(cues, audio, [], factor))
 
   integers = audio.map(x => i16.from_signal(x))
   expect perform(cues, integers, block_sizes, factor) == perform(cues, integers, [], factor)

@@ -1,4 +1,5 @@
 // Fades, and changes that come while one is under way, as a user of the package hears them.
+import ./playing { play, play_steady }
 import ./presets { boost, clean, fitted, fuzz }
 import ./sketches { straight, through }
 import ./waveshaper { Shaper, Tone }
@@ -7,16 +8,10 @@ import ./waveshaper { Shaper, Tone }
 const lift = Tone { ..boost, makeup: 5.0 }
 const note: F32 = 0.1
 
-fn play(edit shaper: Shaper, count: Size) -> List<F32> {
-  var block = List.filled(count, note)
-  shaper.process(edit block)
-  block
-}
-
 fn fading_to_fuzz(over: Size, played: Size) -> Shaper {
   var shaper = Shaper(clean)
   shaper.change_to(fuzz, over)
-  _ = play(edit shaper, played)
+  _ = play_steady(edit shaper, note, played)
   shaper
 }
 
@@ -27,67 +22,75 @@ fn expect_samples(out: [F32], expected: [(Size, F32)]) {
 test "a change takes 960 samples unless it's given a length" {
   var shaper = Shaper(clean)
   shaper.change_to(boost)
-  expect_samples(play(edit shaper, 959), [(0, 0.1), (480, 0.15)])
+  expect_samples(play_steady(edit shaper, note, 959), [(0, 0.1), (480, 0.15)])
   expect shaper.is_changing()
-  _ = play(edit shaper, 1)
+  _ = play_steady(edit shaper, note, 1)
   expect not shaper.is_changing()
-  expect_samples(play(edit shaper, 1), [(0, 0.2)])
+  expect_samples(play_steady(edit shaper, note, 1), [(0, 0.2)])
 }
 
 test "an empty block doesn't begin a fade, and a block of one sample does" {
   var shaper = fading_to_fuzz(over: 100, played: 0)
   shaper.change_to(boost, over: 100)
-  expect_samples(play(edit shaper, 101), [(0, 0.1), (50, 0.15), (100, 0.2)])
+  expect_samples(play_steady(edit shaper, note, 101), [(0, 0.1), (50, 0.15), (100, 0.2)])
 
   shaper = fading_to_fuzz(over: 100, played: 1)
   shaper.change_to(boost, over: 100)
-  expect_samples(play(edit shaper, 200), [(0, 0.108), (99, 0.9), (199, 0.2)])
+  expect_samples(play_steady(edit shaper, note, 200), [(0, 0.108), (99, 0.9), (199, 0.2)])
 }
 
 test "a fade carries on across a switch of format" {
-  var shaper = Shaper(clean), integers = List.filled(50, i16(3277))
+  var shaper = Shaper(clean)
   shaper.change_to(fuzz, over: 100)
-  expect_samples(play(edit shaper, 25), [(24, 0.292)])
-  shaper.process(edit integers)
+  expect_samples(play_steady(edit shaper, note, 25), [(24, 0.292)])
+  integers = play(edit shaper, [i16(3277); 50])
   expect integers[0] == 9831 and integers[25] == 16_384
-  expect_samples(play(edit shaper, 26), [(0, 0.7), (25, 0.9)])
+  expect_samples(play_steady(edit shaper, note, 26), [(0, 0.7), (25, 0.9)])
 }
 
 test "a 16-bit fade to a tone that's far over full scale reaches the limit in ten samples" {
-  var shaper = Shaper(clean), out = List.filled(1000, i16(3277))
+  var shaper = Shaper(clean)
   shaper.change_to(Tone { ..fuzz, makeup: 100.0 }, over: 960)
-  shaper.process(edit out)
+  out = play(edit shaper, [i16(3277); 1000])
   expect [out[0], out[1], out[9]] == [3277, 6346, 30_894]
   expect out[10..].all(sample => sample == 32_767)
 }
 
 test "a ceiling of 1 gives a 16-bit fade to a very loud tone its whole length" {
-  var shaper = Shaper(clean), out = List.filled(1000, i16(3277))
+  var shaper = Shaper(clean)
   shaper.change_to(Tone { ..fuzz, makeup: 100.0, ceiling: 1.0 }, over: 960)
-  shaper.process(edit out)
+  out = play(edit shaper, [i16(3277); 1000])
   expect [out[10], out[240], out[959], out[960]] == [3584, 10_650, 32_737, 32_767]
 }
 
 test "calling off a slow fade to a fuzz sinks straight back to clean" {
   var shaper = fading_to_fuzz(over: 240_000, played: 2400)
   shaper.change_to(clean, over: 960)
-  out = play(edit shaper, 960)
+  out = play_steady(edit shaper, note, 960)
   expect out.max() == out[0]
   expect_samples(out, [(0, 0.108), (480, 0.104)])
-  expect not shaper.is_changing() and play(edit shaper, 40).all(sample => sample == note)
+  expect not shaper.is_changing()
+    and play_steady(edit shaper, note, 40).all(sample => sample == note)
 }
 
 test "any tone that's mixed to zero turns a fade back to clean, however far it has got" {
   var shaper = fading_to_fuzz(over: 1024, played: 768)
   shaper.change_to(Tone { ..boost, mix: 0.0 }, over: 2048)
-  expect_samples(play(edit shaper, 2048), [(0, 0.7), (1024, 0.4)])
-  expect not shaper.is_changing() and play(edit shaper, 40).all(sample => sample == note)
+  expect_samples(play_steady(edit shaper, note, 2048), [(0, 0.7), (1024, 0.4)])
+  expect not shaper.is_changing()
+    and play_steady(edit shaper, note, 40).all(sample => sample == note)
 }
 
 test "a fade that's under halfway turns back before a quicker change to a third tone" {
   var shaper = fading_to_fuzz(over: 1024, played: 256)
   shaper.change_to(boost, over: 64)
-  expect_samples(play(edit shaper, 129), [(0, 0.3), (32, 0.2), (64, 0.1), (96, 0.15), (128, 0.2)])
+  expect_samples(play_steady(edit shaper, note, 129), [
+    (0, 0.3),
+    (32, 0.2),
+    (64, 0.1),
+    (96, 0.15),
+    (128, 0.2),
+  ])
 }
 
 test "a fade that's exactly halfway is hurried on" {
@@ -95,29 +98,41 @@ test "a fade that's exactly halfway is hurried on" {
   var shaper = fading_to_fuzz(over: 2 * half, played: half)
   over = if half > 64 { 64 } else { 32 }
   shaper.change_to(boost, over)
-  out = play(edit shaper, 2 * over + 1)
+  out = play_steady(edit shaper, note, 2 * over + 1)
   for i, sample in [F32(0.5), 0.7, 0.9, 0.55, 0.2] { expect_samples(out, [(i * over / 2, sample)]) }
 }
 
 test "a fade is hurried on by a quicker change to its own target" {
   var shaper = fading_to_fuzz(over: 1024, played: 256)
   shaper.change_to(fuzz, over: 64)
-  expect_samples(play(edit shaper, 129), [(0, 0.3), (32, 0.6), (64, 0.9), (96, 0.9), (128, 0.9)])
+  expect_samples(play_steady(edit shaper, note, 129), [
+    (0, 0.3),
+    (32, 0.6),
+    (64, 0.9),
+    (96, 0.9),
+    (128, 0.9),
+  ])
 }
 
 test "a fade that needn't be hurried is heard to its end" {
   var shaper = fading_to_fuzz(over: 1024, played: 64)
   shaper.change_to(boost, over: 1024)
-  expect_samples(play(edit shaper, 1985), [(0, 0.15), (960, 0.9), (1472, 0.55), (1984, 0.2)])
+  expect_samples(play_steady(edit shaper, note, 1985), [
+    (0, 0.15),
+    (960, 0.9),
+    (1472, 0.55),
+    (1984, 0.2),
+  ])
 }
 
 test "a fade can turn again, which drops the change that was waiting" {
   var shaper = fading_to_fuzz(over: 1024, played: 256)
   shaper.change_to(boost, over: 64)
-  _ = play(edit shaper, 32)
+  _ = play_steady(edit shaper, note, 32)
   shaper.change_to(fuzz, over: 100)
-  expect_samples(play(edit shaper, 100), [(0, 0.2), (50, 0.55)])
-  expect not shaper.is_changing() and play(edit shaper, 200).all(x => x.is_near(0.9, 1e-5))
+  expect_samples(play_steady(edit shaper, note, 100), [(0, 0.2), (50, 0.55)])
+  expect not shaper.is_changing()
+    and play_steady(edit shaper, note, 200).all(x => x.is_near(0.9, 1e-5))
 }
 
 test "a fade turns back in 16 bits, in blocks of any size" {
@@ -136,11 +151,11 @@ test "a fade turns back in 16 bits, in blocks of any size" {
 test "calling off the slowest fade to the loudest tone doesn't round its share up" {
   var shaper = Shaper(clean)
   shaper.change_to(Tone { ..fuzz, makeup: 1e6 }, over: 1 << 30)
-  _ = play(edit shaper, 1)
+  _ = play_steady(edit shaper, note, 1)
   var undisturbed = copy shaper
   shaper.change_to(clean)
-  out = play(edit shaper, 1000)
-  expect out[0] == play(edit undisturbed, 1)[0] and out.reversed().is_sorted()
+  out = play_steady(edit shaper, note, 1000)
+  expect out[0] == play_steady(edit undisturbed, note, 1)[0] and out.reversed().is_sorted()
 }
 
 test "a tone is the same if it's equal, and not if any one knob differs" {
@@ -157,9 +172,9 @@ test "a tone is the same if it's equal, and not if any one knob differs" {
   turns_back = tones.map(tone => {
     var shaper = Shaper(Tone { ..boost, drive: 0.0 })
     shaper.change_to(fuzz, over: 8)
-    _ = play(edit shaper, 6)
+    _ = play_steady(edit shaper, note, 6)
     shaper.change_to(tone, over: 8)
-    _ = play(edit shaper, 8)
+    _ = play_steady(edit shaper, note, 8)
     not shaper.is_changing()
   })
 
@@ -189,33 +204,38 @@ test "two knobs with different fade lengths are heard while they move" {
 fn turning_for_boost(played: Size) -> Shaper {
   var shaper = fading_to_fuzz(over: 1024, played: 256)
   shaper.change_to(boost, over: 64)
-  _ = play(edit shaper, played)
+  _ = play_steady(edit shaper, note, played)
   shaper
 }
 
 test "a slow change is as quick as the one that turned a fade, if it takes its place" {
   var shaper = turning_for_boost(played: 32)
   shaper.change_to(lift, over: 1000)
-  expect_samples(play(edit shaper, 96), [(0, 0.2), (32, 0.1), (64, 0.3)])
+  expect_samples(play_steady(edit shaper, note, 96), [(0, 0.2), (32, 0.1), (64, 0.3)])
   expect not shaper.is_changing()
-  expect_samples(play(edit shaper, 1), [(0, 0.5)])
+  expect_samples(play_steady(edit shaper, note, 1), [(0, 0.5)])
 }
 
 test "that limit lasts until the next fade's first sample has played" {
   var shaper = turning_for_boost(played: 64)
   shaper.change_to(lift, over: 1000)
-  expect_samples(play(edit shaper, 65), [(0, 0.1), (32, 0.3), (64, 0.5)])
+  expect_samples(play_steady(edit shaper, note, 65), [(0, 0.1), (32, 0.3), (64, 0.5)])
 
   shaper = turning_for_boost(played: 65)
   shaper.change_to(lift, over: 1000)
-  expect_samples(play(edit shaper, 1064), [(63, 0.2), (563, 0.35), (1063, 0.5)])
+  expect_samples(play_steady(edit shaper, note, 1064), [(63, 0.2), (563, 0.35), (1063, 0.5)])
 }
 
 test "calling off a fade sets no limit on the next" {
   var shaper = fading_to_fuzz(over: 1024, played: 256)
   shaper.change_to(clean, over: 64)
   shaper.change_to(lift, over: 1000)
-  expect_samples(play(edit shaper, 1065), [(0, 0.3), (64, 0.1), (564, 0.3), (1064, 0.5)])
+  expect_samples(play_steady(edit shaper, note, 1065), [
+    (0, 0.3),
+    (64, 0.1),
+    (564, 0.3),
+    (1064, 0.5),
+  ])
 }
 
 // Each cue asks for one of three tones, and then plays some samples.
@@ -238,10 +258,10 @@ fn shares_of(heard: ToneIndex, cues: [Cue]) -> List<F32> {
   var shaper = Shaper(tones[0])
   for cue in cues {
     shaper.change_to(tones[cue.tone], cue.over)
-    _ = play(edit shaper, cue.samples)
+    _ = play_steady(edit shaper, note, cue.samples)
   }
 
-  play(edit shaper, horizon)
+  play_steady(edit shaper, note, horizon)
 }
 
 test "changing back to a tone that's fading out never brings up another" (cues: Cues, over: u8) {
@@ -297,7 +317,7 @@ fn expect_heard(knobs: [Knob], size: BlockSize) {
       }
     }
 
-    expect play(edit shaper, size).all(sent => sent >= F32(at - lag))
+    expect play_steady(edit shaper, note, size).all(sent => sent >= F32(at - lag))
   }
 }
 
