@@ -1,5 +1,5 @@
 // Tones with a ceiling, as a user of the package hears them.
-import ./playing { as_clip, bits, play_steady, played_on_time }
+import ./playing { Cue, as_clip, bits, play_steady, played_on_time }
 import ./presets { line, mild_fuzz }
 import ./samples { Sample }
 import ./sketches { every_i16, noise }
@@ -140,9 +140,8 @@ test "a loud input doesn't click in a fade from or to a mix of zero that has a c
   }
 }
 
-// Each cue asks for a ceiling, and then plays some samples.
-data Cue { ceiling: Ceiling, is_fuzz: Bool, over: u8, samples: u8 }
-type Cues = List<Cue> where it.size <= 6
+data HeldTone { ceiling: Ceiling, is_fuzz: Bool }
+type Cues = List<Cue<HeldTone, u8>> where it.size <= 6
 
 test "no run of changes goes beyond its highest ceiling" (
   first: Ceiling,
@@ -151,9 +150,10 @@ test "no run of changes goes beyond its highest ceiling" (
 ) {
   var shaper = Shaper(Tone { ..mild_fuzz, ceiling: first }, factor), highest = first
   for seed, cue in cues {
-    tone = if cue.is_fuzz { mild_fuzz } else { Tone { ..line, makeup: 1e6, mix: 0.5 } }
-    shaper.change_to(Tone { ..tone, ceiling: cue.ceiling }, cue.over)
-    highest = max(highest, cue.ceiling)
+    HeldTone { ceiling, is_fuzz } = cue.tone
+    tone = if is_fuzz { mild_fuzz } else { Tone { ..line, makeup: 1e6, mix: 0.5 } }
+    shaper.change_to(Tone { ..tone, ceiling }, cue.over)
+    highest = max(highest, ceiling)
 
     var block = noise(cue.samples, seed)
     shaper.process(edit block)

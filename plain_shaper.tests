@@ -1,5 +1,6 @@
 // A slow and obvious Shaper, written from the README's rules, which the real one is compared with.
 import ./plain { plain_oversampled, plain_signal }
+import ./playing { Cue }
 import ./presets { fitted }
 import ./sketches { hard_clip, noise, soft_clip, zigzag }
 import ./waveshaper { Oversampling, Shaper, Tone }
@@ -74,10 +75,7 @@ fn PlainShaper.next(edit self, steady: [F64]) -> F64 {
   out
 }
 
-// Each cue asks for a tone, and then plays some samples.
-data Cue { tone: ToneIndex, over: Size, samples: Size }
-
-fn expect_plain_samples(cues: [Cue], factor: Oversampling = 1) {
+fn expect_plain_samples(cues: [Cue<ToneIndex, Size>], factor: Oversampling = 1) {
   blocks = List.filled_by(
     cues.size,
     i => noise(if i == cues.size - 1 { 100 } else { cues[i].samples }, seed: i),
@@ -105,26 +103,27 @@ fn expect_plain_samples(cues: [Cue], factor: Oversampling = 1) {
 }
 
 // The blocks are short, so that most changes come during a fade.
-fn quick_cues(cues: [(ToneIndex, u8, u8)]) -> List<Cue> {
-  cues.map(((tone, over, samples)) => Cue { tone, over: over % 49, samples: samples % 21 })
+fn quick_cues(cues: [Cue<ToneIndex, u8>]) -> List<Cue<ToneIndex, Size>> {
+  cues.map(cue => Cue { tone: cue.tone, over: cue.over % 49, samples: cue.samples % 21 })
 }
 
-test "any run of changes gives the plain version's samples" (cues: List<(ToneIndex, u8, u8)>) {
+test "any run of changes gives the plain version's samples" (cues: List<Cue<ToneIndex, u8>>) {
   expect_plain_samples(quick_cues(cues))
 }
 
-type FewCues = List<(ToneIndex, u8, u8)> where it.size <= 16
+type FewCues = List<Cue<ToneIndex, u8>> where it.size <= 16
 
 test "so does any run of changes with oversampling" (cues: FewCues, doublings: u8) {
   expect_plain_samples(quick_cues(cues), 2 << (doublings % 3))
 }
 
 test "an oversampled fade stays straight through a long block, and when it's turned" {
-  cues = [
+  cues: List<Cue<ToneIndex, Size>> = [
     Cue { tone: each(1, 2), over: 900, samples: 700 },
     Cue { tone: 0, over: 600, samples: 650 },
+    Cue { tone: 3, over: 50, samples: 0 },
   ]
-  expect_plain_samples(cues + [Cue { tone: 3, over: 50, samples: 0 }], each(2, 4, 8))
+  expect_plain_samples(cues, each(2, 4, 8))
 }
 
 // The first change after the turn may hurry it, call it off, switch at once or just wait.

@@ -2,6 +2,10 @@
 import ./samples { Sample }
 import ./waveshaper { Oversampling, Shaper, Tone }
 
+// A cue asks for a tone, and then plays some samples. Each test has its own way to choose the tone,
+// and generated cues count in u8 to keep them short.
+pub data Cue<Choice: Plain, Count: Plain> { tone: Choice, over: Count, samples: Count }
+
 // Unlike the floats, these tell the two zeros apart, and make a NaN equal to itself.
 pub fn bits(audio: [F32]) -> List<u32> { audio.map(sample => sample.bits()) }
 

@@ -1,5 +1,5 @@
 import ./plain { plain_signal }
-import ./playing { bits, play_steady }
+import ./playing { Cue, bits, play_steady }
 import ./presets { fitted }
 import ./sketches { every_i16, hard_clip, noise, rectifier, soft_clip, straight, through, zigzag }
 
@@ -127,10 +127,8 @@ test "no fade overshoots, however long, hurried, turned or loud" (
   expect block.all(y => min(before, after) <= y <= max(before, after))
 }
 
-// Each cue asks for a tone, and then plays some samples.
 type ToneIndex = Int where 0 <= it < tones.size
-data Cue { tone: ToneIndex, over: u8, samples: u8 }
-type Cues = List<Cue> where it.size <= 8
+type Cues = List<Cue<ToneIndex, u8>> where it.size <= 8
 
 const tones: List<Tone> = some_tones()
 
@@ -146,7 +144,7 @@ fn some_tones() -> List<Tone> {
 
 // Plays the cues, and cuts each one's samples into blocks of the given sizes, and then the rest.
 fn perform<S: Sample + Plain>(
-  cues: [Cue],
+  cues: [Cue<ToneIndex, u8>],
   audio: [S],
   block_sizes: [u8],
   factor: Oversampling = 1,
@@ -170,7 +168,7 @@ fn perform<S: Sample + Plain>(
 }
 
 // Long enough for the cues, and for two more fades after them.
-fn length_of(cues: [Cue]) -> Size { cues.sum(cue => Int(cue.samples)) + 520 }
+fn length_of(cues: [Cue<ToneIndex, u8>]) -> Size { cues.sum(cue => Int(cue.samples)) + 520 }
 
 test "block sizes never change a sample" (cues: Cues, block_sizes: List<u8>) {
   audio = noise(length_of(cues))
@@ -182,7 +180,11 @@ test "block sizes never change a sample" (cues: Cues, block_sizes: List<u8>) {
   expect perform(cues, integers, block_sizes) == perform(cues, integers, [])
 }
 
-test "nor do they at any factor" (cues: [Cue; 3], block_sizes: [u8; 4], factor: Oversampling) {
+test "nor do they at any factor" (
+  cues: [Cue<ToneIndex, u8>; 3],
+  block_sizes: [u8; 4],
+  factor: Oversampling,
+) {
   audio = noise(length_of(cues))
   expect bits(perform(cues, audio, block_sizes, factor)) == bits(perform(cues, audio, [], factor))
 

@@ -1,5 +1,5 @@
 // Fades, and changes that come while one is under way, as a user of the package hears them.
-import ./playing { play, play_steady }
+import ./playing { Cue, play, play_steady }
 import ./presets { boost, clean, fitted, fuzz }
 import ./sketches { straight, through }
 import ./waveshaper { Shaper, Tone }
@@ -238,10 +238,8 @@ test "calling off a fade sets no limit on the next" {
   ])
 }
 
-// Each cue asks for one of three tones, and then plays some samples.
 type ToneIndex = Int where 0 <= it < 3
-data Cue { tone: ToneIndex, over: u8, samples: u8 }
-type Cues = List<Cue> where it.size <= 6
+type Cues = List<Cue<ToneIndex, u8>> where it.size <= 6
 
 // Long enough for any two fades.
 const horizon = 520
@@ -251,7 +249,7 @@ const full = fitted(through([(-1.0, 1.0), (1.0, 1.0)]))
 
 // Starts on tone 0, and returns one tone's share of each sample that follows the cues. That tone
 // gives 1 and the others give 0, and only their drives tell those apart.
-fn shares_of(heard: ToneIndex, cues: [Cue]) -> List<F32> {
+fn shares_of(heard: ToneIndex, cues: [Cue<ToneIndex, u8>]) -> List<F32> {
   tones =
     List.filled_by(3, i => Tone { curve: if i == heard { full } else { silent }, drive: F32(i) })
 
