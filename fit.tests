@@ -84,7 +84,9 @@ test "pieces cover every input, join up, and keep to the tolerance" (sketch: Ske
   expect_covered(drawing, pieces, tolerance)
 }
 
-test "so do the slower search's, and it never takes more at a looser tolerance" (sketch: Sketch) {
+test "the slower search's pieces are a fit, and it never takes more at a looser tolerance" (
+  sketch: Sketch,
+) {
   drawing = Drawing(points_of(sketch))
   fits = [0.3, 0.01, 0.0001].map(tolerance => (join_pieces(drawing, tolerance), tolerance))
   expect fits.map(((fitted, _)) => count_of(fitted)).is_sorted()
@@ -143,22 +145,22 @@ fn bits_of(fitted: List<Piece>?) -> List<[u64; 8]>? {
   })
 }
 
-fn expect_plain(points: [Point], tolerance: F64) {
+fn expect_plain_pieces(points: [Point], tolerance: F64) {
   drawing = Drawing(points)
   expect bits_of(fit_pieces(drawing, tolerance)) == bits_of(plain_fit(drawing, tolerance))
 }
 
 test "any sketch gets the plain version's pieces" (sketch: Sketch) {
-  expect_plain(points_of(sketch), each(0.00001, 0.005, 0.3))
+  expect_plain_pieces(points_of(sketch), each(0.00001, 0.005, 0.3))
 }
 
 test "simple shapes get the plain version's pieces" {
   shape = each(straight(), hard_clip(), rectifier(), soft_clip(), zigzag(16), zigzag(17))
-  expect_plain(shape, each(1e-9, 0.00001, 0.005, 1.0))
+  expect_plain_pieces(shape, each(1e-9, 0.00001, 0.005, 1.0))
 }
 
 test "shaky soft clips get the plain version's pieces" {
-  expect_plain(shaky_clip(each(34, 205, 224)), each(0.003, 0.005))
+  expect_plain_pieces(shaky_clip(each(34, 205, 224)), each(0.003, 0.005))
 }
 
 // The points are evenly spaced, so the two sides tie, but their corners differ.
@@ -169,9 +171,9 @@ test "long strokes get the plain version's pieces" (seed: u32, extra_points: u8,
     x => 0.9 * (F64(turns) / 16.0 * x + 0.3).sin() + 0.002 * rng.float(),
   )
   for edit point in points { point.is_corner = rng.below(8) == 0 }
-  expect_plain(points, each(0.002, 0.03))
+  expect_plain_pieces(points, each(0.002, 0.03))
 }
 
 test "points as close as floats can be get the plain version's pieces" (specks: Specks) {
-  expect_plain(speckled(specks), each(0.0001, 1.0))
+  expect_plain_pieces(speckled(specks), each(0.0001, 1.0))
 }

@@ -102,7 +102,7 @@ fn advice(suggest: fn() -> Gain fails Unmatchable) -> Advice {
 
 // The two versions sum in different orders, so an offset that's at full scale to within F64's
 // rounding may fall on either side of it.
-fn expect_plain<S: Sample + Plain>(tone: Tone, audio: [S], factor: Oversampling = 1) {
+fn expect_plain_gain<S: Sample + Plain>(tone: Tone, audio: [S], factor: Oversampling = 1) {
   actual = advice(() => tone.suggest_makeup_for(audio, factor))
   expect actual == advice(() => plain_makeup(tone, audio, factor, offset_limit: 1.0 - 1e-15))
     or actual == advice(() => plain_makeup(tone, audio, factor, offset_limit: 1.0 + 1e-15))
@@ -117,19 +117,19 @@ test "any tone gets the plain version's gain" (sketch: Sketch, drive: u8, level:
   curve = Curve.fit(points_of(sketch)) catch :beyond_tolerance { return }
   tone = Tone { curve, drive: F32(drive) / 16.0, makeup: 3.0, mix: 0.5 }
   expect_plain_for_note(tone, (F32(level) + 1.0) / 256.0)
-  expect_plain(tone, noise(size % 4000))
+  expect_plain_gain(tone, noise(size % 4000))
 }
 
 test "any audio gets the plain version's gain" (floats: List<F32>, integers: List<i16>) {
   tone = Tone { curve: Curve.fit(each(soft_clip(), rectifier())), drive: 2.0 }
-  expect_plain(tone, floats)
-  expect_plain(tone, integers)
+  expect_plain_gain(tone, floats)
+  expect_plain_gain(tone, integers)
 }
 
 test "an offset may reach full scale, to within rounding, but no further" {
   tone = Tone { curve: Curve.fit(rectifier()), drive: 2.0 }
   audio: List<F32> = [2.0, each(0.0, -6.305_459e-17)]
-  expect_plain(tone, audio)
+  expect_plain_gain(tone, audio)
   expect tone.suggest_makeup_for(audio) == 2.0
   expect tone.suggest_makeup_for<F32>([2.0, 1e-15]) fails :offset_too_large
 }
@@ -142,8 +142,8 @@ test "steps and faint notes get the plain version's gain" {
 test "a click or an offset doesn't hide a faint sound, and a long constant is silent" {
   tone = Tone { curve: Curve.fit(soft_clip()) }
   faint = noise(each(1023, 1024, 1025, 20_000)).map(x => x * 1e-5)
-  expect_plain(tone, [F32(1)] + faint)
-  expect_plain(tone, faint.map(x => x + 0.001))
+  expect_plain_gain(tone, [F32(1)] + faint)
+  expect_plain_gain(tone, faint.map(x => x + 0.001))
   expect tone.suggest_makeup_for(faint.map(_ => F32(0.1))) fails :silent_input
 }
 
@@ -225,18 +225,18 @@ test "any audio gets the plain version's gain at any factor" (
   factor: Oversampling,
 ) {
   tone = Tone { curve: Curve.fit(rectifier()), drive: 2.0 }
-  expect_plain(tone, floats, factor)
-  expect_plain(tone, integers, factor)
+  expect_plain_gain(tone, floats, factor)
+  expect_plain_gain(tone, integers, factor)
 }
 
 test "the filters reach across the batches that audio is measured in" {
   (tone, factor) = (Tone { curve: Curve.fit(soft_clip()), makeup: 3.0, mix: 0.0 }, each(2, 4, 8))
   floats = noise(each(1023, 1024, 1025, 1078, 1080, 3000))
-  expect_plain(tone, floats, factor)
-  expect_plain(tone, floats.map(x => i16.from_signal(x / 4.0)), factor)
+  expect_plain_gain(tone, floats, factor)
+  expect_plain_gain(tone, floats.map(x => i16.from_signal(x / 4.0)), factor)
 }
 
-test "the same things are refused with oversampling" {
+test "each reason to refuse a gain holds with oversampling" {
   factor = each(2, 4, 8)
   gate = Tone { curve: Curve.fit(through([(-1.0, -1.0), (-0.5, 0.0), (0.5, 0.0), (1.0, 1.0)])) }
   nearly_level = Tone { curve: Curve.fit(through([(-1.0, 0.5), (1.0, 0.6)])) }
@@ -295,7 +295,7 @@ fn expect_still_too_quiet<S: Sample + Plain>(tone: Tone, audio: [S]) {
   }
 }
 
-test "a note that only opens a gate between its samples is refused too" {
+test "a note that only opens a gate between its samples is refused a gain" {
   audio = List.filled_by(400, i => if i % 4 < 2 { F32(0.29) } else { F32(-0.29) })
   gate = Tone { curve: gate_at(0.3) }
   expect gate.suggest_makeup_for(audio, each(1, 2, 4, 8)) fails :output_too_quiet
@@ -342,8 +342,8 @@ test "with a ceiling, the gain is the plain version's, and no mix is louder" (
   tone = Tone { curve, drive: F32(drive) / 16.0, ceiling: 1.0 - F32(ceiling) / 300.0 }
   audio = noise(100).map(x => x / 3.0)
   expect_plain_for_note(tone, 0.5)
-  expect_plain(tone, audio, factor)
-  expect_plain(tone, audio.map(x => i16.from_signal(x)), factor)
+  expect_plain_gain(tone, audio, factor)
+  expect_plain_gain(tone, audio.map(x => i16.from_signal(x)), factor)
 
   makeup = tone.suggest_makeup_for(audio, factor) catch _ { return }
   for mix in [F32(0.1), F32(0.5), F32(1)] {

@@ -10,7 +10,7 @@ test "a straight line adds nothing" {
 }
 
 // Chebyshev's third polynomial turns a full-scale note into its third harmonic alone.
-test "the mix is measured too" {
+test "overtones are measured with the tone's mix" {
   tone = Tone { curve: Curve.fit(traced(401, x => 4.0 * x * x * x - 3.0 * x)), mix: 0.2 }
   spectrum = tone.spectrum(level: 1.0, count: 4)
   expect spectrum.fundamental.is_near(0.8, 1e-4)
@@ -56,7 +56,7 @@ test "a curve that's the same on both sides leaves no note to compare the overto
   expect spectrum.distortion() is none and spectrum.all_overtones > 0.0
 }
 
-test "nor does an upside-down copy that cancels the original" {
+test "an upside-down copy that cancels the original leaves no note to compare with" {
   inverter = Curve.fit(through([(-1.0, 1.0), (1.0, -1.0)]))
   expect Tone { curve: inverter, makeup: 3.0, mix: 0.25 }.spectrum().distortion() is none
 }
@@ -85,7 +85,7 @@ test "the parts add up to the power of the output" {
 }
 
 // The sums are taken in another order, so they may differ by F64's rounding.
-fn expect_plain(tone: Tone, level: Level, count: OvertoneCount) {
+fn expect_plain_spectrum(tone: Tone, level: Level, count: OvertoneCount) {
   (fast, plain) = (tone.spectrum(level, count), plain_spectrum(tone, level, count))
   margin = 1e-12 * (plain.fundamental + plain.all_overtones + plain.offset.abs())
   expect fast.fundamental.is_near(plain.fundamental, margin)
@@ -99,17 +99,17 @@ fn expect_plain(tone: Tone, level: Level, count: OvertoneCount) {
 test "any tone has the plain version's spectrum" (sketch: Sketch, drive: u8, mix: u8, level: u8) {
   curve = Curve.fit(points_of(sketch)) catch :beyond_tolerance { return }
   tone = Tone { curve, drive: F32(drive) / 16.0, mix: F32(mix) / 255.0 }
-  expect_plain(tone, (F32(level) + 1.0) / 256.0, count: 3)
+  expect_plain_spectrum(tone, (F32(level) + 1.0) / 256.0, count: 3)
 }
 
 test "any number of overtones are the plain version's" {
   lopsided = through([(-1.0, -0.4), (-0.3, -0.3), (0.0, 0.0), (0.2, 0.5), (1.0, 0.9)])
-  expect_plain(Tone { curve: Curve.fit(lopsided), drive: 3.0 }, 0.5, each(0, 15, 16, 100))
+  expect_plain_spectrum(Tone { curve: Curve.fit(lopsided), drive: 3.0 }, 0.5, each(0, 15, 16, 100))
 }
 
 test "odd curves and faint notes have the plain version's spectrum" {
   step = corners([(0.0, -1.0), (1e-12, 1.0)])
   spike = corners([(-1e-12, 0.0), (0.0, 1.0), (1e-12, 0.0)])
   curve = Curve.fit(each(straight(), rectifier(), step, spike))
-  expect_plain(Tone { curve, drive: each(1.0, 1e6) }, each(1.0, 1e-29, 1e-45), count: 4)
+  expect_plain_spectrum(Tone { curve, drive: each(1.0, 1e6) }, each(1.0, 1e-29, 1e-45), count: 4)
 }

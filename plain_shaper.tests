@@ -113,7 +113,10 @@ test "any run of changes gives the plain version's samples" (cues: List<Cue<Tone
 
 type FewCues = List<Cue<ToneIndex, u8>> where it.size <= 16
 
-test "so does any run of changes with oversampling" (cues: FewCues, doublings: u8) {
+test "any run of changes gives the plain version's samples with oversampling" (
+  cues: FewCues,
+  doublings: u8,
+) {
   expect_plain_samples(quick_cues(cues), 2 << (doublings % 3))
 }
 
@@ -127,7 +130,7 @@ test "an oversampled fade stays straight through a long block, and when it's tur
 }
 
 // The first change after the turn may hurry it, call it off, switch at once or just wait.
-test "a turn's limit outlasts or ends with any two changes, as in the plain version" {
+test "a turn's cap outlasts or ends with any two changes, as in the plain version" {
   expect_plain_samples([
     Cue { tone: 1, over: 40, samples: 5 },
     Cue { tone: 2, over: 8, samples: each(0, 7, 8, 9) },

@@ -180,7 +180,7 @@ test "block sizes never change a sample" (cues: Cues, block_sizes: List<u8>) {
   expect perform(cues, integers, block_sizes) == perform(cues, integers, [])
 }
 
-test "nor do they at any factor" (
+test "block sizes never change a sample at any factor" (
   cues: [Cue<ToneIndex, u8>; 3],
   block_sizes: [u8; 4],
   factor: Oversampling,

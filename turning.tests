@@ -216,7 +216,7 @@ test "a slow change is as quick as the one that turned a fade, if it takes its p
   expect_samples(play_steady(edit shaper, note, 1), [(0, 0.5)])
 }
 
-test "that limit lasts until the next fade's first sample has played" {
+test "a turn's cap lasts until the next fade's first sample has played" {
   var shaper = turning_for_boost(played: 64)
   shaper.change_to(lift, over: 1000)
   expect_samples(play_steady(edit shaper, note, 65), [(0, 0.1), (32, 0.3), (64, 0.5)])
@@ -226,7 +226,7 @@ test "that limit lasts until the next fade's first sample has played" {
   expect_samples(play_steady(edit shaper, note, 1064), [(63, 0.2), (563, 0.35), (1063, 0.5)])
 }
 
-test "calling off a fade sets no limit on the next" {
+test "calling off a fade sets no cap on the next" {
   var shaper = fading_to_fuzz(over: 1024, played: 256)
   shaper.change_to(clean, over: 64)
   shaper.change_to(lift, over: 1000)
@@ -326,7 +326,7 @@ test "any knobs that keep moving are heard, within a few of the quickest one's f
   expect_heard(knobs, size)
 }
 
-test "so are three knobs, whichever order their lengths come in" {
+test "three moving knobs are heard, whichever order their lengths come in" {
   lengths = [each(10, 40, 200), each(10, 40, 200), each(10, 40, 200)]
   expect_heard(lengths.map(over => Knob { over, period: 1 }), size: each(4, 10, 16))
 }
