@@ -17,26 +17,8 @@ const cosine: List<F64> = List.filled_by(quarter, cosine_of)
 const falling_cosine = cosine_of(quarter)
 const rising_cosine = cosine_of(3 * quarter)
 
-// Audio is measured a batch at a time, so that it stays in the cache and needs no heap.
-const batch_size = 1024
+// A batch of the note pairs each sample with the same one upside down.
 const batch_pairs = batch_size / 2
-type Batch = [F32; batch_size]
-
-// Sums are kept in F64, one for each lane.
-const wide_lanes = 8
-type WideRow = [F64; wide_lanes]
-const zeros: WideRow = [0.0; wide_lanes]
-
-// How many rows are worked on together, so that none waits for its last step.
-const strands = 4
-
-inline fn widened(signal: [F32], at: Size) -> WideRow {
-  require at + wide_lanes <= signal.size
-
-  var row = zeros
-  for k in 0..wide_lanes { row[k] = F64(signal[at + k]) }
-  row
-}
 
 // Returns the samples that sound only once in a cycle: the peak, the trough, and the falling and
 // rising zero crossings.
