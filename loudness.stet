@@ -19,15 +19,14 @@ pub Unmatchable is Shown {
 // so choose one that's like the music's, or use suggest_makeup_for. The note is played in floats,
 // so this allows for the tone's ceiling, but not for 16-bit audio's clipping.
 pub fn Tone.suggest_makeup(self, level: Level = 0.5) -> Gain fails Unmatchable {
-  var meter = Meter.new(Tone { curve: @curve, drive: @drive })
-  meter.add_note(level)
-  makeup = meter.makeup()
-  if @ceiling is none { return makeup }
-
-  var clipped = Meter.new(Tone { ..self, makeup, mix: 1.0 })
-  clipped.add_note(level)
-  if clipped.wet.loudness() < least_after_clipping * meter.dry.loudness() { fail :would_clip }
-  makeup
+  var meter = Meter(self)
+  play_note(level, (edit samples, times) => meter.add(samples, times))
+  @choose_makeup(
+    meter,
+    can_clip: @ceiling is not none,
+    measure_wet: () => meter.wet,
+    measure_output: tone => tone.measure_note(level),
+  )
 }
 
 // Returns the makeup gain that gives the distorted audio the original's RMS level. The audio is
@@ -42,137 +41,71 @@ pub fn Tone.suggest_makeup_for<S: Sample + Plain>(
   audio: [S],
   oversampling: Oversampling = 1,
 ) -> Gain fails Unmatchable {
-  var meter = Meter.new(Tone { curve: @curve, drive: @drive })
+  var meter = Meter(self)
   meter.add(audio, times: 1)
-  if oversampling > 1 {
-    // The filters overshoot at a clip's cut ends, which may open a gate that the sound never does.
-    _ = meter.matching_gain()
-    meter.wet = spread_after(meter.tone, audio, oversampling, is_clipped: false)
-  }
+  @choose_makeup(
+    meter,
+    can_clip: @ceiling is not none or not S.has_headroom(),
+    measure_wet: () => {
+      if oversampling == 1 {
+        meter.wet
+      } else {
+        meter.tone.measure_clip(audio, oversampling, limit: x => x)
+      }
+    },
+    measure_output: tone => tone.measure_clip(audio, oversampling, limit: x => clipped<S>(x)),
+  )
+}
 
-  makeup = meter.makeup()
-  if S.has_headroom() and @ceiling is none { return makeup }
+// Cuts a signal off at a format's full scale.
+inline fn clipped<S: Sample + Plain>(signal: F32) -> F32 {
+  min(max(signal, -1.0), S.from_signal(1.0).to_signal())
+}
+
+// Returns the gain for a sound, or the first reason to refuse one. Every refusal is made here.
+//
+// The meter has heard the sound without oversampling. measure_wet measures the curve's output at
+// the factor that will be played, and measure_output what a whole tone would write. Each may take a
+// pass over the sound, so they're only called when they're needed.
+inline fn Tone.choose_makeup(
+  self,
+  meter: Meter,
+  can_clip: Bool,
+  measure_wet: fn() -> Spread,
+  measure_output: fn(Tone) -> Spread,
+) -> Gain fails Unmatchable {
+  wanted = meter.dry.loudness()
+  if wanted == 0.0 { fail :silent_input }
+
+  // There has to be enough sound without oversampling, as well as with it. The filters overshoot at
+  // a clip's cut ends, which may open a gate that the sound never does.
+  if meter.gain_to_restore(meter.wet) is none { fail :output_too_quiet }
+  wet = measure_wet()
+  makeup = meter.gain_to_restore(wet) else fail :output_too_quiet
+
+  // The gain raises the offset too, and one beyond full scale would pin the output at its limit.
+  if wet.mean().abs() * F64(makeup) > 1.0 { fail :offset_too_large }
 
   // More gain might make up for the lost peaks, but then a partial mix could be too loud.
-  clipped = spread_after(Tone { ..self, makeup, mix: 1.0 }, audio, oversampling, is_clipped: true)
-  if clipped.loudness() < least_after_clipping * meter.dry.loudness() { fail :would_clip }
+  if can_clip {
+    output = measure_output(Tone { ..self, makeup, mix: 1.0 })
+    if output.loudness() < least_after_clipping * wanted { fail :would_clip }
+  }
+
   makeup
 }
 
 // This is a loss of under half a decibel, which is hard to hear.
 const least_after_clipping = 0.95
 
-// Measures what a tone makes of some audio. If it's clipped, its peaks are cut off at full scale.
-simd fn spread_after<S: Sample + Plain>(
-  tone: Tone,
-  audio: [S],
-  oversampling: Oversampling,
-  is_clipped: Bool,
-) -> Spread {
-  highest = S.from_signal(1.0).to_signal()
-  var spread = Spread {}, batch = [F32(0); batch_size]
-  for at in 0..audio.size by batch_size {
-    samples = audio[at..].first_items(batch_size)
-    edit signal = batch[..samples.size]
-    for i, sample in samples { signal[i] = sample.to_signal() }
-    tone.process_batch(edit signal, audio, at, oversampling)
-    if is_clipped {
-      for edit x in signal { x = min(max(x, -1.0), highest) }
-    }
-
-    spread.add(signal, times: 1)
-  }
-
-  spread
-}
-
-// Distorts the signal of a batch that's so far into a clip, as it would be with the whole clip.
-inline fn Tone.process_batch<S: Sample + Plain>(
-  self,
-  edit signal: [F32],
-  clip: [S],
-  at: Size,
-  oversampling: Oversampling,
-) {
-  require signal.size <= batch_size, at + signal.size <= clip.size
-
-  if oversampling == 1 {
-    @process(edit signal)
-    return
-  }
-
-  // These are all the samples that the filters reach.
-  lead_in = min(at, filter_latency)
-  nearby = clip[at - lead_in..min(at + signal.size + filter_latency, clip.size)]
-  var excerpt = [F32(0); batch_size + memory]
-  for i, sample in nearby { excerpt[i] = sample.to_signal() }
-  @process_clip(edit excerpt[..nearby.size], oversampling)
-  signal.copy_from(excerpt[lead_in..lead_in + signal.size])
-}
-
-// Some audio's level as it comes in, once it's driven and held to full scale, and after the tone.
-type Meter { tone: Tone, dry: Spread, driven: Spread, wet: Spread, signal: Batch, held: Batch }
-
-inline fn Meter.new(tone: Tone) -> Meter {
-  Meter {
-    tone,
-    dry: Spread {},
-    driven: Spread {},
-    wet: Spread {},
-    signal: [0.0; batch_size],
-    held: [0.0; batch_size],
-  }
-}
-
-fn Meter.makeup(self) -> Gain fails Unmatchable {
-  gain = @matching_gain()
-
-  // The gain raises the offset too, and one beyond full scale would pin the output at its limit.
-  if @wet.mean().abs() * F64(gain) > 1.0 { fail :offset_too_large }
-  gain
-}
-
-// Fails if there's no sound to match, or the curve leaves too little of it.
-fn Meter.matching_gain(self) -> Gain fails Unmatchable {
-  (before, after) = (@dry.loudness(), @wet.loudness())
-  if before == 0.0 { fail :silent_input }
+// Returns the gain that makes the curve's output as loud as the original, or none if the curve
+// leaves too little of the sound.
+inline fn Meter.gain_to_restore(self, wet: Spread) -> Gain? {
+  (before, after) = (@dry.loudness(), wet.loudness())
 
   // Where a drawing is level, as in a gate, its fit may still ripple. A gain that raised the ripple
   // to full loudness would be huge. Audio that's faint only because it came in faint is fine.
-  if after <= @tone.curve.error and after < @driven.loudness() / 10.0 { fail :output_too_quiet }
+  if after <= @tone.curve.error and after < @driven.loudness() / 10.0 { return none }
 
-  Gain.of(F32(before / after)) else fail :output_too_quiet
-}
-
-inline fn Meter.add_note(edit self, level: Level) {
-  var batch = [F32(0); batch_size]
-  @add(note_landmarks(level), times: 1)
-  for start in 0..quarter by batch_pairs {
-    write_note(cosine[start..start + batch_pairs], level, edit batch)
-    if start == 0 {
-      // The peak and the trough have been counted already.
-      @add(batch[1..batch_pairs], times: 2)
-      @add(batch[batch_pairs + 1..], times: 2)
-    } else {
-      @add(batch, times: 2)
-    }
-  }
-}
-
-// Measures a clip whose samples each sound so many times.
-simd fn Meter.add<S: Sample + Plain>(edit self, audio: [S], times: Repeats) {
-  for at in 0..audio.size by batch_size {
-    samples = audio[at..].first_items(batch_size)
-    edit signal = @signal[..samples.size]
-    for i, sample in samples { signal[i] = sample.to_signal() }
-    @dry.add(signal, times)
-
-    edit held = @held[..samples.size]
-    drive = @tone.drive
-    for i, x in signal { held[i] = (x * drive).clamp(-1.0, 1.0) }
-    @driven.add(held, times)
-
-    @tone.process(edit signal)
-    @wet.add(signal, times)
-  }
+  Gain.of(F32(before / after))
 }

@@ -37,3 +37,19 @@ simd fn write_note(cosines: [F64], level: Level, edit batch: Batch) {
     for k in 0..lanes { batch[batch_pairs + at + k] = -row[k] }
   }
 }
+
+// Passes on the whole cycle in parts, each with how many times it sounds.
+inline fn play_note(level: Level, hear: fn(edit [F32], Repeats)) {
+  var landmarks = note_landmarks(level), batch = [F32(0); batch_size]
+  hear(edit landmarks, 1)
+  for start in 0..quarter by batch_pairs {
+    write_note(cosine[start..start + batch_pairs], level, edit batch)
+    if start == 0 {
+      // The peak and the trough have been counted already.
+      hear(edit batch[1..batch_pairs], 2)
+      hear(edit batch[batch_pairs + 1..], 2)
+    } else {
+      hear(edit batch, 2)
+    }
+  }
+}

@@ -9,7 +9,7 @@ must not panic
 part curve, tone, oversampler, shaper, changes, fade, crossfade
 
 // These measure it.
-part sums, note, overtones, loudness
+part sums, note, overtones, meter, loudness
 
 // Only claims and proofs use these.
 part model, signals, shares, peaks
