@@ -46,8 +46,7 @@ pub fn Curve.fit(points: [Point], tolerance: Tolerance = 0.005) -> Curve fails R
   claim if is_curve(points) {
     drawing = Drawing(points)
     succeeds
-      == (pieces_needed(drawing, tolerance) <= 16
-        or can_join(drawing, joints_of(drawing), tolerance))
+      == (quick_count(drawing, tolerance) <= 16 or can_join(drawing, joints_of(drawing), tolerance))
   }
 
   claim if succeeds {

@@ -28,7 +28,7 @@ pub fn fit_pieces(drawing: Drawing, tolerance: Tolerance) -> List<Piece>? {
     pieces.size <= max_pieces and is_fit(pieces, drawing, tolerance)
   }
 
-  spec grown = pieces_needed(drawing, tolerance)
+  spec grown = quick_count(drawing, tolerance)
   claim if grown <= max_pieces {
     result?.size == grown
   } else {

@@ -125,21 +125,21 @@ spec fn outputs_at(drawing: Drawing, inputs: Probes) -> Probes {
 }
 
 // How many pieces the quick search takes if both its ways of starting are carried through.
-pub spec fn pieces_needed(drawing: Drawing, tolerance: Tolerance) -> Int {
-  split = min(needed_around(drawing, none, tolerance), too_many)
-  middle = longest_piece(drawing, :both, 0.0, tolerance) else return split
-  min(split, needed_around(drawing, middle, tolerance))
+pub spec fn quick_count(drawing: Drawing, tolerance: Tolerance) -> Int {
+  split = min(quick_count_around(drawing, none, tolerance), too_many)
+  middle = piece_by_bisection(drawing, :both, 0.0, tolerance) else return split
+  min(split, quick_count_around(drawing, middle, tolerance))
 }
 
-spec fn needed_around(drawing: Drawing, middle: Piece?, tolerance: Tolerance) -> Int {
+spec fn quick_count_around(drawing: Drawing, middle: Piece?, tolerance: Tolerance) -> Int {
   start = middle?.high else 0.0
-  needed_from(drawing, :left, start, tolerance, 0)
+  quick_count_from(drawing, :left, start, tolerance, 0)
     + Int(middle is not none)
-    + needed_from(drawing, :right, start, tolerance, 0)
+    + quick_count_from(drawing, :right, start, tolerance, 0)
 }
 
-// How many pieces one side takes, if so many have brought it this far.
-spec fn needed_from(
+// How many pieces the quick search takes for one side, if so many have brought it this far.
+spec fn quick_count_from(
   drawing: Drawing,
   direction: Direction,
   start: F32,
@@ -152,8 +152,8 @@ spec fn needed_from(
 
   if not start < 1.0 { return used }
   if used == max_pieces or not can_grow(direction, start, 1.0) { return too_many }
-  piece = longest_piece(drawing, direction, start, tolerance) else return too_many
-  needed_from(drawing, direction, piece.distance(direction), tolerance, used + 1)
+  piece = piece_by_bisection(drawing, direction, start, tolerance) else return too_many
+  quick_count_from(drawing, direction, piece.distance(direction), tolerance, used + 1)
 }
 
 spec fn is_count_of(fitted: List<Piece>?, needed: Int, limit: Int) -> Bool {
@@ -179,14 +179,15 @@ pub spec fn can_join(drawing: Drawing, joints: [F32], tolerance: Tolerance) -> B
 spec fn can_join_around(drawing: Drawing, joints: [F32], tolerance: Tolerance, i: Int) -> Bool {
   require 0 <= i < joints.size
 
-  sides = needed_via(drawing, :left, joints, tolerance, i, i + 1)
-    + needed_via(drawing, :right, joints, tolerance, i, i + 1)
+  sides = slow_count_from(drawing, :left, joints, tolerance, i, i + 1)
+    + slow_count_from(drawing, :right, joints, tolerance, i, i + 1)
   if i == 0 { return sides <= max_pieces }
   sides < max_pieces and can_reach(drawing, :both, 0.0, joints[i], tolerance)
 }
 
-// The fewest pieces from joint i to the edge, if the first ends at joint j or beyond.
-spec fn needed_via(
+// What the slower search should find: the fewest pieces from joint i to the edge, if the first ends
+// at joint j or beyond.
+spec fn slow_count_from(
   drawing: Drawing,
   direction: Direction,
   joints: [F32],
@@ -201,9 +202,9 @@ spec fn needed_via(
   if i == joints.size - 1 { return 0 }
   if j == joints.size { return too_many }
 
-  beyond = needed_via(drawing, direction, joints, tolerance, i, j + 1)
+  beyond = slow_count_from(drawing, direction, joints, tolerance, i, j + 1)
   if not can_reach(drawing, direction, joints[i], joints[j], tolerance) { return beyond }
-  min(beyond, 1 + needed_via(drawing, direction, joints, tolerance, j, j + 1))
+  min(beyond, 1 + slow_count_from(drawing, direction, joints, tolerance, j, j + 1))
 }
 
 spec fn is_route(
@@ -227,7 +228,7 @@ spec fn is_best_route(
 ) -> Bool {
   require 0 <= i < joints.size
 
-  is_count_of(route, needed_via(drawing, direction, joints, tolerance, i, i + 1), max_pieces)
+  is_count_of(route, slow_count_from(drawing, direction, joints, tolerance, i, i + 1), max_pieces)
     and if route is some(pieces) { is_route(pieces, drawing, direction, joints[i], tolerance) }
 }
 

@@ -12,7 +12,7 @@ pub fn plain_fit(drawing: Drawing, tolerance: F64) -> List<Piece>? {
 fn grown(drawing: Drawing, tolerance: F64) -> List<Piece>? {
   // One piece across zero usually saves a piece, but costs one if the curve has a corner there.
   split = fit_sides(drawing, none, tolerance)
-  middle = longest_piece(drawing, :both, 0.0, tolerance) else return split
+  middle = piece_by_bisection(drawing, :both, 0.0, tolerance) else return split
   joined = fit_sides(drawing, middle, tolerance) else return split
   if split is some(pieces) and pieces.size < joined.size { pieces } else { joined }
 }
@@ -82,7 +82,7 @@ fn fit_sides(drawing: Drawing, middle: Piece?, tolerance: F64) -> List<Piece>? {
       decreases max_pieces - pieces.size
 
       if pieces.size == max_pieces { return none }
-      piece = try longest_piece(drawing, direction, covered, tolerance)
+      piece = try piece_by_bisection(drawing, direction, covered, tolerance)
       covered = max(-piece.low, piece.high)
       pieces.insert(if direction is :left { 0 } else { pieces.size }, piece)
     }
@@ -91,9 +91,14 @@ fn fit_sides(drawing: Drawing, middle: Piece?, tolerance: F64) -> List<Piece>? {
   pieces
 }
 
-// Looks for the longest piece that starts at a distance from zero and stays within the tolerance.
+// Looks for a long piece that starts at a distance from zero and stays within the tolerance.
 // It bisects among the drawn points, and then between two of them.
-fn longest_piece(drawing: Drawing, direction: Direction, start: F32, tolerance: F64) -> Piece? {
+fn piece_by_bisection(
+  drawing: Drawing,
+  direction: Direction,
+  start: F32,
+  tolerance: F64,
+) -> Piece? {
   whole = piece_between(drawing, direction, start, 1.0)
   if whole.error <= tolerance { return whole }
 

@@ -11,11 +11,11 @@ fn grow_pieces(drawing: Drawing, tolerance: Tolerance) -> List<Piece>? {
   }
 
   // Giving up early never loses a fit, or a shorter one.
-  claim (result?.size else too_many) == pieces_needed(drawing, tolerance)
+  claim (result?.size else too_many) == quick_count(drawing, tolerance)
   claim if can_reach(drawing, :both, 0.0, 1.0, tolerance) { result?.size == 1 }
 
   // One piece across zero usually saves a piece, but costs one if the curve has a corner there.
-  middle = longest_piece(drawing, :both, 0.0, tolerance)
+  middle = piece_by_bisection(drawing, :both, 0.0, tolerance)
   joined = if middle is none { none } else { fit_sides(drawing, middle, tolerance, max_pieces) }
   limit = if joined is some(pieces) { pieces.size - 1 } else { max_pieces }
   fit_sides(drawing, none, tolerance, limit) else joined
@@ -30,7 +30,7 @@ fn fit_sides(drawing: Drawing, middle: Piece?, tolerance: Tolerance, limit: Int)
   }
 
   claim if result is some(pieces) { pieces.size <= limit and is_fit(pieces, drawing, tolerance) }
-  claim is_count_of(result, needed_around(drawing, middle, tolerance), limit)
+  claim is_count_of(result, quick_count_around(drawing, middle, tolerance), limit)
 
   start = middle?.high else 0.0
   room = if middle is none { limit } else { limit - 1 }
@@ -59,14 +59,14 @@ fn fit_side(
       and runs_outward(pieces, direction, start, 1.0)
   }
 
-  claim is_count_of(result, needed_from(drawing, direction, start, tolerance, 0), limit)
+  claim is_count_of(result, quick_count_from(drawing, direction, start, tolerance, 0), limit)
 
   var pieces = List<Piece>(), covered = start
   while covered < 1.0 {
     invariant pieces.size <= limit and (identical(covered, start) or start < covered <= 1.0)
     invariant runs_outward(pieces, direction, start, covered)
-    invariant needed_from(drawing, direction, covered, tolerance, pieces.size)
-      == needed_from(drawing, direction, start, tolerance, 0)
+    invariant quick_count_from(drawing, direction, covered, tolerance, pieces.size)
+      == quick_count_from(drawing, direction, start, tolerance, 0)
     decreases limit - pieces.size
 
     if pieces.size >= limit { return none }
@@ -74,7 +74,7 @@ fn fit_side(
       var sampler = Sampler()
       piece_between(drawing, edit sampler, direction, covered, 1.0, tolerance)
     } else {
-      longest_piece(drawing, direction, covered, tolerance)
+      piece_by_bisection(drawing, direction, covered, tolerance)
     }
 
     covered = piece.distance(direction)
@@ -84,10 +84,10 @@ fn fit_side(
   pieces
 }
 
-// Looks for the longest piece that starts at a distance from zero and stays within the tolerance.
+// Looks for a long piece that starts at a distance from zero and stays within the tolerance.
 // It bisects among the drawn points, and then between two of them, so on a shaky line it may stop
-// well short.
-fn longest_piece(
+// well short of the longest.
+fn piece_by_bisection(
   drawing: Drawing,
   direction: Direction,
   start: F32,

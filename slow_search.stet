@@ -118,7 +118,7 @@ fn route_from(
   var best: List<Piece>? = none, sampler = Sampler()
   for j in reverse i + 1..joints.size {
     invariant if best is some(pieces) { is_route(pieces, drawing, direction, joints[i], tolerance) }
-    invariant count_of(best) == needed_via(drawing, direction, joints, tolerance, i, j)
+    invariant count_of(best) == slow_count_from(drawing, direction, joints, tolerance, i, j)
 
     rest = routes[j] else continue
     if rest.size + 1 >= count_of(best) { continue }

@@ -18,7 +18,7 @@ import math { tau }
 import ./drawing { Drawing, is_curve }
 import ./fit {
   Piece, can_join, fit_pieces, is_fit, joints_of, max_pieces, output_limit, pieces_are_in_order,
-  pieces_needed, runs_between, some_piece_holds,
+  quick_count, runs_between, some_piece_holds,
 }
 import ./interpolation {
   Eighths, a_point_is_bounded, interpolate, point_among, strip_size, tap_count,
