@@ -11,20 +11,20 @@ simd fn crossfade<S: Sample + Plain>(from: Tone, fade: Fade, edit block: [S]) {
 
   // Fades with a ceiling share one loop, so that the other loops needn't test for one.
   if from.ceiling is not none or fade.target.ceiling is not none {
-    fade_rows(from, fade, edit block, 4, may_hold: true)
+    fade_rows(from, fade, edit block, full_depth, may_hold: true)
     return
   }
 
   // Turned fades are rare, and share one loop so that the other loops needn't allow for them.
   if fade.is_turned {
-    fade_rows(from, fade, edit block, 4, may_hold: false)
+    fade_rows(from, fade, edit block, full_depth, may_hold: false)
     return
   }
 
   match depth_for(max(from.curve.piece_count, fade.target.curve.piece_count)) {
     2 => fade_rows(from, fade, edit block, 2, may_hold: false)
     3 => fade_rows(from, fade, edit block, 3, may_hold: false)
-    else => fade_rows(from, fade, edit block, 4, may_hold: false)
+    else => fade_rows(from, fade, edit block, full_depth, may_hold: false)
   }
 }
 

@@ -30,11 +30,12 @@ pub type Curve {
 // One number for each slot.
 type Column = [F32; max_pieces]
 
-// How many levels a search has.
-type Depth = Int where 2 <= it <= 4
+// How many levels a search has. At the full depth, it can pick among all sixteen pieces.
+type Depth = Int where 2 <= it <= full_depth
+const full_depth = 4
 
 fn depth_for(piece_count: Size) -> Depth {
-  if piece_count <= 4 { 2 } else if piece_count <= 8 { 3 } else { 4 }
+  if piece_count <= 4 { 2 } else if piece_count <= 8 { 3 } else { full_depth }
 }
 
 // Fits a curve through points that run from left to right. The default tolerance is one pixel on a
@@ -251,7 +252,7 @@ inline fn Curve.locate(self, inputs: Row, depth: Depth) -> Located {
     slots = descend(slots, x, pick_of_eight(@third_splits, slots), 4)
   }
 
-  if depth >= 4 {
+  if depth >= full_depth {
     slots = descend(slots, x, pick_of_eight(@fourth_splits, slots), 8)
   }
 
@@ -260,7 +261,7 @@ inline fn Curve.locate(self, inputs: Row, depth: Depth) -> Located {
 
 spec fn Curve.has_located(self, located: Located, depth: Depth) -> Bool {
   every k in 0..lanes {
-    located.slots[k] == @slot_of(located.x[k]) and (depth == 4 or located.slots[k] < 8)
+    located.slots[k] == @slot_of(located.x[k]) and (depth == full_depth or located.slots[k] < 8)
   }
 }
 
@@ -304,7 +305,7 @@ inline fn mul_add(a: Row, b: Row, c: Row) -> Row {
 
 // Looks up each lane's slot. Short of the full depth, only a column's first half is used.
 inline fn pick(column: Column, slots: Slots, depth: Depth) -> Row {
-  if depth < 4 { return pick_of_eight(column[..8], slots) }
+  if depth < full_depth { return pick_of_eight(column[..8], slots) }
 
   var row = [F32(0); lanes]
   for k in 0..lanes { row[k] = column[slots[k] & 15] }

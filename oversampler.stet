@@ -165,7 +165,7 @@ simd fn Tone.bend(self, edit points: [F32]) {
     at = row * lanes
     var driven = [F32(0); lanes]
     for k in 0..lanes { driven[k] = points[at + k] * (headroom * @drive) }
-    bent = @curve.evaluate(@curve.locate(driven, depth: 4), depth: 4)
+    bent = @curve.evaluate(@curve.locate(driven, full_depth), full_depth)
     for k in 0..lanes { points[at + k] = bent[k] }
   }
 }

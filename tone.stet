@@ -90,10 +90,10 @@ simd fn apply_tone<S: Sample + Plain>(tone: Tone, edit block: [S]) {
   match (depth_for(tone.curve.piece_count), tone.ceiling is not none) {
     (2, false) => tone.apply(edit block, depth: 2, may_hold: false)
     (3, false) => tone.apply(edit block, depth: 3, may_hold: false)
-    (_, false) => tone.apply(edit block, depth: 4, may_hold: false)
+    (_, false) => tone.apply(edit block, depth: full_depth, may_hold: false)
     (2, true) => tone.apply(edit block, depth: 2, may_hold: true)
     (3, true) => tone.apply(edit block, depth: 3, may_hold: true)
-    (_, true) => tone.apply(edit block, depth: 4, may_hold: true)
+    (_, true) => tone.apply(edit block, depth: full_depth, may_hold: true)
   }
 }
 
