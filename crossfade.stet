@@ -45,16 +45,14 @@ inline fn fade_rows<S: Sample + Plain>(
     }
   }
 
-  // The share is the second tone's.
-  first = if fade.is_turned { fade.target } else { from }
-  second = if fade.is_turned { from } else { fade.target }
+  (first, second) = fade.in_order(from, fade.target)
   if fade.shares_curve {
     map_rows(
       edit block,
       dry => from.locate(dry, depth),
       (at, dry, located) => {
         wet = from.curve.evaluate(located, depth)
-        fade.between(at, first.blend(dry, wet, may_hold), second.blend(dry, wet, may_hold))
+        fade.blend_rows(at, first.mix_row(dry, wet, may_hold), second.mix_row(dry, wet, may_hold))
       },
     )
   } else {
@@ -62,26 +60,41 @@ inline fn fade_rows<S: Sample + Plain>(
       edit block,
       dry => (first.locate(dry, depth), second.locate(dry, depth)),
       (at, dry, located) => {
-        before = first.blend(dry, first.curve.evaluate(located.0, depth), may_hold)
-        after = second.blend(dry, second.curve.evaluate(located.1, depth), may_hold)
-        fade.between(at, before, after)
+        before = first.mix_row(dry, first.curve.evaluate(located.0, depth), may_hold)
+        after = second.mix_row(dry, second.curve.evaluate(located.1, depth), may_hold)
+        fade.blend_rows(at, before, after)
       },
     )
   }
 }
 
-// Blends two tones' rows, which start so many samples from now.
-inline fn Fade.between(self, at: Size, before: Row, after: Row) -> Row {
+// Blends two tones' rows, which start so many samples from now. The share is the second's.
+inline fn Fade.blend_rows(self, at: Size, first: Row, second: Row) -> Row {
   claim every k in 0..lanes {
     if at + k < @remaining() {
-      identical(result[k], (after[k] - before[k]).mul_add(@after(at + k).share(), before[k]))
+      identical(result[k], (second[k] - first[k]).mul_add(@after(at + k).share(), first[k]))
     }
   }
 
   var blend = [F32(0); lanes]
   for k in 0..lanes {
-    blend[k] = (after[k] - before[k]).mul_add(@share_after(i32.wrap(at) +% i32(k)), before[k])
+    blend[k] = @blend_sample(i32.wrap(at) +% i32(k), first[k], second[k])
   }
 
   blend
+}
+
+// Blends an oversampled stretch of the tone that's being left with the target's. That comes after
+// the filters, so a change isn't late.
+inline fn Fade.blend_stretch(self, target: [F32], edit signal: [F32]) {
+  require target.size == signal.size <= stretch_size
+  proved require signal.size <= @remaining()
+  claim every i in 0..signal.size {
+    identical(signal[i], @after(i).blended((old signal)[i], target[i]))
+  }
+
+  for i in 0..signal.size {
+    (first, second) = @in_order(signal[i], target[i])
+    signal[i] = @blend_sample(i32(i), first, second)
+  }
 }

@@ -95,3 +95,13 @@ inline fn Fade.share_after(self, samples: i32) -> F32 {
 // The float just below 1. With any more, rounding could carry a fade past its target, and so past
 // zero or the largest float.
 const last_share: F32 = 0.999_999_94
+
+// Orders something of each tone's, so that the one that has the fade's share comes second.
+inline fn Fade.in_order<T: Plain>(self, from: T, target: T) -> (read T, read T) {
+  if @is_turned { (target, from) } else { (from, target) }
+}
+
+// Blends two tones' signals so many samples from now. The share is the second's.
+inline fn Fade.blend_sample(self, samples: i32, first: F32, second: F32) -> F32 {
+  (second - first).mul_add(@share_after(samples), first)
+}

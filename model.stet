@@ -110,10 +110,10 @@ spec fn Fade.share(self) -> F32 {
 }
 
 spec fn Fade.signal(self, from: Tone, dry: F32) -> F32 {
-  @mixed(from.signal(dry), @target.signal(dry))
+  @blended(from.signal(dry), @target.signal(dry))
 }
 
-spec fn Fade.mixed(self, before: F32, after: F32) -> F32 {
+spec fn Fade.blended(self, before: F32, after: F32) -> F32 {
   if @is_turned {
     (before - after).mul_add(@share(), after)
   } else {
@@ -123,7 +123,7 @@ spec fn Fade.mixed(self, before: F32, after: F32) -> F32 {
 
 spec fn Oversampler.blended(self, tone: Tone, fade: Fade?, next: F32) -> F32 {
   now = fade else return @signal(tone, next)
-  now.mixed(@signal(tone, next), @signal(now.target, next))
+  now.blended(@signal(tone, next), @signal(now.target, next))
 }
 
 spec fn Oversampler.output<S: Sample + Plain>(self, tone: Tone, fade: Fade?, next: S) -> S {

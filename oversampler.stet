@@ -47,10 +47,10 @@ simd fn Oversampler.play<S: Sample + Plain>(edit self, tone: Tone, fade: Fade?, 
   }
 
   var wet = tone.oversample(input, @factor, size)
-  var signal = tone.blend_late(input, wet, size)
+  var signal = tone.mix_stretch(input, wet, size)
   if fade is some(now) {
     if not now.shares_curve { wet = now.target.oversample(input, @factor, size) }
-    now.move_toward(now.target.blend_late(input, wet, size)[..size], edit signal[..size])
+    now.blend_stretch(now.target.mix_stretch(input, wet, size)[..size], edit signal[..size])
   }
 
   for i in 0..size { block[i] = S.from_signal(signal[i]) }
@@ -70,7 +70,7 @@ inline fn Oversampler.take_in<S: Sample + Plain>(edit self, block: [S]) -> Input
 
 // Mixes the distorted signal with the original, which is delayed to match but never filtered. Any
 // ceiling comes last, so it catches the filters' overshoot.
-inline fn Tone.blend_late(self, input: Input, wet: Stretch, size: Size) -> Stretch {
+inline fn Tone.mix_stretch(self, input: Input, wet: Stretch, size: Size) -> Stretch {
   require size <= stretch_size
   claim every i in 0..size {
     identical(result[i], @held(@mixed(input[filter_latency + i].to_signal(), wet[i])))
@@ -78,26 +78,11 @@ inline fn Tone.blend_late(self, input: Input, wet: Stretch, size: Size) -> Stret
 
   var mixed = [F32(0); stretch_size]
   for i in 0..size {
-    mixed[i] = wet[i].mul_add(@mix * @makeup, input[filter_latency + i].to_signal() * (1.0 - @mix))
+    mixed[i] = @mix_sample(input[filter_latency + i].to_signal(), wet[i])
   }
 
   @hold(edit mixed[..size])
   mixed
-}
-
-// Blends the signal of the tone that's being left with the target's. That comes after the filters,
-// so a change isn't late.
-inline fn Fade.move_toward(self, target: [F32], edit signal: [F32]) {
-  require target.size == signal.size <= stretch_size
-  proved require signal.size <= @remaining()
-  claim every i in 0..signal.size {
-    identical(signal[i], @after(i).mixed((old signal)[i], target[i]))
-  }
-
-  for i in 0..signal.size {
-    (first, second) = if @is_turned { (target[i], signal[i]) } else { (signal[i], target[i]) }
-    signal[i] = (second - first).mul_add(@share_after(i32(i)), first)
-  }
 }
 
 // The signal is filtered at this fraction of its size, so that no sum of floats can overflow. The

@@ -107,7 +107,7 @@ inline fn Tone.apply<S: Sample + Plain>(self, edit block: [S], depth: Depth, may
   map_rows(
     edit block,
     dry => @locate(dry, depth),
-    (_, dry, located) => @blend(dry, @curve.evaluate(located, depth), may_hold),
+    (_, dry, located) => @mix_row(dry, @curve.evaluate(located, depth), may_hold),
   )
 }
 
@@ -120,15 +120,17 @@ inline fn Tone.locate(self, dry: Row, depth: Depth) -> Located {
   @curve.locate(driven, depth)
 }
 
-inline fn Tone.blend(self, dry: Row, wet: Row, may_hold: Bool) -> Row {
+// A mix is always of one tone's original and distorted signals. A blend is of a fade's two tones.
+inline fn Tone.mix_sample(self, dry: F32, wet: F32) -> F32 {
+  wet.mul_add(@mix * @makeup, dry * (1.0 - @mix))
+}
+
+inline fn Tone.mix_row(self, dry: Row, wet: Row, may_hold: Bool) -> Row {
   proved require may_hold or @ceiling is none
   claim every k in 0..lanes { identical(result[k], @held(@mixed(dry[k], wet[k]))) }
 
   var mixed = [F32(0); lanes]
-  for k in 0..lanes {
-    mixed[k] = wet[k].mul_add(@mix * @makeup, dry[k] * (1.0 - @mix))
-  }
-
+  for k in 0..lanes { mixed[k] = @mix_sample(dry[k], wet[k]) }
   if may_hold { @hold(edit mixed) }
   mixed
 }
