@@ -187,120 +187,3 @@ pub spec fn Shaper.output_at<S: Sample + Plain>(self, block: [S], i: Int) -> S {
 
   @having_played(block[..i]).output(block[i])
 }
-
-// The original in the mix is late by just the latency.
-pub proof fn the_original_is_late<S: Sample + Plain>(shaper: Shaper, block: [S], i: Int) {
-  require shaper.latency() <= i < block.size
-  claim shaper.having_played(block[..i]).dry(block[i].to_signal())
-    == block[i - shaper.latency()].to_signal()
-}
-
-pub proof fn one_tone_is_simple<S: Sample + Plain>(shaper: Shaper, tone: Tone, block: [S], i: Int) {
-  require 0 <= i < block.size
-
-  spec out = shaper.always_on(tone).output_at(block, i)
-  claim if shaper.latency() == 0 { identical(out, tone.output(block[i])) }
-  claim if tone.mix == 0.0 { identical(out, shaper.late_sample(block, i)) }
-}
-
-proof fn fades_leave_no_trace<S: Sample + Plain>(shaper: Shaper, block: [S], i: Int) {
-  require 0 <= i < block.size, shaper.after(i).fade is none
-  claim identical(
-    shaper.output_at(block, i),
-    shaper.always_on(shaper.after(i).tone).output_at(block, i),
-  )
-}
-
-pub proof fn waits_add_up(shaper: Shaper, first: Int, second: Int) {
-  require first >= 0, second >= 0
-  claim identical(shaper.after(first).after(second), shaper.after(first + second))
-}
-
-pub proof fn blocks_add_up<S: Sample + Plain>(shaper: Shaper, audio: [S], cut: Int, end: Int) {
-  require 0 <= cut <= end <= audio.size
-  claim identical(
-    shaper.having_played(audio[..cut]).having_played(audio[cut..end]),
-    shaper.having_played(audio[..end]),
-  )
-
-  waits_add_up(shaper, cut, end - cut)
-  fades_ignore_audio(shaper.after(cut), shaper.oversampler.having_heard(audio[..cut]), end - cut)
-  prove identical(
-    shaper.oversampler.having_heard(audio[..cut]).having_heard(audio[cut..end]),
-    shaper.oversampler.having_heard(audio[..end]),
-  )
-}
-
-proof fn fades_ignore_audio(shaper: Shaper, oversampler: Oversampler, samples: Int) {
-  claim identical(Shaper { ..shaper, oversampler }.after(samples), Shaper {
-    ..shaper.after(samples),
-    oversampler,
-  })
-}
-
-// Whether a change to either tone counts as a change to the other.
-pub spec fn are_the_same(a: Tone, b: Tone) -> Bool {
-  (a.curve == b.curve
-      and a.drive == b.drive
-      and a.makeup == b.makeup
-      and a.mix == b.mix
-      and a.ceiling == b.ceiling)
-    or (a.mix == 0.0 and b.mix == 0.0)
-}
-
-// Whether a fade is being heard, which is away from the same tone as this.
-pub spec fn Shaper.is_leaving(self, tone: Tone) -> Bool {
-  @fade is some(fade) and (fade.is_turned or fade.share() > 0.0) and are_the_same(tone, @tone)
-}
-
-// The tone that's left once every fade has ended.
-pub spec fn Shaper.destination(self) -> Tone {
-  fade = @fade else return @tone
-  if @waiting is some(change) { change.target } else { fade.target }
-}
-
-// Whether two shapers have the same factor, and remember the same audio.
-pub spec fn Shaper.has_past_of(self, other: Shaper) -> Bool {
-  identical(@oversampler, other.oversampler)
-}
-
-// A shaper that has heard the same audio, and has always had one tone.
-pub spec fn Shaper.always_on(self, tone: Tone) -> Shaper {
-  Shaper { ..self, tone, fade: none, waiting: none, next_fade_cap: longest_fade }
-}
-
-// How long the fades will take.
-pub spec fn Shaper.samples_left(self) -> Int {
-  fade = @fade else return 0
-  fade.length - fade.done + (@waiting?.length else 0)
-}
-
-// The length of the fade that leads to the destination.
-pub spec fn Shaper.last_length(self) -> Int { @waiting?.length else @fade?.length else 0 }
-
-// Whether an earlier shaper's fade now runs the other way.
-pub spec fn Shaper.has_turned(self, earlier: Shaper) -> Bool {
-  @fade is some(now) and earlier.fade is some(then) and now.is_turned != then.is_turned
-}
-
-// The cap on the next fade's length, once so many samples have played.
-pub spec fn Shaper.length_limit_after(self, samples: Int) -> Int {
-  if samples <= @samples_left() - @last_length() { @next_fade_cap } else { longest_fade }
-}
-
-proof fn a_cap_ends(shaper: Shaper, samples: Int) {
-  require samples >= 0
-  decreases samples
-  claim shaper.after(samples).next_fade_cap == shaper.length_limit_after(samples)
-
-  if samples > 0 {
-    a_cap_ends(shaper.after(1), samples - 1)
-    waits_add_up(shaper, 1, samples - 1)
-  }
-}
-
-// Whether the fade that's under way, and the one that's waiting, are each at least so long.
-pub spec fn Shaper.fades_last(self, length: Int) -> Bool {
-  (if @fade is some(fade) { fade.length >= length } else { true })
-    and (if @waiting is some(change) { change.length >= length } else { true })
-}

@@ -136,10 +136,3 @@ fn Shaper.finish_fade(edit self, target: Tone) {
   @tone = target
   @fade = if @waiting.take() is some(change) { Fade(target, change) } else { none }
 }
-
-// Whether every tone that is sounding, or is due to, is mixed to zero.
-pub spec fn Shaper.is_dry(self) -> Bool {
-  @tone.mix == 0.0
-    and (if @fade is some(fade) { fade.target.mix == 0.0 } else { true })
-    and (if @waiting is some(change) { change.target.mix == 0.0 } else { true })
-}

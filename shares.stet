@@ -31,16 +31,6 @@ pub proof fn a_fade_plays_its_blend(shaper: Shaper, next: F32) {
   }
 }
 
-// A curve that held a NaN wouldn't be equal to itself, and no claim says that none does.
-pub spec fn are_different(a: Tone, b: Tone) -> Bool {
-  not are_the_same(a, b) and not identical(a, b)
-}
-
-// Whether two shapers are at the same point of the same fade, whatever is waiting.
-pub spec fn Shaper.has_fade_of(self, other: Shaper) -> Bool {
-  identical(@tone, other.tone) and identical(@fade, other.fade)
-}
-
 // The largest share that a tone can have until the next change. One that's still to come gets the
 // whole blend. Any other had the most when the fade started.
 pub spec fn Shaper.limit_of(self, tone: Tone) -> F64 {

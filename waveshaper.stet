@@ -12,7 +12,7 @@ part curve, tone, oversampler, shaper, changes, fade, crossfade
 part sums, note, overtones, meter, loudness
 
 // Only claims and proofs use these.
-part model, signals, shares, peaks
+part model, timing, signals, peaks, change_terms, shares
 
 import math { tau }
 import ./drawing { Drawing, is_curve }
