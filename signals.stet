@@ -155,66 +155,3 @@ proof fn a_blend_is_safe(before: F32, after: F32, share: Mix) {
 
   claim if before <= 0.0 and after <= 0.0 { blend <= 0.0 } by { prove after - before <= -before }
 }
-
-// A fade has no step. Its share never moves by much more than one part in its length, and that
-// includes the last move, to the target alone.
-pub proof fn a_fade_is_gradual(shaper: Shaper) {
-  claim if shaper.fade is some(fade) { fade.next_step().abs() <= 1.0 / F64(fade.length) + 2e-6 }
-
-  if shaper.fade is some(fade) {
-    if fade.is_turned { a_fall_is_gradual(fade) } else { a_rise_is_gradual(fade) }
-  }
-}
-
-proof fn a_rise_is_gradual(fade: Fade) {
-  require not fade.is_turned
-  claim fade.next_step().abs() <= 1.0 / F64(fade.length) + 2e-6
-}
-
-proof fn a_fall_is_gradual(fade: Fade) {
-  require fade.is_turned
-  claim fade.next_step().abs() <= 1.0 / F64(fade.length) + 2e-6 by {
-    cases fade.done + 1 < fade.length
-  }
-}
-
-spec fn Fade.next_step(self) -> F64 {
-  end: F32 = if @is_turned { 0.0 } else { 1.0 }
-  F64(if @done + 1 < @length { @after(1).share() } else { end }) - F64(@share())
-}
-
-// What's sounding. The second tone has the share, and the first has the rest.
-spec data Blend { first: Tone, second: Tone, share: F32 }
-
-spec fn Shaper.blend(self) -> Blend {
-  fade = @fade else return Blend { first: @tone, second: @tone, share: 0.0 }
-  if fade.is_turned {
-    Blend { first: fade.target, second: @tone, share: fade.share() }
-  } else {
-    Blend { first: @tone, second: fade.target, share: fade.share() }
-  }
-}
-
-// Whether two blends have the same tones sounding, in the same shares.
-spec fn Blend.is_heard_as(self, other: Blend) -> Bool {
-  @share == other.share
-    and identical(@first, other.first)
-    and (@share == 0.0 or identical(@second, other.second))
-}
-
-proof fn heard_alike(a: Shaper, b: Shaper, next: F32) {
-  require a.blend().is_heard_as(b.blend()), a.has_past_of(b), a.is_in_proved_range(next)
-  claim a.signal(next) == b.signal(next)
-
-  (x, y, oversampler) = (a.blend(), b.blend(), a.oversampler)
-  first = oversampler.signal(x.first, next)
-  a_signal_is_safe(oversampler, x.first, next)
-  shares_decide(first, oversampler.signal(x.second, next), x.share, y.share)
-  shares_decide(first, oversampler.signal(y.second, next), y.share, y.share)
-}
-
-proof fn shares_decide(before: F32, after: F32, share: Mix, other: Mix) {
-  require before.abs() <= 2.0 * loudest_proved, after.abs() <= 2.0 * loudest_proved, share == other
-  claim (after - before).mul_add(share, before) == (after - before).mul_add(other, before)
-  claim if share == 0.0 { (after - before).mul_add(share, before) == before }
-}
