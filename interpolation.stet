@@ -104,9 +104,15 @@ inline fn add_weighted(sums: [F32; lanes], signal: [F32], at: Size, tap: Tap) ->
   next
 }
 
+// No sample that's filtered is larger than this. It's just over the largest F32, 3.4e38, divided by
+// the oversampler's headroom of 64. A sum of tap_count of them is 3.1e38 at most, so it's finite.
+pub const loudest_filtered: F32 = 5.4e36
+
 // No tap is over 1, so a point is bounded by its samples.
 pub proof fn a_point_is_bounded(samples: [F32], eighths: Eighths, peak: F32) {
-  require samples.size <= tap_count, 1.0 <= peak <= 5.4e36, samples.all(x => x.abs() <= peak)
+  require samples.size <= tap_count,
+    1.0 <= peak <= loudest_filtered,
+    samples.all(x => x.abs() <= peak)
   decreases samples.size
   claim F64(point_among(samples, eighths)).abs() <= F64(samples.size) * 1.01 * F64(peak)
 
@@ -119,7 +125,10 @@ pub proof fn a_point_is_bounded(samples: [F32], eighths: Eighths, peak: F32) {
 }
 
 proof fn a_sum_is_bounded(sum: F32, count: Int, sample: F32, tap: Tap, peak: F32) {
-  require 0 <= count < tap_count, -1.0 <= tap <= 1.0, 1.0 <= peak <= 5.4e36, sample.abs() <= peak
+  require 0 <= count < tap_count,
+    -1.0 <= tap <= 1.0,
+    1.0 <= peak <= loudest_filtered,
+    sample.abs() <= peak
   require F64(sum).abs() <= F64(count) * 1.01 * F64(peak)
   claim F64(sample.mul_add(tap, sum)).abs() <= F64(count + 1) * 1.01 * F64(peak)
 }

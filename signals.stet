@@ -29,12 +29,12 @@ proof fn a_bent_point_is_bounded(tone: Tone, point: F32) {
 }
 
 proof fn a_phase_is_bounded(tone: Tone, window: [F32], eighths: Eighths) {
-  require window.size == memory + 1, window.all(x => x.abs() <= 5.4e36)
+  require window.size == memory + 1, window.all(x => x.abs() <= loudest_filtered)
   claim tone.wet_at(window, eighths).abs() <= 6e10
 
   points = tone.bent_points(window, eighths)
   prove every i in 0..tap_count { points[i].abs() <= output_limit } by {
-    a_point_is_bounded(window[i..i + tap_count], eighths, 5.4e36)
+    a_point_is_bounded(window[i..i + tap_count], eighths, loudest_filtered)
     a_bent_point_is_bounded(tone, point_among(window[i..i + tap_count], eighths))
   }
 
@@ -42,7 +42,9 @@ proof fn a_phase_is_bounded(tone: Tone, window: [F32], eighths: Eighths) {
 }
 
 proof fn phases_are_bounded(tone: Tone, window: [F32], factor: Oversampling, phases: Int) {
-  require window.size == memory + 1, window.all(x => x.abs() <= 5.4e36), 1 <= phases <= factor
+  require window.size == memory + 1,
+    window.all(x => x.abs() <= loudest_filtered),
+    1 <= phases <= factor
   decreases phases
   claim F64(tone.wet_sum(window, factor, phases)).abs() <= F64(phases) * 1e11
 

@@ -21,7 +21,7 @@ import ./fit {
   quick_count, runs_between, some_piece_holds,
 }
 import ./interpolation {
-  Eighths, a_point_is_bounded, interpolate, point_among, strip_size, tap_count,
+  Eighths, a_point_is_bounded, interpolate, loudest_filtered, point_among, strip_size, tap_count,
 }
 import ./samples { Sample }
 
