@@ -113,7 +113,8 @@ inline fn Shaper.play<S: Sample + Plain>(edit self, edit block: [S]) {
   claim every i in 0..block.size { identical(block[i], (old self).output_at(old block, i)) }
 
   prove every i in 0..block.size {
-    identical(@after(i), Shaper { ..self, fade: @fade.map(now => now.after(i)) })
+    next_fade_cap = if i > 0 and @waiting is none { longest_fade } else { @next_fade_cap }
+    identical(@after(i), Shaper { ..self, fade: @fade.map(now => now.after(i)), next_fade_cap })
   }
 
   if @oversampler.factor > 1 {
@@ -123,6 +124,8 @@ inline fn Shaper.play<S: Sample + Plain>(edit self, edit block: [S]) {
   }
 
   edit fade = @fade else return
+
+  // With nothing waiting, any cap was for this fade, which has now begun.
   if @waiting is none { @next_fade_cap = longest_fade }
   if block.size < fade.remaining() { fade.done += block.size } else { @finish_fade(fade.target) }
 }
@@ -133,6 +136,8 @@ inline fn is_bypassed(tone: Tone, fade: Fade?) -> Bool {
 }
 
 fn Shaper.finish_fade(edit self, target: Tone) {
+  proved require @waiting is not none or @next_fade_cap == longest_fade
+
   @tone = target
   @fade = if @waiting.take() is some(change) { Fade(target, change) } else { none }
 }
