@@ -25,7 +25,6 @@ None.
 - A drawing that's symmetric about (0, 0) gets no even overtones from its fit.
 
 ### Samples
-- The driven signal is held between -1 and 1. Without a ceiling, F32 output isn't limited to full scale, since hosts have headroom.
 - A float that counts as silence does so before any filter.
 - Rounding to 16 bits takes halves to even, with no dither. A NaN or an infinity that comes out in 16 bits is silence, even at a mix of zero.
 - If a channel switches format, the samples that are still on their way come out in the new one.
@@ -40,5 +39,5 @@ None.
 - Loudness is the RMS level, leaving out any constant offset. It isn't weighted for the ear.
 - The suggested gain goes on the distorted signal only, and ignores the tone's mix. A partial mix may be quieter than the original, but never louder.
 - No gain is suggested for silent audio, if it would be over a million, if it would push the output's constant offset beyond full scale, or if the curve turns the driven signal down tenfold to no more than the fit's error.
-- Neither a ceiling nor clipping to 16 bits ever changes the gain, even where more would make up the loss. The test note is played in floats, so only a ceiling clips it.
+- Clipping to 16 bits never changes the gain, even where more would make up the loss. The test note is played in floats, so only a ceiling clips it.
 - With oversampling, and apart from audio that's too quiet without it, the refusals go by the whole clip as that factor distorts it. The original and the driven signal that it's compared with are measured unfiltered, at my own rate.
