@@ -11,7 +11,7 @@ None.
 5. Changing the tone doesn't click, even if a fade turns back. It never overshoots, and it ends at my latest tone within twice that change's length.
 6. With the suggested gain, the distorted sound is as loud as the original. Oversampling never gets me a gain for audio that, without it, the curve leaves too little of.
 7. Processing audio never crashes, hangs or allocates memory.
-8. Hurrying or turning a fade never more than doubles the share of a tone that I no longer want, to within rounding. If I change back to the tone that I was leaving, that share never rises at all, until my next change.
+8. Hurrying or turning a fade never more than doubles the share of a tone that I no longer want, to within rounding. If I change back to the tone that I was leaving, that share never goes above what it was, until my next change.
 9. Knobs that keep moving to new settings are heard while they move, even with different fade lengths.
 10. The original and the distorted signal always stay in step, late by exactly the latency that I was told.
 11. No sample that comes out is beyond the ceiling that I set, but for half a 16-bit step. In a fade between two ceilings, none is beyond the higher. A tone that's mixed to zero counts as having no ceiling, by rule 1, in its part of a fade too. Any mix above zero is held.

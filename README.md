@@ -180,7 +180,7 @@ The rules for audio, changes and ceilings hold for floats and 16-bit samples, at
 - Block sizes never change a sample, even during a fade.
 - The vector code gives just the same bits as a plain version that works one sample at a time (model.stet), with or without AVX-512.
 - Without oversampling, and before any ceiling, a tone follows the formula above, to within a millionth of the sample and of the distorted part. A NaN, an infinity or a float below -600 dB counts as silence. With oversampling, that the distorted signal follows the curve is only tested.
-- A tone whose mix is zero leaves a block or a clip exactly as it was. A Shaper only delays it by the latency, from the very sample where a fade to a mix of zero ends. That a delayed 16-bit sample comes back the same is only tested, on all 65,536.
+- A tone whose mix is zero leaves a block or a clip exactly as it was. A Shaper only delays it by the latency, from the very sample where a fade to a mix of zero ends. For delayed 16-bit samples that's only tested, on all 65,536.
 - The original in the mix is unfiltered and late by exactly the latency, which never changes. That the distorted signal is in step with it is only tested.
 - A whole clip comes out exactly as it would from a new Shaper with silence after it, but without the delay.
 - A loud 16-bit sample never wraps, at any gains or during a fade. It only changes sign where a curve that's sounding, with any filters, turns it over. At or beyond full scale it stops at the limit on its own side, and otherwise it's rounded by at most two steps.
@@ -202,11 +202,10 @@ The proofs of the formula, of finite output and of where a change starts stop at
 - While every tone that's sounding or waiting has a ceiling, no sample comes out beyond the highest of them, but for rounding. The proof allows 1e-30 more for a float in a fade, and 2.1 steps more for any 16-bit sample. The exact limits are only tested.
 
 **Fits**
-- A drawing is refused for bad points just when it has fewer than two, or one is out of range or out of order.
-- Any other drawing is refused just when neither search can cover it with sixteen pieces. They only turn down a piece that's measured as beyond the tolerance. The quick one's shortcuts never lose it a fit or cost a piece, and the slower one misses no fit that runs outward from zero, or from a piece centered there, through the joints that it chose. That those are good joints, and that either tries good pieces, are only tested.
+- A fit always ends. It refuses the points just when there are fewer than two, or one is out of range or out of order.
+- Any other drawing is refused just when neither search can cover it with sixteen pieces that are measured as within the tolerance. The quick one's shortcuts never lose it a fit or cost a piece. The slower one misses no fit that runs outward through the joints that it chose, from zero or from a piece centered there. That the joints and the pieces are good ones is only tested.
 - An accepted curve has one to sixteen pieces, which cover -1 to 1 in order. Each input but a NaN gets a finite output, from the piece that holds it.
 - Each piece is measured against all of the drawn line that it covers. Its gap, plus an allowance for F32 rounding, is within the curve's `error`, which is within the tolerance. That the measurement finds the greatest gap, and that the allowance is enough, are only tested.
-- A fit always ends.
 
 **Gains**
 - Audio that's refused a gain as too quiet at a factor of 1 is refused for that reason at every factor. Which audio counts as too quiet is only tested.
@@ -214,9 +213,8 @@ The proofs of the formula, of finite output and of where a change starts stop at
 **Nothing in the package panics,** whatever is drawn or played, short of running out of memory.
 
 ### Only tested
-- The line through the points passes through each, and never overshoots.
-- The audio follows that line, to within the curve's `error`.
-- The cubics that the searches try are good ones, and none of sixty shaky soft clips is refused just above a tolerance that fits it. A drawing of up to sixteen points, counting one at each edge and no closer than a 16-bit step, is accepted at a tolerance of 0.0001, and a line, a cubic, a rectifier and a symmetric hard clip take the fewest pieces possible.
+- The line through the points passes through each and never overshoots, and the audio follows it to within the curve's `error`.
+- A drawing of up to sixteen points, counting one at each edge and no closer than a 16-bit step, is accepted at a tolerance of 0.0001. A line, a cubic, a rectifier and a symmetric hard clip take the fewest pieces possible. None of sixty shaky soft clips is refused just above a tolerance that fits it.
 - A drawing that's symmetric about (0, 0), or has a point there, keeps silence exact.
 - The filters have the response above, and delay every pitch by exactly the latency. Oversampled audio is within two millionths of a textbook version's, and gets back to exact silence in twice the latency.
 - Fits and suggested gains agree with plain versions bit for bit, but for an offset within 1e-15 of full scale, which either may refuse. A spectrum agrees to a trillionth of the output's level, since its sums are taken in another order.
