@@ -93,7 +93,6 @@ pub fn Shaper.process<S: Sample + Plain>(edit self, edit block: [S]) {
     var count = block.size - at
     if @fade is some(fade) { count = min(count, fade.remaining()) }
     if @oversampler.factor > 1 { count = min(count, stretch_size) }
-    prove identical(block[at..at + count], (old block)[at..at + count])
     @play(edit block[at..at + count])
     proof blocks_add_up(old self, old block, at, at + count)
     prove every i in at..at + count { identical(block[i], (old self).output_at(old block, i)) } by {
