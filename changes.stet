@@ -3,7 +3,7 @@ part of waveshaper
 
 data Change { target: Tone, length: FadeLength } where length > 0
 
-// README.md's three rules for a change that comes during a fade, in its order.
+// Rules 1, 2 and 3 of "Changing during a fade" in README.md.
 type Rule = call_off | turn_and_wait | hurry_and_wait
 
 // Returns the first rule that fits a change, during a fade that has begun.

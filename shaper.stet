@@ -7,7 +7,7 @@ pub type Shaper {
   fade: Fade?,
   // This begins when the fade ends, so no more than two tones ever sound at once.
   waiting: Change?,
-  // The most samples that the next fade to begin may take. A turn by rule 2 lowers it.
+  // The most samples that the next fade to begin may take. A turn by README.md's rule 2 sets it.
   next_fade_cap: FadeLength = longest_fade,
   oversampler: Oversampler = Oversampler {},
 }
